@@ -1,0 +1,67 @@
+// The state of the form: the decision, its earlier versions, and where the user is in it.
+import ./decision { Decision, parse_name }
+
+// What a name is being typed for.
+pub type Naming = title | new_criterion | criterion(Size)
+
+pub data Prompt { naming: Naming, typed: Text = "", problem: Text = "" }
+
+pub type App {
+  current: Frozen<Decision>,
+  past: List<Frozen<Decision>> = [],
+  // The selected row. A list brings it back into range when it's drawn.
+  pub criterion: Size = 0,
+  pub prompt: Prompt? = none,
+}
+
+pub fn App.new(decision: Decision) -> App { App { current: Frozen.of(decision) } }
+
+pub fn App.decision(self) -> read Decision { @current.value }
+
+// Every edit goes through here, so that it can be undone. One that fails changes nothing.
+pub fn App.change<E>(edit self, apply: fn(edit Decision) fails E) fails E {
+  var changed = copy @decision()
+  apply(edit changed)
+  if changed != @decision() { @past.push(replace(edit @current, Frozen.of(changed))) }
+}
+
+pub fn App.can_undo(self) -> Bool { not @past.is_empty() }
+
+pub fn App.undo(edit self) {
+  if @past.pop() is some(earlier) { @current = earlier }
+}
+
+pub fn App.ask_name(edit self, naming: Naming) {
+  typed: Text = match naming {
+    :title => @decision().title
+    :new_criterion => ""
+    :criterion(at) => @decision().criteria[at].name
+  }
+
+  @prompt = Prompt { naming, typed }
+}
+
+// After adding a name, the prompt stays open for the next one, until it's left blank.
+pub fn App.submit_name(edit self) {
+  prompt = @prompt else return
+  is_adding = prompt.naming is :new_criterion
+  @apply_name(prompt.naming, prompt.typed) catch problem {
+    is_done = is_adding and problem is :blank
+    @prompt = if is_done { none } else { Prompt { ..prompt, problem: problem.message } }
+    return
+  }
+
+  @prompt = if is_adding { Prompt { naming: prompt.naming } } else { none }
+}
+
+fn App.apply_name(edit self, naming: Naming, typed: Str) {
+  name = parse_name(typed)
+  match naming {
+    :title => @change((edit decision) => decision.title = name)
+    :criterion(at) => @change((edit decision) => decision.rename_criterion(at, name))
+    :new_criterion => {
+      @change((edit decision) => decision.add_criterion(name))
+      @criterion = @decision().criteria.size - 1
+    }
+  }
+}

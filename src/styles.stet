@@ -1,0 +1,6 @@
+// The styles that the steps share. Color never carries a meaning that the words don't.
+import extra/tui { Style }
+
+pub const strong = Style { bold: true }
+pub const muted = Style { dim: true }
+pub const error = Style { color: :red, bold: true }

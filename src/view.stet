@@ -1,0 +1,37 @@
+// The frame around the steps, and the keys that work in all of them.
+import extra/term_ui as ui
+import ./app { App, Naming, Prompt }
+import ./steps/criteria
+import ./styles
+
+pub fn show(edit app: App) {
+  ui.label(" {app.decision().title}", style: styles.strong)
+  ui.separator()
+  ui.column(height: :fill, gap: 1, padding: (1, 0), () => criteria.show(edit app))
+  ui.separator()
+  if app.can_undo() and ui.is_pressed(:char('u'), help: "undo") { app.undo() }
+  if ui.is_pressed(:char('t'), help: "title") { app.ask_name(:title) }
+  if ui.is_pressed(:char('q'), help: "quit") { ui.quit() }
+  ui.key_help()
+  name_dialog(edit app)
+}
+
+table prompt_wording(naming: Naming) -> (Str, Str) {
+  :title         => ("What are you deciding?", "Enter keeps it. Esc cancels.")
+  :new_criterion => ("Add a criterion", "Enter adds it. Enter again when you're done.")
+  :criterion(_)  => ("Rename the criterion", "Enter keeps it. Esc cancels.")
+}
+
+fn name_dialog(edit app: App) {
+  prompt = app.prompt else return
+  (title, hint) = prompt_wording(prompt.naming)
+  ui.dialog("name", title, () => {
+    var typed = copy prompt.typed
+    is_submitted = ui.text_input("name", edit typed)
+    if typed != prompt.typed { app.prompt = Prompt { naming: prompt.naming, typed } }
+    if is_submitted { app.submit_name() }
+    if ui.is_pressed(:escape) { app.prompt = none }
+    if not prompt.problem.is_empty() { ui.text(prompt.problem, style: styles.error) }
+    ui.text(hint, style: styles.muted)
+  })
+}
