@@ -1,5 +1,11 @@
 // The state of the form: the decision, its earlier versions, and where the user is in it.
-import ./decision { Decision, parse_name }
+import ./decision { Decision, Pair, parse_name }
+import ./ratio { Ratio }
+
+pub table Step | title: Str {
+  criteria     | "Criteria"
+  compare      | "Compare"
+}
 
 // What a name is being typed for.
 pub type Naming = title | new_criterion | criterion(Size)
@@ -9,8 +15,10 @@ pub data Prompt { naming: Naming, typed: Text = "", problem: Text = "" }
 pub type App {
   current: Frozen<Decision>,
   past: List<Frozen<Decision>> = [],
-  // The selected row. A list brings it back into range when it's drawn.
+  pub readonly step: Step = :criteria,
+  // The selected rows. A step brings its own back into range when it's drawn.
   pub criterion: Size = 0,
+  pub pair: Size = 0,
   pub prompt: Prompt? = none,
 }
 
@@ -29,6 +37,21 @@ pub fn App.can_undo(self) -> Bool { not @past.is_empty() }
 
 pub fn App.undo(edit self) {
   if @past.pop() is some(earlier) { @current = earlier }
+}
+
+pub fn App.go_to(edit self, step: Step) { @step = step }
+
+// Goes round from the last step to the first, and the other way.
+pub fn App.move_step(edit self, by_steps: Int) {
+  @go_to(Step.all[(Int(@step) + by_steps).floor_mod(Step.all.size)])
+}
+
+pub fn App.answer(edit self, pair: Pair, answer: Ratio?) {
+  @change((edit decision) => decision.compare(pair.first, pair.second, answer))
+}
+
+pub fn App.next_pair(edit self) {
+  if @pair + 1 < @decision().pairs().size { @pair += 1 }
 }
 
 pub fn App.ask_name(edit self, naming: Naming) {

@@ -1,15 +1,25 @@
 // What the team has entered, and the ways that it can change.
 import unicode
+import ./ratio { Ratio }
 
 // A name is one line that isn't blank.
 pub type Name = Text where is_name(it), "must be one line that isn't blank"
 
-pub data Criterion { name: Name }
+// `against[i]` is how many times as much this criterion matters as the one at position i, which
+// comes before it. So a pair is stored once, and its two directions can't disagree.
+pub data Criterion { name: Name, against: List<Ratio?> }
+
+// The positions of two criteria.
+pub data Pair { first: Size, second: Size }
+
+pub fn Pair.reversed(self) -> Pair { Pair { first: @second, second: @first } }
 
 pub type Decision {
   pub title: Name = "Untitled decision",
   pub readonly criteria: List<Criterion> = [],
 }
+  claim every at, criterion in @criteria { criterion.against.size == at },
+    "a criterion must have a comparison, or null, for each one before it"
 
 pub table NameProblem | message: Str {
   blank               | "Type a name first."
@@ -41,7 +51,7 @@ pub fn Decision.criterion_names(self) -> List<Name> { @criteria.map(criterion =>
 
 pub fn Decision.add_criterion(edit self, name: Name) {
   check_unused(name, @criterion_names())
-  @criteria.push(Criterion { name })
+  @criteria.push(Criterion { name, against: List.filled(@criteria.size, none) })
 }
 
 pub fn Decision.rename_criterion(edit self, at: Size, name: Name) {
@@ -55,4 +65,51 @@ pub fn Decision.remove_criterion(edit self, at: Size) {
   require at < @criteria.size
 
   _ = @criteria.remove(at)
+  for later in at..@criteria.size { _ = @criteria[later].against.remove(at) }
+}
+
+// Lists each pair once. A new criterion's pairs come last, so that the others keep their places.
+pub fn Decision.pairs(self) -> List<Pair> {
+  var pairs = List<Pair>()
+  for second in 0..@criteria.size {
+    for first in 0..second { pairs.push(Pair { first, second }) }
+  }
+
+  pairs
+}
+
+pub fn Decision.names_of(self, pair: Pair) -> (Str, Str) {
+  (@criteria[pair.first].name, @criteria[pair.second].name)
+}
+
+// Returns how many times as much `first` matters as `second`, if the team has said.
+pub fn Decision.comparison(self, first: Size, second: Size) -> Ratio? {
+  require first < @criteria.size and second < @criteria.size
+
+  if first == second { return none }
+  if first > second { return @criteria[first].against[second] }
+  (try @criteria[second].against[first]).reciprocal()
+}
+
+// **Rule 1.** Read the other way round, a comparison is its exact reciprocal.
+pub proof fn reversing_gives_the_reciprocal(decision: Decision, first: Size, second: Size) {
+  require first < decision.criteria.size and second < decision.criteria.size
+
+  claim if decision.comparison(first, second) is some(forward) {
+    decision.comparison(second, first) is some(backward)
+      and forward.numerator * backward.numerator == forward.denominator * backward.denominator
+  }
+}
+
+// An answer of none clears the comparison.
+pub fn Decision.compare(edit self, first: Size, second: Size, answer: Ratio?) {
+  require first < @criteria.size and second < @criteria.size and first != second
+
+  claim @comparison(first, second) == answer
+
+  if first > second {
+    @criteria[first].against[second] = answer
+  } else {
+    @criteria[second].against[first] = answer.map(ratio => ratio.reciprocal())
+  }
 }

@@ -1,3 +1,5 @@
+import ./samples { Sample, compared }
+
 test "a name is trimmed, and has to be one line that isn't blank" {
   expect parse_name("  Clarity\u{a0}") == "Clarity"
   expect parse_name(" ") fails :blank
@@ -13,4 +15,24 @@ test "no two criteria share a name, whatever its case" {
 
   decision.rename_criterion(0, "clarity")
   expect decision.criterion_names() == ["clarity", "Effort"]
+}
+
+test "a comparison reads as its reciprocal the other way round" (ratio: Ratio, is_flipped: Bool) {
+  (first, second) = if is_flipped { (2, 0) } else { (0, 2) }
+  decision = compared(3, [(first, second, ratio)])
+  expect decision.comparison(first, second) == ratio
+  expect decision.comparison(second, first) == ratio.reciprocal()
+  expect decision.comparison(0, 1) is none and decision.comparison(2, 1) is none
+}
+
+test "removing a criterion leaves the other comparisons as they were" (sample: Sample, pick: u8) {
+  before = sample.decision()
+  removed = pick % before.criteria.size
+  var after = copy before
+  after.remove_criterion(removed)
+  kept = List.filled_by(after.criteria.size, at => if at < removed { at } else { at + 1 })
+  for pair in after.pairs() {
+    expect after.comparison(pair.first, pair.second)
+      == before.comparison(kept[pair.first], kept[pair.second])
+  }
 }

@@ -3,4 +3,5 @@ import extra/tui { Style }
 
 pub const strong = Style { bold: true }
 pub const muted = Style { dim: true }
+pub const accent = Style { color: :cyan, bold: true }
 pub const error = Style { color: :red, bold: true }

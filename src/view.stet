@@ -1,19 +1,54 @@
 // The frame around the steps, and the keys that work in all of them.
 import extra/term_ui as ui
-import ./app { App, Naming, Prompt }
+import extra/tui { Run }
+import ./app { App, Naming, Prompt, Step }
+import ./steps/compare
 import ./steps/criteria
 import ./styles
 
 pub fn show(edit app: App) {
   ui.label(" {app.decision().title}", style: styles.strong)
+  step_bar(edit app)
   ui.separator()
-  ui.column(height: :fill, gap: 1, padding: (1, 0), () => criteria.show(edit app))
+  ui.column(height: :fill, gap: 1, padding: (1, 0), () => match app.step {
+    :criteria => criteria.show(edit app)
+    :compare => compare.show(edit app)
+  })
+
   ui.separator()
   if app.can_undo() and ui.is_pressed(:char('u'), help: "undo") { app.undo() }
   if ui.is_pressed(:char('t'), help: "title") { app.ask_name(:title) }
   if ui.is_pressed(:char('q'), help: "quit") { ui.quit() }
   ui.key_help()
   name_dialog(edit app)
+}
+
+fn step_bar(edit app: App) {
+  ui.row(padding: (1, 0), () => {
+    ui.styled_text(
+      runs: Step.all.map(step => if step == app.step {
+        Run { text: "[{step.title}] ", style: styles.accent }
+      } else {
+        Run { text: " {step.title}  " }
+      }),
+      wraps: false,
+      width: :fill,
+    )
+
+    ui.label("Tab: next step", style: styles.muted)
+  })
+
+  // A list would otherwise take Tab, to move the focus.
+  ui.intercept_keys(event => {
+    if app.prompt is not none { return false }
+    match event {
+      :key(:tab, :plain) => app.move_step(1)
+      :key(:tab, :shift) => app.move_step(-1)
+      else => return false
+    }
+
+    true
+  })
 }
 
 table prompt_wording(naming: Naming) -> (Str, Str) {

@@ -3,6 +3,9 @@ import extra/tui
 import ./decision { Decision }
 
 const up = "\x1b[A"
+const right = "\x1b[C"
+const left = "\x1b[D"
+const back_tab = "\x1b[Z"
 const escape = "\x1b"
 const clear_line = "\x15"
 const three_criteria = "aClarity\rEffort\rConsistency\r\r"
@@ -58,4 +61,33 @@ test "the title can be changed" {
 test "u undoes one edit at a time" {
   expect decision_after("{three_criteria}xxu").criterion_names() == ["Clarity", "Effort"]
   expect decision_after("{three_criteria}uuuu") == Decision.new()
+}
+
+test "Tab and Shift-Tab change the step, except while a name is being typed" {
+  expect screen_after("\t").contains("List at least two criteria")
+  expect screen_after("\t{back_tab}").contains("[Criteria]")
+  expect screen_after("a\t").contains("[Criteria]")
+}
+
+test "a digit answers a comparison, which is shown both ways round" {
+  screen = screen_after("{three_criteria}\t3")
+  expect screen.contains("Clarity matters 3× as much as Effort")
+  expect screen.contains(" 3  Clarity to Effort") and screen.contains("1/3  Effort to Clarity")
+}
+
+test "r reverses an answer, a digit then keeps its side, and x clears it" {
+  expect screen_after("{three_criteria}\t3r").contains("Effort matters 3× as much as Clarity")
+  expect screen_after("{three_criteria}\t3r7").contains("1/7  Clarity to Effort")
+  expect decision_after("{three_criteria}\t3rr") == decision_after("{three_criteria}\t3")
+  expect decision_after("{three_criteria}\t3x") == decision_after(three_criteria)
+}
+
+test "the arrows slide toward the criterion that matters more, and stop at 9" {
+  expect screen_after("{three_criteria}\t{right}").contains("Effort matters 2× as much as Clarity")
+  expect screen_after("{three_criteria}\t{right}{left}").contains("matters as much as Effort")
+  expect screen_after("{three_criteria}\t8{left}{left}").contains("Clarity matters 9× as much")
+}
+
+test "Enter goes on to the next pair" {
+  expect screen_after("{three_criteria}\t\r5").contains("Clarity matters 5× as much as Consistency")
 }

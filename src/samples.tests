@@ -1,0 +1,25 @@
+// Decisions for the tests of several modules.
+import ./decision { Decision }
+import ./ratio { Ratio }
+
+// The criteria are named C0, C1 and so on.
+pub fn compared(count: Size, answers: [(Int, Int, Ratio)]) -> Decision {
+  var decision = Decision.new()
+  for at in 0..count {
+    decision.add_criterion("C{at}") catch _ { panic("the names differ") }
+  }
+
+  for (first, second, ratio) in answers { decision.compare(first, second, ratio) }
+  decision
+}
+
+pub type CriterionCount = Int where 1 <= it <= 6
+
+// A test takes one of these to get a generated decision, which is small enough for its answers to
+// overlap.
+pub data Sample { count: CriterionCount, answers: List<(u8, u8, Ratio)> }
+
+pub fn Sample.decision(self) -> Decision {
+  answers = @answers.map(((first, second, ratio)) => (first % @count, second % @count, ratio))
+  compared(@count, answers.filter(((first, second, _)) => first != second))
+}

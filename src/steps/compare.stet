@@ -1,0 +1,89 @@
+// The second step: saying how much more one criterion matters than another.
+import extra/term_ui as ui
+import extra/tui { Run }
+import /src/app { App }
+import /src/decision { Decision, Pair }
+import /src/ratio { Ratio, times }
+import /src/styles
+import /src/wording
+
+pub fn show(edit app: App) {
+  pairs = app.decision().pairs()
+  if pairs.is_empty() {
+    return ui.text("List at least two criteria, and then compare them here.")
+  }
+
+  // Removing a criterion can take the selected pair with it.
+  if app.pair >= pairs.size { app.pair = 0 }
+  pair = pairs[app.pair]
+  question(app.decision(), pair)
+  app.pair = ui.list("pairs", pairs.size, app.pair, row => pair_row(app.decision(), pairs[row]))
+  answer_keys(edit app, pair)
+  if ui.is_pressed(:enter, help: "next") { app.next_pair() }
+}
+
+fn question(decision: Decision, pair: Pair) {
+  (first, second) = decision.names_of(pair)
+  answer = decision.comparison(pair.first, pair.second)
+  ui.column(() => {
+    ui.label("Which matters more, and how many times as much?", style: styles.strong)
+    ui.label("")
+    ui.row(gap: 2, () => {
+      ui.label(first, style: styles.accent, align: :right, width: :fill)
+      ui.styled_text(slider(answer), wraps: false, width: :fit)
+      ui.label(second, style: styles.accent, width: :fill)
+    })
+
+    if answer is some(ratio) {
+      ui.label(wording.judgment(decision, pair, ratio), align: :center)
+    } else {
+      ui.label("Slide with ← and →, or press 1 to 9.", style: styles.muted, align: :center)
+    }
+  })
+}
+
+// The mark leans toward the criterion that matters more.
+fn slider(answer: Ratio?) -> List<Run> {
+  var runs = List<Run>(), notch: Ratio? = times(9)
+  while notch is some(ratio) {
+    runs.push(
+      if answer == ratio {
+        Run { text: "[{ratio.strength()}]", style: styles.accent }
+      } else {
+        Run { text: " {ratio.strength()}", style: styles.muted }
+      }
+    )
+
+    notch = ratio.lowered()
+  }
+
+  runs
+}
+
+// Shows the comparison in both directions.
+fn pair_row(decision: Decision, pair: Pair) {
+  ui.row(gap: 1, () => {
+    for side in [pair, pair.reversed()] {
+      (first, second) = decision.names_of(side)
+      answer = decision.comparison(side.first, side.second)
+      ui.label(if answer is some(ratio) { "{ratio}" } else { "?" }, align: :right, width: :fixed(4))
+      ui.label(" {first} to {second}", width: :fill)
+    }
+  })
+}
+
+fn answer_keys(edit app: App, pair: Pair) {
+  answer = app.decision().comparison(pair.first, pair.second)
+  start = answer else times(1)
+  if ui.is_pressed(:left) and start.raised() is some(ratio) { app.answer(pair, ratio) }
+  if ui.is_pressed(:right) and start.lowered() is some(ratio) { app.answer(pair, ratio) }
+  for strength in 1..=9 {
+    if ui.is_pressed(:char(wording.digit(strength))) {
+      app.answer(pair, start.with_strength(strength))
+    }
+  }
+
+  given = answer else return
+  if ui.is_pressed(:char('r'), help: "reverse") { app.answer(pair, given.reciprocal()) }
+  if ui.is_pressed(:char('x'), help: "clear") { app.answer(pair, none) }
+}

@@ -1,0 +1,16 @@
+// The sentences and numbers that the form shows.
+import ./decision { Decision, Pair }
+import ./ratio { Ratio }
+
+pub fn digit(number: Int) -> Char {
+  require 0 <= number <= 9
+
+  Char('0' + u8(number))
+}
+
+// Names the criterion that matters more first.
+pub fn judgment(decision: Decision, pair: Pair, ratio: Ratio) -> Text {
+  (more, less) = decision.names_of(if ratio.denominator > 1 { pair.reversed() } else { pair })
+  if ratio.strength() == 1 { return "{more} matters as much as {less}" }
+  "{more} matters {ratio.strength()}× as much as {less}"
+}
