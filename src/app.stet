@@ -50,6 +50,12 @@ pub fn App.answer(edit self, pair: Pair, answer: Ratio?) {
   @change((edit decision) => decision.compare(pair.first, pair.second, answer))
 }
 
+pub fn App.open_pair(edit self, pair: Pair) {
+  @pair = @decision().pairs().find_where(listed => listed == pair or listed == pair.reversed())
+    else panic("every pair of different criteria is listed")
+  @step = :compare
+}
+
 pub fn App.next_pair(edit self) {
   if @pair + 1 < @decision().pairs().size { @pair += 1 }
 }

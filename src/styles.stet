@@ -4,4 +4,6 @@ import extra/tui { Style }
 pub const strong = Style { bold: true }
 pub const muted = Style { dim: true }
 pub const accent = Style { color: :cyan, bold: true }
+pub const good = Style { color: :green }
+pub const warning = Style { color: :yellow }
 pub const error = Style { color: :red, bold: true }

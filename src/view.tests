@@ -91,3 +91,10 @@ test "the arrows slide toward the criterion that matters more, and stop at 9" {
 test "Enter goes on to the next pair" {
   expect screen_after("{three_criteria}\t\r5").contains("Clarity matters 5× as much as Consistency")
 }
+
+test "the form names a gap in the comparisons, and g goes to it" {
+  var form = Form.new()
+  expect form.press("{three_criteria}\t3")
+    .contains("1 of 3 answered. No comparisons connect Clarity with Consistency yet.")
+  expect form.press("g2").contains("2 of 3 answered. Every criterion is connected.")
+}

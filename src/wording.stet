@@ -14,3 +14,8 @@ pub fn judgment(decision: Decision, pair: Pair, ratio: Ratio) -> Text {
   if ratio.strength() == 1 { return "{more} matters as much as {less}" }
   "{more} matters {ratio.strength()}× as much as {less}"
 }
+
+pub fn missing_link(decision: Decision, gap: Pair) -> Text {
+  (first, second) = decision.names_of(gap)
+  "No comparisons connect {first} with {second} yet."
+}

@@ -3,6 +3,7 @@ import extra/term_ui as ui
 import extra/tui { Run }
 import /src/app { App }
 import /src/decision { Decision, Pair }
+import /src/links
 import /src/ratio { Ratio, times }
 import /src/styles
 import /src/wording
@@ -20,6 +21,17 @@ pub fn show(edit app: App) {
   app.pair = ui.list("pairs", pairs.size, app.pair, row => pair_row(app.decision(), pairs[row]))
   answer_keys(edit app, pair)
   if ui.is_pressed(:enter, help: "next") { app.next_pair() }
+  progress(edit app, pairs)
+}
+
+fn progress(edit app: App, pairs: [Pair]) {
+  answered = pairs.count(pair => app.decision().comparison(pair.first, pair.second) is not none)
+  count = "{answered} of {pairs.size} answered."
+  gap = links.missing_link(app.decision())
+    else return ui.text("{count} Every criterion is connected.", style: styles.good)
+
+  ui.text("{count} {wording.missing_link(app.decision(), gap)}", style: styles.warning)
+  if ui.is_pressed(:char('g'), help: "go to the gap") { app.open_pair(gap) }
 }
 
 fn question(decision: Decision, pair: Pair) {
