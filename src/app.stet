@@ -1,10 +1,12 @@
 // The state of the form: the decision, its earlier versions, and where the user is in it.
+import ./analysis { Analysis }
 import ./decision { Decision, Pair, parse_name }
 import ./ratio { Ratio }
 
 pub table Step | title: Str {
   criteria     | "Criteria"
   compare      | "Compare"
+  review       | "Review"
 }
 
 // What a name is being typed for.
@@ -13,7 +15,7 @@ pub type Naming = title | new_criterion | criterion(Size)
 pub data Prompt { naming: Naming, typed: Text = "", problem: Text = "" }
 
 pub type App {
-  current: Frozen<Decision>,
+  current: Frozen<Analysis>,
   past: List<Frozen<Decision>> = [],
   pub readonly step: Step = :criteria,
   // The selected rows. A step brings its own back into range when it's drawn.
@@ -22,21 +24,25 @@ pub type App {
   pub prompt: Prompt? = none,
 }
 
-pub fn App.new(decision: Decision) -> App { App { current: Frozen.of(decision) } }
+pub fn App.new(decision: Decision) -> App { App { current: Frozen.of(Analysis.of(decision)) } }
 
-pub fn App.decision(self) -> read Decision { @current.value }
+pub fn App.analysis(self) -> read Analysis { @current.value }
+
+pub fn App.decision(self) -> read Decision { @current.decision }
 
 // Every edit goes through here, so that it can be undone. One that fails changes nothing.
 pub fn App.change<E>(edit self, apply: fn(edit Decision) fails E) fails E {
   var changed = copy @decision()
   apply(edit changed)
-  if changed != @decision() { @past.push(replace(edit @current, Frozen.of(changed))) }
+  if changed == @decision() { return }
+  @past.push(Frozen.of(@decision()))
+  @current = Frozen.of(Analysis.of(changed))
 }
 
 pub fn App.can_undo(self) -> Bool { not @past.is_empty() }
 
 pub fn App.undo(edit self) {
-  if @past.pop() is some(earlier) { @current = earlier }
+  if @past.pop() is some(earlier) { @current = Frozen.of(Analysis.of(earlier.into_owned())) }
 }
 
 pub fn App.go_to(edit self, step: Step) { @step = step }
@@ -57,7 +63,7 @@ pub fn App.open_pair(edit self, pair: Pair) {
 }
 
 pub fn App.next_pair(edit self) {
-  if @pair + 1 < @decision().pairs().size { @pair += 1 }
+  if @pair + 1 < @decision().pairs().size { @pair += 1 } else { @go_to(:review) }
 }
 
 pub fn App.ask_name(edit self, naming: Naming) {

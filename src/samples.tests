@@ -1,6 +1,7 @@
 // Decisions for the tests of several modules.
 import ./decision { Decision }
-import ./ratio { Ratio }
+import ./links
+import ./ratio { Ratio, times }
 
 // The criteria are named C0, C1 and so on.
 pub fn compared(count: Size, answers: [(Int, Int, Ratio)]) -> Decision {
@@ -22,4 +23,13 @@ pub data Sample { count: CriterionCount, answers: List<(u8, u8, Ratio)> }
 pub fn Sample.decision(self) -> Decision {
   answers = @answers.map(((first, second, ratio)) => (first % @count, second % @count, ratio))
   compared(@count, answers.filter(((first, second, _)) => first != second))
+}
+
+pub fn Sample.connected(self) -> Decision {
+  var decision = @decision()
+  while links.missing_link(decision) is some(gap) {
+    decision.compare(gap.first, gap.second, times(2))
+  }
+
+  decision
 }

@@ -4,6 +4,7 @@ import extra/tui { Run }
 import ./app { App, Naming, Prompt, Step }
 import ./steps/compare
 import ./steps/criteria
+import ./steps/review
 import ./styles
 
 pub fn show(edit app: App) {
@@ -13,6 +14,7 @@ pub fn show(edit app: App) {
   ui.column(height: :fill, gap: 1, padding: (1, 0), () => match app.step {
     :criteria => criteria.show(edit app)
     :compare => compare.show(edit app)
+    :review => review.show(edit app)
   })
 
   ui.separator()

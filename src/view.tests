@@ -98,3 +98,12 @@ test "the form names a gap in the comparisons, and g goes to it" {
     .contains("1 of 3 answered. No comparisons connect Clarity with Consistency yet.")
   expect form.press("g2").contains("2 of 3 answered. Every criterion is connected.")
 }
+
+test "weights appear once the comparisons are connected, and Enter on the last pair leads there" {
+  expect screen_after("\t\t").contains("List your criteria first.")
+  waiting = screen_after("{three_criteria}\t2\t")
+  expect waiting.contains("No weights yet") and not waiting.contains("%")
+
+  weighed = screen_after("{three_criteria}\t2\r\r3\r")
+  expect weighed.contains("60.0%") and weighed.contains("30.0%") and weighed.contains("10.0%")
+}

@@ -1,6 +1,7 @@
 // The sentences and numbers that the form shows.
 import ./decision { Decision, Pair }
 import ./ratio { Ratio }
+import ./weights
 
 pub fn digit(number: Int) -> Char {
   require 0 <= number <= 9
@@ -19,3 +20,10 @@ pub fn missing_link(decision: Decision, gap: Pair) -> Text {
   (first, second) = decision.names_of(gap)
   "No comparisons connect {first} with {second} yet."
 }
+
+// A tenth of a percent, in the units of a weight.
+const tenth = weights.scale / 1000
+
+fn tenths(count: Int) -> Text { "{count / 10}.{count % 10}" }
+
+pub fn percent(weight: Size) -> Text { "{tenths((weight + tenth / 2) / tenth)}%" }

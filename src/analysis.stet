@@ -1,0 +1,20 @@
+// A decision, with all that follows from it. Only `Analysis.of` makes one, so the results that are
+// shown always belong to the answers that are shown.
+import ./decision { Decision, Pair }
+import ./links
+import ./weights { Fit }
+
+pub type Weighing = no_criteria | unconnected(Pair) | weighed(Fit)
+
+pub type Analysis { pub readonly decision: Decision, pub readonly weighing: Weighing }
+
+pub fn Analysis.of(take decision: Decision) -> Analysis {
+  weighing = weigh(decision)
+  Analysis { decision, weighing }
+}
+
+fn weigh(decision: Decision) -> Weighing {
+  if decision.criteria.is_empty() { return :no_criteria }
+  if links.missing_link(decision) is some(gap) { return :unconnected(gap) }
+  :weighed(weights.fit(decision))
+}

@@ -1,0 +1,88 @@
+// Derives weights by logarithmic least squares: they're the weights whose ratios come closest to
+// the answers. Unlike the eigenvector method, that works when some pairs are unanswered. When all
+// are answered, a weight is the geometric mean of its criterion's ratios.
+import ./decision { Decision, Pair }
+import ./links
+import ./ratio { Ratio }
+
+// Weights are whole numbers, so that all that's worked out from them is exact. They add up to this,
+// give or take their rounding.
+pub const scale = 100_000_000
+
+pub type Weight = Int where 0 <= it <= scale
+
+pub type Fit { pub readonly weights: List<Weight> }
+
+type Matrix = List<List<F64>>
+
+data Answer { pair: Pair, ratio: Ratio }
+
+pub fn fit(decision: Decision) -> Fit {
+  proved require links.is_connected(decision)
+
+  claim result.weights.size == decision.criteria.size
+
+  answers = decision.pairs().filter_map(pair => {
+    Answer { pair, ratio: try decision.comparison(pair.first, pair.second) }
+  })
+
+  (coefficients, targets) = normal_equations(decision.criteria.size, answers)
+  inverse = inverted(coefficients)
+  logs = List.filled_by(decision.criteria.size, at => dot(inverse[at], targets))
+  Fit { weights: normalized(logs) }
+}
+
+fn log_of(ratio: Ratio) -> F64 { F64(ratio.numerator).ln() - F64(ratio.denominator).ln() }
+
+// Returns the equations that the weights' logarithms solve. Answers fix only their differences, so
+// every coefficient starts at 1, which picks the solution that adds up to 0.
+fn normal_equations(count: Size, answers: [Answer]) -> (Matrix, List<F64>) {
+  var coefficients = List.filled(count, List.filled(count, 1.0)), targets = List.filled(count, 0.0)
+  for answer in answers {
+    (first, second) = (answer.pair.first, answer.pair.second)
+    coefficients[first][first] += 1.0
+    coefficients[second][second] += 1.0
+    coefficients[first][second] -= 1.0
+    coefficients[second][first] -= 1.0
+    targets[first] += log_of(answer.ratio)
+    targets[second] -= log_of(answer.ratio)
+  }
+
+  (coefficients, targets)
+}
+
+// Gauss-Jordan elimination, in place. Connected comparisons give a positive definite matrix, so no
+// pivot is 0 and no rows need swapping.
+fn inverted(take matrix: Matrix) -> Matrix {
+  for pivot in 0..matrix.size {
+    divisor = replace(edit matrix[pivot][pivot], 1.0)
+    pivot_row = matrix[pivot].map(entry => entry / divisor)
+    for at, edit row in matrix {
+      if at == pivot { continue }
+      factor = replace(edit row[pivot], 0.0)
+      for column, edit entry in row { entry -= factor * pivot_row[column] }
+    }
+
+    matrix[pivot] = pivot_row
+  }
+
+  matrix
+}
+
+fn dot(left: [F64], right: [F64]) -> F64 {
+  var sum = 0.0
+  for at, entry in left { sum += entry * right[at] }
+  sum
+}
+
+fn normalized(logs: [F64]) -> List<Weight> {
+  claim result.size == logs.size
+
+  // Measuring from the largest keeps a long chain of comparisons from overflowing.
+  largest = logs.max() else return []
+  sizes = logs.map(log => (log - largest).exp())
+  sum = sizes.sum()
+  sizes.map(size => {
+    (size / sum * F64(scale)).round().to_int(0, scale) else panic("a share is from 0 to 1")
+  })
+}
