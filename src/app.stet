@@ -21,6 +21,9 @@ pub type App {
   // The selected rows. A step brings its own back into range when it's drawn.
   pub criterion: Size = 0,
   pub pair: Size = 0,
+  pub disagreement: Size = 0,
+  // The review sent the user to this comparison, so Enter goes back there.
+  pub readonly is_revisiting: Bool = false,
   pub prompt: Prompt? = none,
 }
 
@@ -45,7 +48,11 @@ pub fn App.undo(edit self) {
   if @past.pop() is some(earlier) { @current = Frozen.of(Analysis.of(earlier.into_owned())) }
 }
 
-pub fn App.go_to(edit self, step: Step) { @step = step }
+pub fn App.go_to(edit self, step: Step) {
+  @step = step
+  @is_revisiting = false
+  @disagreement = 0
+}
 
 // Goes round from the last step to the first, and the other way.
 pub fn App.move_step(edit self, by_steps: Int) {
@@ -59,11 +66,17 @@ pub fn App.answer(edit self, pair: Pair, answer: Ratio?) {
 pub fn App.open_pair(edit self, pair: Pair) {
   @pair = @decision().pairs().find_where(listed => listed == pair or listed == pair.reversed())
     else panic("every pair of different criteria is listed")
-  @step = :compare
+  @go_to(:compare)
+}
+
+pub fn App.revisit(edit self, pair: Pair) {
+  @open_pair(pair)
+  @is_revisiting = true
 }
 
 pub fn App.next_pair(edit self) {
-  if @pair + 1 < @decision().pairs().size { @pair += 1 } else { @go_to(:review) }
+  is_last = @pair + 1 >= @decision().pairs().size
+  if is_last or @is_revisiting { @go_to(:review) } else { @pair += 1 }
 }
 
 pub fn App.ask_name(edit self, naming: Naming) {

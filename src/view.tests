@@ -107,3 +107,24 @@ test "weights appear once the comparisons are connected, and Enter on the last p
   weighed = screen_after("{three_criteria}\t2\r\r3\r")
   expect weighed.contains("60.0%") and weighed.contains("30.0%") and weighed.contains("10.0%")
 }
+
+test "the review sends the team back to the answer that disagrees most" {
+  var form = Form.new()
+
+  // The criteria matter as 8, 4, 2 and 1, but B against D has been reversed by mistake.
+  review = form.press("aA\rB\rC\rD\r\r\t2\r4\r2\r8\r4r\r2\r")
+  expect ui.highlighted_text(form.frame())
+    .contains("16× off D matters 4× as much as B, but the other answers favor B by 4×.")
+  expect review.contains("A matters 2× as much as B, but the other answers imply 8×.")
+
+  expect form.press("\r").contains("but the other answers favor B by 4×")
+  expect form.press("r\r").contains("No answer disagrees with the others.")
+}
+
+test "w pages through the weights when they don't all fit" {
+  var form = Form.new()
+  names = List.filled_by(9, at => "Item {at}\r").join("")
+  expect not form.press("a{names}\r\t{"g1".repeat(8)}\t").contains("Item 8")
+  expect form.press("w").contains("Item 8")
+  expect form.press("w").contains("Item 0")
+}

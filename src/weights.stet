@@ -11,7 +11,14 @@ pub const scale = 100_000_000
 
 pub type Weight = Int where 0 <= it <= scale
 
-pub type Fit { pub readonly weights: List<Weight> }
+// An answer that differs from the ratio that all of the other answers imply, by this factor.
+pub data Disagreement { pair: Pair, answer: Ratio, implied: F64, factor: F64 }
+
+// A scale of whole numbers can't express a smaller difference than about this.
+const least_disagreement = 1.1
+
+// The largest disagreement comes first.
+pub type Fit { pub readonly weights: List<Weight>, pub readonly disagreements: List<Disagreement> }
 
 type Matrix = List<List<F64>>
 
@@ -29,7 +36,27 @@ pub fn fit(decision: Decision) -> Fit {
   (coefficients, targets) = normal_equations(decision.criteria.size, answers)
   inverse = inverted(coefficients)
   logs = List.filled_by(decision.criteria.size, at => dot(inverse[at], targets))
-  Fit { weights: normalized(logs) }
+  var disagreements = answers.filter_map(answer => disagreement(answer, logs, inverse))
+
+  // Rounding keeps equal disagreements in the order of their pairs.
+  disagreements.sort_by(found => -(found.factor.ln() * 1e6).round())
+  Fit { weights: normalized(logs), disagreements }
+}
+
+// An answer pulls the weights toward itself, which hides some of its error. So it's measured
+// against the fit that leaves it out, which follows from its leverage without fitting again.
+fn disagreement(answer: Answer, logs: [F64], inverse: Matrix) -> Disagreement? {
+  (first, second) = (answer.pair.first, answer.pair.second)
+  leverage = inverse[first][first] + inverse[second][second] - 2.0 * inverse[first][second]
+
+  // The leverage is 1 if nothing else connects the pair, and otherwise at most 1 - 1/n.
+  if 1.0 - leverage < 0.5 / F64(logs.size) { return none }
+
+  error = (log_of(answer.ratio) - (logs[first] - logs[second])) / (1.0 - leverage)
+  factor = error.abs().exp()
+  if factor < least_disagreement { return none }
+  implied = (log_of(answer.ratio) - error).exp()
+  Disagreement { pair: answer.pair, answer: answer.ratio, implied, factor }
 }
 
 fn log_of(ratio: Ratio) -> F64 { F64(ratio.numerator).ln() - F64(ratio.denominator).ln() }

@@ -1,10 +1,12 @@
 import ./ratio { times }
 import ./samples { Sample, compared }
 
-fn weights_of(decision: Decision) -> List<Weight> {
+fn fit_of(decision: Decision) -> Fit {
   if links.missing_link(decision) is not none { panic("the test's comparisons are connected") }
-  fit(decision).weights
+  fit(decision)
 }
+
+fn weights_of(decision: Decision) -> List<Weight> { fit_of(decision).weights }
 
 test "consistent answers give their own ratios, whether or not every pair is answered" {
   chain: List<(Int, Int, Ratio)> = [(0, 1, times(2)), (1, 2, times(3))]
@@ -59,5 +61,56 @@ test "with pairs missing, each criterion's errors cancel" (sample: Sample) {
     }
 
     expect (product - 1.0).abs() < 0.001
+  }
+}
+
+// The criteria matter in the proportions 8, 4, 2, 2 and 1, and every pair says so.
+fn consistent() -> Decision {
+  sizes = [8, 4, 2, 2, 1]
+  var decision = compared(sizes.size, [])
+  for pair in decision.pairs() {
+    decision.compare(pair.first, pair.second, times(sizes[pair.first] / sizes[pair.second]))
+  }
+
+  decision
+}
+
+test "consistent answers, and answers that nothing checks, don't disagree" {
+  expect fit_of(consistent()).disagreements.is_empty()
+  expect fit_of(compared(3, [(0, 1, times(9)), (2, 1, times(7))])).disagreements.is_empty()
+}
+
+test "a single slip is the first disagreement" {
+  var decision = consistent()
+  slip = decision.pairs()[each(0..10)]
+  decision.compare(slip.first, slip.second, times(3).reciprocal())
+  expect fit_of(decision).disagreements[0].pair == slip
+}
+
+test "a disagreement is what a fit without that answer gives" (sample: Sample) {
+  decision = sample.connected()
+  listed = fit_of(decision).disagreements
+  expect every at in 1..listed.size { listed[at].factor <= listed[at - 1].factor * 1.00001 }
+
+  for pair in decision.pairs() {
+    answer = decision.comparison(pair.first, pair.second) else continue
+    found = listed.first_where(item => item.pair == pair)
+    var others = copy decision
+    others.compare(pair.first, pair.second, none)
+    if links.missing_link(others) is not none {
+      expect found is none
+      continue
+    }
+
+    weights = weights_of(others)
+    implied = F64(weights[pair.first]) / F64(weights[pair.second])
+    said = F64(answer.numerator) / F64(answer.denominator)
+    factor = max(said / implied, implied / said)
+    if found is some(item) {
+      expect (item.implied / implied - 1.0).abs() < 0.001
+      expect (item.factor / factor - 1.0).abs() < 0.001
+    } else {
+      expect factor < 1.101
+    }
   }
 }

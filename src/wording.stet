@@ -1,7 +1,7 @@
 // The sentences and numbers that the form shows.
 import ./decision { Decision, Pair }
 import ./ratio { Ratio }
-import ./weights
+import ./weights { Disagreement }
 
 pub fn digit(number: Int) -> Char {
   require 0 <= number <= 9
@@ -15,6 +15,21 @@ pub fn judgment(decision: Decision, pair: Pair, ratio: Ratio) -> Text {
   if ratio.strength() == 1 { return "{more} matters as much as {less}" }
   "{more} matters {ratio.strength()}× as much as {less}"
 }
+
+pub fn disagreement(decision: Decision, found: Disagreement) -> Text {
+  "{judgment(decision, found.pair, found.answer)}, but {implication(decision, found)}."
+}
+
+// Gives the implied ratio in the same direction as `judgment` gives the answer.
+pub fn implication(decision: Decision, found: Disagreement) -> Text {
+  is_reversed = found.answer.denominator > 1
+  (_, less) = decision.names_of(if is_reversed { found.pair.reversed() } else { found.pair })
+  implied = if is_reversed { 1.0 / found.implied } else { found.implied }
+  if implied > 0.95 { return "the other answers imply {factor(implied)}" }
+  "the other answers favor {less} by {factor(1.0 / implied)}"
+}
+
+pub fn factor(size: F64) -> Text { "{size.to_fixed(1).trim_suffix(".0")}×" }
 
 pub fn missing_link(decision: Decision, gap: Pair) -> Text {
   (first, second) = decision.names_of(gap)

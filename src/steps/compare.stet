@@ -17,10 +17,13 @@ pub fn show(edit app: App) {
   // Removing a criterion can take the selected pair with it.
   if app.pair >= pairs.size { app.pair = 0 }
   pair = pairs[app.pair]
-  question(app.decision(), pair)
+  question(app, pair)
   app.pair = ui.list("pairs", pairs.size, app.pair, row => pair_row(app.decision(), pairs[row]))
   answer_keys(edit app, pair)
-  if ui.is_pressed(:enter, help: "next") { app.next_pair() }
+  if ui.is_pressed(:enter, help: if app.is_revisiting { "back to review" } else { "next" }) {
+    app.next_pair()
+  }
+
   progress(edit app, pairs)
 }
 
@@ -34,7 +37,8 @@ fn progress(edit app: App, pairs: [Pair]) {
   if ui.is_pressed(:char('g'), help: "go to the gap") { app.open_pair(gap) }
 }
 
-fn question(decision: Decision, pair: Pair) {
+fn question(app: App, pair: Pair) {
+  decision = app.decision()
   (first, second) = decision.names_of(pair)
   answer = decision.comparison(pair.first, pair.second)
   ui.column(() => {
@@ -51,7 +55,16 @@ fn question(decision: Decision, pair: Pair) {
     } else {
       ui.label("Slide with ← and →, or press 1 to 9.", style: styles.muted, align: :center)
     }
+
+    ui.label(objection(app, pair), style: styles.warning, align: :center)
   })
+}
+
+// This is held back until a revisit, so that it doesn't steer the team's first answers.
+fn objection(app: App, pair: Pair) -> Text {
+  :weighed(fit) = app.analysis().weighing else return ""
+  found = fit.disagreements.first_where(item => item.pair == pair) else return ""
+  if app.is_revisiting { "but {wording.implication(app.decision(), found)}" } else { "" }
 }
 
 // The mark leans toward the criterion that matters more.

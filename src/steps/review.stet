@@ -1,10 +1,12 @@
-// The third step: the weights that the comparisons give.
+// The third step: the weights that the comparisons give, and the comparisons to look at again.
 import extra/term_ui as ui
 import /src/app { App }
 import /src/decision { Decision }
 import /src/styles
-import /src/weights { Weight, scale }
+import /src/weights { Disagreement, Weight, scale }
 import /src/wording
+
+const max_weight_rows = 7
 
 pub fn show(edit app: App) {
   match app.analysis().weighing {
@@ -12,15 +14,46 @@ pub fn show(edit app: App) {
     :unconnected(gap) => {
       ui.text("No weights yet. {wording.missing_link(app.decision(), gap)}", style: styles.warning)
     }
-    :weighed(fit) => weight_bars(app.decision(), fit.weights)
+    :weighed(fit) => {
+      weight_bars(app.decision(), fit.weights)
+      disagreement_list(edit app, fit.disagreements)
+    }
   }
 }
 
 fn weight_bars(decision: Decision, weights: [Weight]) {
-  ui.label("Weights", style: styles.strong)
-  ui.scroll_list("weights", weights.size, takes_focus: false, at => ui.row(gap: 1, () => {
-    ui.label(decision.criteria[at].name, width: :percent(30))
-    ui.label(wording.percent(weights[at]), align: :right, width: :fixed(6))
-    ui.progress_bar(weights[at], scale, style: styles.accent)
-  }))
+  ui.column(() => {
+    ui.label("Weights", style: styles.strong)
+    height: ui.Length = :fixed(min(weights.size, max_weight_rows))
+    ui.scroll_list("weights", weights.size, takes_focus: false, height: height, at => {
+      ui.row(gap: 1, () => {
+        ui.label(decision.criteria[at].name, width: :percent(30))
+        ui.label(wording.percent(weights[at]), align: :right, width: :fixed(6))
+        ui.progress_bar(weights[at], scale, style: styles.accent)
+      })
+    })
+  })
+
+  if weights.size > max_weight_rows and ui.is_pressed(:char('w'), help: "more weights") {
+    (_, end) = ui.visible_items("weights")
+    ui.scroll_to("weights", if end < weights.size { end } else { 0 })
+  }
+}
+
+fn disagreement_list(edit app: App, found: [Disagreement]) {
+  if found.is_empty() {
+    return ui.text("No answer disagrees with the others.", style: styles.good)
+  }
+
+  ui.column(() => {
+    ui.label("Answers that disagree most", style: styles.strong)
+    app.disagreement = ui.list("disagreements", found.size, app.disagreement, row => {
+      ui.row(gap: 1, () => {
+        ui.label("{wording.factor(found[row].factor)} off", align: :right, width: :fixed(10))
+        ui.text(wording.disagreement(app.decision(), found[row]), width: :fill)
+      })
+    })
+  })
+
+  if ui.is_pressed(:enter, help: "revisit") { app.revisit(found[app.disagreement].pair) }
 }
