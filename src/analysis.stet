@@ -1,16 +1,21 @@
 // A decision, with all that follows from it. Only `Analysis.of` makes one, so the results that are
 // shown always belong to the answers that are shown.
+import ./circles { Circle }
 import ./decision { Decision, Pair }
 import ./links
 import ./weights { Fit }
 
 pub type Weighing = no_criteria | unconnected(Pair) | weighed(Fit)
 
-pub type Analysis { pub readonly decision: Decision, pub readonly weighing: Weighing }
+pub type Analysis {
+  pub readonly decision: Decision,
+  pub readonly circles: List<Circle>,
+  pub readonly weighing: Weighing,
+}
 
 pub fn Analysis.of(take decision: Decision) -> Analysis {
   weighing = weigh(decision)
-  Analysis { decision, weighing }
+  Analysis { circles: circles.find(decision), weighing, decision }
 }
 
 fn weigh(decision: Decision) -> Weighing {

@@ -128,3 +128,10 @@ test "w pages through the weights when they don't all fit" {
   expect form.press("w").contains("Item 8")
   expect form.press("w").contains("Item 0")
 }
+
+test "a circular judgment is spelled out, until it's mended" {
+  var form = Form.new()
+  expect form.press("{three_criteria}\t3\r2r\r1\r")
+    .contains("Clarity > Effort = Consistency > Clarity")
+  expect not form.press("\rr\r").contains("circular")
+}

@@ -1,6 +1,7 @@
 // The sentences and numbers that the form shows.
+import ./circles { Circle }
 import ./decision { Decision, Pair }
-import ./ratio { Ratio }
+import ./ratio { Ratio, times }
 import ./weights { Disagreement }
 
 pub fn digit(number: Int) -> Char {
@@ -30,6 +31,17 @@ pub fn implication(decision: Decision, found: Disagreement) -> Text {
 }
 
 pub fn factor(size: F64) -> Text { "{size.to_fixed(1).trim_suffix(".0")}×" }
+
+// For example, "Clarity > Effort = Consistency > Clarity".
+pub fn circle(decision: Decision, found: Circle) -> Text {
+  var text: Text = decision.criteria[found.members[0]].name
+  for link in found.links() {
+    sign = if decision.comparison(link.first, link.second) == times(1) { "=" } else { ">" }
+    text.add(" {sign} {decision.criteria[link.second].name}")
+  }
+
+  text
+}
 
 pub fn missing_link(decision: Decision, gap: Pair) -> Text {
   (first, second) = decision.names_of(gap)

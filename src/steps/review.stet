@@ -1,5 +1,6 @@
 // The third step: the weights that the comparisons give, and the comparisons to look at again.
 import extra/term_ui as ui
+import /src/analysis { Analysis }
 import /src/app { App }
 import /src/decision { Decision }
 import /src/styles
@@ -7,8 +8,10 @@ import /src/weights { Disagreement, Weight, scale }
 import /src/wording
 
 const max_weight_rows = 7
+const max_circles_shown = 2
 
 pub fn show(edit app: App) {
+  circle_warnings(app.analysis())
   match app.analysis().weighing {
     :no_criteria => ui.text("List your criteria first.")
     :unconnected(gap) => {
@@ -19,6 +22,23 @@ pub fn show(edit app: App) {
       disagreement_list(edit app, fit.disagreements)
     }
   }
+}
+
+fn circle_warnings(analysis: Analysis) {
+  if analysis.circles.is_empty() { return }
+
+  ui.column(style: styles.warning, () => {
+    ui.label(
+      analysis.circles.size.with_noun("circular judgment", "circular judgments"),
+      style: styles.strong,
+    )
+    for circle in analysis.circles.first_items(max_circles_shown) {
+      ui.text(wording.circle(analysis.decision, circle))
+    }
+
+    hidden = analysis.circles.size - max_circles_shown
+    if hidden > 0 { ui.label("and {hidden} more") }
+  })
 }
 
 fn weight_bars(decision: Decision, weights: [Weight]) {
