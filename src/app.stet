@@ -1,16 +1,18 @@
 // The state of the form: the decision, its earlier versions, and where the user is in it.
 import ./analysis { Analysis }
-import ./decision { Decision, Pair, parse_name }
+import ./decision { Cell, Decision, Pair, parse_name }
 import ./ratio { Ratio }
+import ./score { Points, Score }
 
 pub table Step | title: Str {
   criteria     | "Criteria"
   compare      | "Compare"
   review       | "Review"
+  scores       | "Score"
 }
 
 // What a name is being typed for.
-pub type Naming = title | new_criterion | criterion(Size)
+pub type Naming = title | new_criterion | criterion(Size) | new_design | design(Size)
 
 pub data Prompt { naming: Naming, typed: Text = "", problem: Text = "" }
 
@@ -22,6 +24,9 @@ pub type App {
   pub criterion: Size = 0,
   pub pair: Size = 0,
   pub disagreement: Size = 0,
+  pub readonly cell: Cell = Cell { design: 0, criterion: 0 },
+  // One end of a range has been typed in the selected cell, and the next digit is the other.
+  pub range_start: Points? = none,
   // The review sent the user to this comparison, so Enter goes back there.
   pub readonly is_revisiting: Bool = false,
   pub prompt: Prompt? = none,
@@ -35,6 +40,7 @@ pub fn App.decision(self) -> read Decision { @current.decision }
 
 // Every edit goes through here, so that it can be undone. One that fails changes nothing.
 pub fn App.change<E>(edit self, apply: fn(edit Decision) fails E) fails E {
+  @range_start = none
   var changed = copy @decision()
   apply(edit changed)
   if changed == @decision() { return }
@@ -45,6 +51,7 @@ pub fn App.change<E>(edit self, apply: fn(edit Decision) fails E) fails E {
 pub fn App.can_undo(self) -> Bool { not @past.is_empty() }
 
 pub fn App.undo(edit self) {
+  @range_start = none
   if @past.pop() is some(earlier) { @current = Frozen.of(Analysis.of(earlier.into_owned())) }
 }
 
@@ -52,6 +59,7 @@ pub fn App.go_to(edit self, step: Step) {
   @step = step
   @is_revisiting = false
   @disagreement = 0
+  @range_start = none
 }
 
 // Goes round from the last step to the first, and the other way.
@@ -79,11 +87,34 @@ pub fn App.next_pair(edit self) {
   if is_last or @is_revisiting { @go_to(:review) } else { @pair += 1 }
 }
 
+// Stops at the edges of the table, which may have shrunk since the cell was selected.
+pub fn App.move_cell(edit self, down: Int, right: Int) {
+  moved = Cell {
+    design: (@cell.design + down).clamp(0, @decision().designs.size - 1),
+    criterion: (@cell.criterion + right).clamp(0, @decision().criteria.size - 1),
+  }
+
+  if moved != @cell { @range_start = none }
+  @cell = moved
+}
+
+// Goes along a design's row, and then on to the next design.
+pub fn App.next_cell(edit self) {
+  if @cell.criterion + 1 < @decision().criteria.size { return @move_cell(0, 1) }
+  if @cell.design + 1 < @decision().designs.size { @move_cell(1, -@cell.criterion) }
+}
+
+pub fn App.set_score(edit self, score: Score?) {
+  cell = @cell
+  @change((edit decision) => decision.set_score(cell, score))
+}
+
 pub fn App.ask_name(edit self, naming: Naming) {
   typed: Text = match naming {
     :title => @decision().title
-    :new_criterion => ""
+    :new_criterion | :new_design => ""
     :criterion(at) => @decision().criteria[at].name
+    :design(at) => @decision().designs[at].name
   }
 
   @prompt = Prompt { naming, typed }
@@ -92,7 +123,7 @@ pub fn App.ask_name(edit self, naming: Naming) {
 // After adding a name, the prompt stays open for the next one, until it's left blank.
 pub fn App.submit_name(edit self) {
   prompt = @prompt else return
-  is_adding = prompt.naming is :new_criterion
+  is_adding = prompt.naming is :new_criterion | :new_design
   @apply_name(prompt.naming, prompt.typed) catch problem {
     is_done = is_adding and problem is :blank
     @prompt = if is_done { none } else { Prompt { ..prompt, problem: problem.message } }
@@ -110,6 +141,11 @@ fn App.apply_name(edit self, naming: Naming, typed: Str) {
     :new_criterion => {
       @change((edit decision) => decision.add_criterion(name))
       @criterion = @decision().criteria.size - 1
+    }
+    :design(at) => @change((edit decision) => decision.rename_design(at, name))
+    :new_design => {
+      @change((edit decision) => decision.add_design(name))
+      @cell = @decision().first_unscored() else panic("a new design has no scores")
     }
   }
 }

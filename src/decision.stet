@@ -1,6 +1,7 @@
 // What the team has entered, and the ways that it can change.
 import unicode
 import ./ratio { Ratio }
+import ./score { Score }
 
 // A name is one line that isn't blank.
 pub type Name = Text where is_name(it), "must be one line that isn't blank"
@@ -14,12 +15,21 @@ pub data Pair { first: Size, second: Size }
 
 pub fn Pair.reversed(self) -> Pair { Pair { first: @second, second: @first } }
 
+// There's a score, or none yet, for each criterion.
+pub data Design { name: Name, scores: List<Score?> }
+
+// The positions of a design and a criterion.
+pub data Cell { design: Size, criterion: Size }
+
 pub type Decision {
   pub title: Name = "Untitled decision",
   pub readonly criteria: List<Criterion> = [],
+  pub readonly designs: List<Design> = [],
 }
   claim every at, criterion in @criteria { criterion.against.size == at },
     "a criterion must have a comparison, or null, for each one before it"
+  claim every design in @designs { design.scores.size == @criteria.size },
+    "a design must have a score, or null, for each criterion"
 
 pub table NameProblem | message: Str {
   blank               | "Type a name first."
@@ -52,6 +62,7 @@ pub fn Decision.criterion_names(self) -> List<Name> { @criteria.map(criterion =>
 pub fn Decision.add_criterion(edit self, name: Name) {
   check_unused(name, @criterion_names())
   @criteria.push(Criterion { name, against: List.filled(@criteria.size, none) })
+  for edit design in @designs { design.scores.push(none) }
 }
 
 pub fn Decision.rename_criterion(edit self, at: Size, name: Name) {
@@ -66,6 +77,7 @@ pub fn Decision.remove_criterion(edit self, at: Size) {
 
   _ = @criteria.remove(at)
   for later in at..@criteria.size { _ = @criteria[later].against.remove(at) }
+  for edit design in @designs { _ = design.scores.remove(at) }
 }
 
 // Lists each pair once. A new criterion's pairs come last, so that the others keep their places.
@@ -111,5 +123,49 @@ pub fn Decision.compare(edit self, first: Size, second: Size, answer: Ratio?) {
     @criteria[first].against[second] = answer
   } else {
     @criteria[second].against[first] = answer.map(ratio => ratio.reciprocal())
+  }
+}
+
+pub fn Decision.design_names(self) -> List<Name> { @designs.map(design => design.name) }
+
+pub fn Decision.add_design(edit self, name: Name) {
+  check_unused(name, @design_names())
+  @designs.push(Design { name, scores: List.filled(@criteria.size, none) })
+}
+
+pub fn Decision.rename_design(edit self, at: Size, name: Name) {
+  require at < @designs.size
+
+  check_unused(name, @design_names(), own: at)
+  @designs[at].name = name
+}
+
+pub fn Decision.remove_design(edit self, at: Size) {
+  require at < @designs.size
+
+  _ = @designs.remove(at)
+}
+
+pub fn Decision.score(self, cell: Cell) -> Score? { @designs[cell.design].scores[cell.criterion] }
+
+pub fn Decision.set_score(edit self, cell: Cell, score: Score?) {
+  require cell.design < @designs.size and cell.criterion < @criteria.size
+
+  @designs[cell.design].scores[cell.criterion] = score
+}
+
+pub fn Decision.first_unscored(self) -> Cell? {
+  claim (result is none) == @is_scored()
+
+  for at, design in @designs {
+    if design.scores.find(none) is some(criterion) { return Cell { design: at, criterion } }
+  }
+
+  none
+}
+
+pub spec fn Decision.is_scored(self) -> Bool {
+  every design in @designs {
+    every score in design.scores { score is not none }
   }
 }

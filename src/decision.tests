@@ -1,4 +1,5 @@
 import ./samples { Sample, compared }
+import ./score { exactly }
 
 test "a name is trimmed, and has to be one line that isn't blank" {
   expect parse_name("  Clarity\u{a0}") == "Clarity"
@@ -35,4 +36,17 @@ test "removing a criterion leaves the other comparisons as they were" (sample: S
     expect after.comparison(pair.first, pair.second)
       == before.comparison(kept[pair.first], kept[pair.second])
   }
+}
+
+test "scores stay with their criteria as others come and go" {
+  var decision = compared(3, [])
+  decision.add_design("Tabs")
+  expect decision.add_design("tabs") fails :taken
+  for at in 0..3 {
+    decision.set_score(Cell { design: 0, criterion: at }, exactly(at + 1))
+  }
+
+  decision.remove_criterion(1)
+  decision.add_criterion("Cost")
+  expect decision.designs[0].scores == [some(exactly(1)), some(exactly(3)), none]
 }

@@ -5,6 +5,7 @@ import ./app { App, Naming, Prompt, Step }
 import ./steps/compare
 import ./steps/criteria
 import ./steps/review
+import ./steps/scores
 import ./styles
 
 pub fn show(edit app: App) {
@@ -15,6 +16,7 @@ pub fn show(edit app: App) {
     :criteria => criteria.show(edit app)
     :compare => compare.show(edit app)
     :review => review.show(edit app)
+    :scores => scores.show(edit app)
   })
 
   ui.separator()
@@ -57,6 +59,8 @@ table prompt_wording(naming: Naming) -> (Str, Str) {
   :title         => ("What are you deciding?", "Enter keeps it. Esc cancels.")
   :new_criterion => ("Add a criterion", "Enter adds it. Enter again when you're done.")
   :criterion(_)  => ("Rename the criterion", "Enter keeps it. Esc cancels.")
+  :new_design    => ("Add a design", "Enter adds it. Enter again when you're done.")
+  :design(_)     => ("Rename the design", "Enter keeps it. Esc cancels.")
 }
 
 fn name_dialog(edit app: App) {

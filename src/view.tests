@@ -3,12 +3,17 @@ import extra/tui
 import ./decision { Decision }
 
 const up = "\x1b[A"
+const down = "\x1b[B"
+const backspace = "\x7f"
 const right = "\x1b[C"
 const left = "\x1b[D"
 const back_tab = "\x1b[Z"
 const escape = "\x1b"
 const clear_line = "\x15"
 const three_criteria = "aClarity\rEffort\rConsistency\r\r"
+
+// The weights are 60%, 30% and 10%, and the first cell of the scores is selected.
+const two_designs = "{three_criteria}\t2\r\r3\r\taTabs\rWizard\r\r"
 
 type Form { app: App, session: ui.Session }
 
@@ -134,4 +139,42 @@ test "a circular judgment is spelled out, until it's mended" {
   expect form.press("{three_criteria}\t3\r2r\r1\r")
     .contains("Clarity > Effort = Consistency > Clarity")
   expect not form.press("\rr\r").contains("circular")
+}
+
+fn scores_after(keys: Str) -> Text {
+  rows = decision_after("{two_designs}{keys}").designs.map(design => {
+    design.scores.map(score => if score is some(given) { "{given}" } else { "." }).join(" ")
+  })
+
+  rows.join(", ")
+}
+
+test "designs are added, renamed and removed, once there are criteria" {
+  expect screen_after("\t\t\t").contains("List your criteria first.")
+  expect screen_after(two_designs).contains("How well does Tabs do on Clarity?")
+  expect decision_after("{two_designs}{down}es\r{up}x").design_names() == ["Wizards"]
+  expect screen_after("{two_designs}{down}xx").contains("Press a to list the designs")
+}
+
+test "digits score a cell, and Enter goes along each row" {
+  expect scores_after("7\r25\r\r9") == "7 5 ., 9 . ."
+  expect scores_after("{down}{down}{left}{right}3") == ". . ., . 3 ."
+  expect scores_after("7{backspace}") == ". . ., . . ."
+}
+
+test "a range is typed from either end, and ? is the whole scale" {
+  expect scores_after("4-7\r8-2\r?") == "4–7 2–8 1–9, . . ."
+  expect scores_after("4-76") == "6 . ., . . ."
+}
+
+test "a half-typed range doesn't leak into another cell" {
+  expect scores_after("4-\r7") == "4 7 ., . . ."
+  expect scores_after("4-{down}7") == "4 . ., 7 . ."
+  expect scores_after("4-{each(escape, "u", "\t{back_tab}")}7") == "7 . ., . . ."
+}
+
+test "the table turns to the page of criteria that has the selected cell" {
+  var form = Form.new((40, 24))
+  expect not form.press(two_designs).contains("Consistency")
+  expect form.press("{right}{right}").contains("Criteria 3 to 3 of 3")
 }

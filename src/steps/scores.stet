@@ -1,0 +1,105 @@
+// The fourth step: listing the designs, and scoring each on each criterion.
+import extra/term_ui as ui
+import extra/tui
+import /src/app { App }
+import /src/decision { Cell }
+import /src/score { best, between, worst }
+import /src/styles
+import /src/wording
+
+const max_name_width = 22
+const min_cell_width = 7
+const max_cell_width = 14
+
+pub fn show(edit app: App) {
+  if app.decision().criteria.is_empty() { return ui.text("List your criteria first.") }
+  if ui.is_pressed(:char('a'), help: "add") { app.ask_name(:new_design) }
+  if app.decision().designs.is_empty() {
+    return ui.text("Press a to list the designs that you're choosing among.")
+  }
+
+  app.move_cell(0, 0)
+  question(app)
+  ui.with_size((columns, _) => grid(edit app, columns))
+  score_keys(edit app)
+
+  at = app.cell.design
+  if ui.is_pressed(:char('e'), help: "rename") { app.ask_name(:design(at)) }
+  if ui.is_pressed(:char('x'), help: "remove") {
+    app.change((edit decision) => decision.remove_design(at))
+  }
+}
+
+fn question(app: App) {
+  design = app.decision().designs[app.cell.design].name
+  criterion = app.decision().criteria[app.cell.criterion].name
+  ui.column(() => {
+    ui.label("How well does {design} do on {criterion}?", style: styles.strong)
+    if app.range_start is some(start) {
+      ui.text("From {start} to what? Type the other end of the range.", style: styles.accent)
+    } else {
+      ui.text(
+        "{worst} is worst and {best} is best. If you're unsure, type a range such as 4-7.",
+        style: styles.muted,
+      )
+    }
+  })
+}
+
+// Shows the page of criteria that has the selected cell. The first column is for the designs'
+// names.
+fn grid(edit app: App, width: Size) {
+  decision = copy app.decision()
+  cell = app.cell
+  name_width = min(widest(decision.design_names()) + 1, max_name_width)
+  cell_width = widest(decision.criterion_names()).clamp(min_cell_width, max_cell_width)
+  per_page = max((width - name_width - 2) / (cell_width + 2), 1)
+  first = cell.criterion / per_page * per_page
+  end = min(first + per_page, decision.criteria.size)
+
+  var columns: List<ui.TableColumn> = [ui.TableColumn { title: "", width: :fixed(name_width) }]
+  for criterion in decision.criteria[first..end] {
+    columns.push(ui.TableColumn {
+      title: criterion.name,
+      width: :fixed(cell_width),
+      align: :center,
+    })
+  }
+
+  selected = ui.table_list(
+    "designs",
+    columns,
+    decision.designs.size,
+    cell.design,
+    (row, column) => {
+      if column == 0 { return ui.label(" {decision.designs[row].name}") }
+      here = Cell { design: row, criterion: first + column - 1 }
+      text = if decision.score(here) is some(score) { "{score}" } else { "·" }
+      ui.label(if here == cell { "[{text}]" } else { text }, align: :center)
+    },
+  )
+
+  app.move_cell(selected - cell.design, 0)
+  if end - first < decision.criteria.size {
+    ui.label("Criteria {first + 1} to {end} of {decision.criteria.size}", style: styles.muted)
+  }
+}
+
+fn widest(names: [Text]) -> Size { names.map(name => tui.display_width(name)).max() else 0 }
+
+fn score_keys(edit app: App) {
+  if ui.is_pressed(:left) { app.move_cell(0, -1) }
+  if ui.is_pressed(:right) { app.move_cell(0, 1) }
+  if ui.is_pressed(:enter, help: "next") { app.next_cell() }
+  for points in worst..=best {
+    if ui.is_pressed(:char(wording.digit(points))) {
+      app.set_score(between(app.range_start else points, points))
+    }
+  }
+
+  if ui.is_pressed(:char('?'), help: "no idea") { app.set_score(between(worst, best)) }
+  given = app.decision().score(app.cell) else return
+  if ui.is_pressed(:char('-')) { app.range_start = given.low }
+  if ui.is_pressed(:escape) { app.range_start = none }
+  if ui.is_pressed(:backspace) { app.set_score(none) }
+}
