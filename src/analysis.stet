@@ -1,25 +1,105 @@
 // A decision, with all that follows from it. Only `Analysis.of` makes one, so the results that are
 // shown always belong to the answers that are shown.
 import ./circles { Circle }
-import ./decision { Decision, Pair }
+import ./decision { Cell, Decision, Design, Pair }
 import ./links
-import ./weights { Fit }
+import ./ranking { Standing }
+import ./score { Score }
+import ./weights { Fit, Weight }
 
 pub type Weighing = no_criteria | unconnected(Pair) | weighed(Fit)
+
+// The first thing that has to be done before there can be a ranking.
+pub type Obstacle = no_criteria | unconnected(Pair) | no_designs | unscored(Cell)
+
+// The weights are in the order of the criteria, and the standings in that of the designs.
+pub data Ranked { weights: List<Weight>, standings: List<Standing> }
+
+pub type Outcome = waiting(Obstacle) | ranked(Ranked)
 
 pub type Analysis {
   pub readonly decision: Decision,
   pub readonly circles: List<Circle>,
   pub readonly weighing: Weighing,
+  pub readonly outcome: Outcome,
+}
+  // **Rule 2.** There's a ranking when the form is ready for one, and never before.
+  claim (@outcome is :ranked(_)) == is_ready(@decision)
+
+  // **Rule 3.**
+  claim if @outcome is :ranked(ranked) { respects_scores(@decision.designs, ranked.standings) }
+
+spec fn is_ready(decision: Decision) -> Bool {
+  decision.criteria.size > 0
+    and links.is_connected(decision)
+    and decision.designs.size > 0
+    and decision.is_scored()
+}
+
+// No design is ahead of one that's at least as good on every criterion. So two with the same scores
+// share a place.
+spec fn respects_scores(designs: [Design], standings: [Standing]) -> Bool {
+  standings.size == designs.size and every one in 0..designs.size {
+    every other in 0..designs.size {
+      if is_no_better(designs[one], designs[other]) {
+        standings[one].place >= standings[other].place
+      }
+    }
+  }
+}
+
+// Ranges are compared by their middles.
+spec fn is_no_better(one: Design, other: Design) -> Bool {
+  one.scores.size == other.scores.size and every at in 0..one.scores.size {
+    one.scores[at] is some(own)
+      and other.scores[at] is some(theirs)
+      and own.low + own.high <= theirs.low + theirs.high
+  }
 }
 
 pub fn Analysis.of(take decision: Decision) -> Analysis {
+  claim identical(result.decision, old decision)
+
   weighing = weigh(decision)
-  Analysis { circles: circles.find(decision), weighing, decision }
+  outcome: Outcome = match weighing {
+    :no_criteria => :waiting(:no_criteria)
+    :unconnected(gap) => :waiting(:unconnected(gap))
+    :weighed(fit) => judge(decision, fit.weights)
+  }
+
+  Analysis { circles: circles.find(decision), weighing, outcome, decision }
 }
 
 fn weigh(decision: Decision) -> Weighing {
   if decision.criteria.is_empty() { return :no_criteria }
   if links.missing_link(decision) is some(gap) { return :unconnected(gap) }
   :weighed(weights.fit(decision))
+}
+
+fn judge(decision: Decision, shares: [Weight]) -> Outcome {
+  claim (result is :ranked(_)) == (decision.designs.size > 0 and decision.is_scored())
+  claim if result is :ranked(ranked) { respects_scores(decision.designs, ranked.standings) }
+
+  if decision.designs.is_empty() { return :waiting(:no_designs) }
+  if decision.first_unscored() is some(cell) { return :waiting(:unscored(cell)) }
+
+  scores = decision.designs.map(design => given_scores(design))
+  standings = ranking.rank(shares, scores)
+  prove every one in 0..scores.size {
+    every other in 0..scores.size {
+      if is_no_better(decision.designs[one], decision.designs[other]) {
+        standings[one].place >= standings[other].place
+      }
+    }
+  } by {
+    if is_no_better(decision.designs[one], decision.designs[other]) {
+      ranking.lower_scores_total_less(shares, scores[one], scores[other])
+    }
+  }
+
+  :ranked(Ranked { weights: shares, standings })
+}
+
+fn given_scores(design: Design) -> List<Score> {
+  design.scores.map(score => score else panic("every design has been scored"))
 }

@@ -1,5 +1,5 @@
 // The state of the form: the decision, its earlier versions, and where the user is in it.
-import ./analysis { Analysis }
+import ./analysis { Analysis, Obstacle }
 import ./decision { Cell, Decision, Pair, parse_name }
 import ./ratio { Ratio }
 import ./score { Points, Score }
@@ -9,6 +9,7 @@ pub table Step | title: Str {
   compare      | "Compare"
   review       | "Review"
   scores       | "Score"
+  result       | "Result"
 }
 
 // What a name is being typed for.
@@ -67,6 +68,18 @@ pub fn App.move_step(edit self, by_steps: Int) {
   @go_to(Step.all[(Int(@step) + by_steps).floor_mod(Step.all.size)])
 }
 
+pub fn App.go_to_obstacle(edit self, obstacle: Obstacle) {
+  match obstacle {
+    :no_criteria => @go_to(:criteria)
+    :unconnected(gap) => @open_pair(gap)
+    :no_designs => @go_to(:scores)
+    :unscored(cell) => {
+      @cell = cell
+      @go_to(:scores)
+    }
+  }
+}
+
 pub fn App.answer(edit self, pair: Pair, answer: Ratio?) {
   @change((edit decision) => decision.compare(pair.first, pair.second, answer))
 }
@@ -98,10 +111,11 @@ pub fn App.move_cell(edit self, down: Int, right: Int) {
   @cell = moved
 }
 
-// Goes along a design's row, and then on to the next design.
+// Goes along a design's row, and then on to the next design or the result.
 pub fn App.next_cell(edit self) {
   if @cell.criterion + 1 < @decision().criteria.size { return @move_cell(0, 1) }
-  if @cell.design + 1 < @decision().designs.size { @move_cell(1, -@cell.criterion) }
+  if @cell.design + 1 < @decision().designs.size { return @move_cell(1, -@cell.criterion) }
+  @go_to(:result)
 }
 
 pub fn App.set_score(edit self, score: Score?) {

@@ -1,7 +1,8 @@
 // Decisions for the tests of several modules.
-import ./decision { Decision }
+import ./decision { Cell, Decision }
 import ./links
 import ./ratio { Ratio, times }
+import ./score { Score }
 
 // The criteria are named C0, C1 and so on.
 pub fn compared(count: Size, answers: [(Int, Int, Ratio)]) -> Decision {
@@ -11,6 +12,18 @@ pub fn compared(count: Size, answers: [(Int, Int, Ratio)]) -> Decision {
   }
 
   for (first, second, ratio) in answers { decision.compare(first, second, ratio) }
+  decision
+}
+
+// Adds a design for each row, named D0, D1 and so on. A row that's too short is repeated.
+pub fn scored(take decision: Decision, rows: [List<Score>]) -> Decision {
+  for design, row in rows {
+    decision.add_design("D{design}") catch _ { panic("the names differ") }
+    for criterion in 0..decision.criteria.size {
+      decision.set_score(Cell { design, criterion }, row[criterion % row.size])
+    }
+  }
+
   decision
 }
 

@@ -4,6 +4,7 @@ import extra/tui { Run }
 import ./app { App, Naming, Prompt, Step }
 import ./steps/compare
 import ./steps/criteria
+import ./steps/result
 import ./steps/review
 import ./steps/scores
 import ./styles
@@ -17,6 +18,7 @@ pub fn show(edit app: App) {
     :compare => compare.show(edit app)
     :review => review.show(edit app)
     :scores => scores.show(edit app)
+    :result => result.show(edit app)
   })
 
   ui.separator()

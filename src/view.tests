@@ -178,3 +178,36 @@ test "the table turns to the page of criteria that has the selected cell" {
   expect not form.press(two_designs).contains("Consistency")
   expect form.press("{right}{right}").contains("Criteria 3 to 3 of 3")
 }
+
+// Returns the words of the first line that has this text, without any bar.
+fn line_with(screen: Str, text: Str) -> Text {
+  line = screen.lines().first_where(each_line => each_line.contains(text)) else return ""
+  line.words().filter(word => word.is_ascii() or word.contains("–")).join(" ")
+}
+
+test "the result says what's missing, and Enter goes there" {
+  var form = Form.new()
+  expect form.press("{two_designs}5\r5\r5\r5\t").contains("Wizard has no score for Effort.")
+  expect form.press("\r").contains("How well does Wizard do on Effort?")
+}
+
+test "the ranking goes when a comparison that connected the criteria is cleared" {
+  var form = Form.new()
+  expect form.press("{two_designs}8\r4\r4\r5\r7\r7\r").contains("Tabs wins.")
+  screen = form.press("\t\tx\t\t\t")
+  expect screen.contains("No ranking yet.") and not screen.contains("Tabs")
+}
+
+test "the ranking shows totals and ranges, and who could still win" {
+  screen = screen_after("{two_designs}8\r4\r4\r3-7\r7\r7\r")
+  expect line_with(screen, "1 Tabs") == "1 Tabs 6.40"
+  expect line_with(screen, "2 Wizard") == "2 Wizard 5.80 4.60–7.00"
+  expect screen.contains("Within the ranges of the scores, Wizard could win instead.")
+}
+
+test "a tie is shown as a tie" {
+  screen = screen_after("{two_designs}5\r3\r4\r4\r5\r4\r")
+  expect screen.contains("Tabs and Wizard tie for first.")
+  expect line_with(screen, "1 Tabs") == "=1 Tabs 4.30"
+    and line_with(screen, "1 Wizard") == "=1 Wizard 4.30"
+}

@@ -1,6 +1,8 @@
 // The sentences and numbers that the form shows.
+import ./analysis { Analysis, Obstacle, Ranked }
 import ./circles { Circle }
 import ./decision { Decision, Pair }
+import ./ranking { Standing }
 import ./ratio { Ratio, times }
 import ./weights { Disagreement }
 
@@ -54,3 +56,89 @@ const tenth = weights.scale / 1000
 fn tenths(count: Int) -> Text { "{count / 10}.{count % 10}" }
 
 pub fn percent(weight: Size) -> Text { "{tenths((weight + tenth / 2) / tenth)}%" }
+
+pub fn no_ranking(decision: Decision, obstacle: Obstacle) -> Text {
+  reason: Text = match obstacle {
+    :no_criteria => "There are no criteria."
+    :unconnected(gap) => missing_link(decision, gap)
+    :no_designs => "There are no designs."
+    :unscored(cell) => {
+      design = decision.designs[cell.design].name
+      "{design} has no score for {decision.criteria[cell.criterion].name}."
+    }
+  }
+
+  "No ranking yet. {reason}"
+}
+
+// Names the designs whose standings pass the test, as in "A, B and C".
+fn designs_where(decision: Decision, ranked: Ranked, passes: fn(Standing) -> Bool) -> Text? {
+  var names = List<Text>()
+  for at, standing in ranked.standings {
+    if passes(standing) { names.push(decision.designs[at].name) }
+  }
+
+  last = try names.pop()
+  if names.is_empty() { last } else { "{names.join(", ")} and {last}" }
+}
+
+pub fn verdict(decision: Decision, ranked: Ranked) -> Text {
+  winners = designs_where(decision, ranked, standing => standing.place == 1)
+    else panic("a ranking has a first place")
+  is_tie = ranked.standings.count(standing => standing.place == 1) > 1
+  if is_tie { "{winners} tie for first." } else { "{winners} wins." }
+}
+
+// Reasons to doubt the ranking, other than its weights.
+pub fn cautions(analysis: Analysis, ranked: Ranked) -> List<Text> {
+  var found = List<Text>()
+  rivals =
+    designs_where(analysis.decision, ranked, standing => standing.place > 1 and standing.could_win)
+  if rivals is some(names) {
+    found.push("Within the ranges of the scores, {names} could win instead.")
+  }
+
+  if not analysis.circles.is_empty() { found.push("The weights rest on {circle_count(analysis)}.") }
+  found
+}
+
+pub fn circle_count(analysis: Analysis) -> Text {
+  analysis.circles.size.with_noun("circular judgment", "circular judgments")
+}
+
+// A shared place is written as in "=2". The range is blank if the scores have none.
+pub data RankingRow { place: Text, name: Text, total: Text, range: Text, standing: Standing }
+
+// The best design comes first.
+pub fn ranking_rows(decision: Decision, ranked: Ranked) -> List<RankingRow> {
+  decimals = decimals_to_tell_apart(ranked.standings)
+  var rows = List<RankingRow>()
+  for at, standing in ranked.standings {
+    is_sure = standing.lowest == standing.highest
+    rows.push(RankingRow {
+      place: "{if standing.is_tied(ranked.standings) { "=" } else { "" }}{standing.place}",
+      name: decision.designs[at].name,
+      total: points(standing.total, decimals),
+      range: if is_sure {
+        ""
+      } else {
+        "{points(standing.lowest, 2)}–{points(standing.highest, 2)}"
+      },
+      standing,
+    })
+  }
+
+  rows.sorted_by(row => row.standing.place)
+}
+
+// Totals look the same only if they tie. Those that don't are over a millionth apart, so this ends.
+fn decimals_to_tell_apart(standings: [Standing]) -> Size {
+  totals = Set.of(standings.map(standing => standing.total))
+  var decimals = 2
+  while Set.of(totals.map(total => points(total, decimals))).size < totals.size { decimals += 1 }
+  decimals
+}
+
+fn points(total: Int, decimals: Size) -> Text {
+  (F64(total) / F64(ranking.point)).to_fixed(decimals)
+}

@@ -28,10 +28,7 @@ fn circle_warnings(analysis: Analysis) {
   if analysis.circles.is_empty() { return }
 
   ui.column(style: styles.warning, () => {
-    ui.label(
-      analysis.circles.size.with_noun("circular judgment", "circular judgments"),
-      style: styles.strong,
-    )
+    ui.label(wording.circle_count(analysis), style: styles.strong)
     for circle in analysis.circles.first_items(max_circles_shown) {
       ui.text(wording.circle(analysis.decision, circle))
     }

@@ -1,0 +1,167 @@
+// Ranks designs by the weighted middles of their scores.
+import ./score { Score }
+import ./weights { Weight }
+
+// A total counts halves of a point, since the middle of a range may be one, times units of weight.
+pub const point = 2 * weights.scale
+
+pub data Standing {
+  // 1 more than the number of designs that are ahead.
+  place: Size,
+  // Tied designs are given the same one.
+  total: Int,
+  // The totals with every score at the bottom of its range, and at the top.
+  lowest: Int,
+  highest: Int,
+  // Some choice of scores within everyone's ranges would put it first, alone.
+  could_win: Bool,
+}
+
+// Rounding the weights can part two totals that should be equal, so a gap of up to a millionth of
+// a point for each criterion is a tie. Rounding causes at most a 25th of that, or two fifths once
+// one weight has been changed and the others scaled up.
+pub fn tie_margin(criterion_count: Size) -> Size { criterion_count * (point / 1_000_000) }
+
+pub fn halves(score: Score) -> Int { score.low + score.high }
+
+pub spec fn exact_total(shares: [Weight], scores: [Score]) -> Int {
+  range_list(0, min(shares.size, scores.size))
+    .sum(at => shares[at] * (scores[at].low + scores[at].high))
+}
+
+pub fn total(shares: [Weight], scores: [Score]) -> Int {
+  require scores.size == shares.size
+
+  claim result == exact_total(shares, scores)
+
+  var sum = 0
+  for at, share in shares {
+    invariant sum
+      == range_list(0, at).sum(done => shares[done] * (scores[done].low + scores[done].high))
+
+    sum += share * halves(scores[at])
+  }
+
+  sum
+}
+
+pub proof fn lower_scores_total_less(shares: [Weight], lower: [Score], higher: [Score]) {
+  require lower.size == shares.size and higher.size == shares.size
+  require every at in 0..shares.size {
+    lower[at].low + lower[at].high <= higher[at].low + higher[at].high
+  }
+
+  claim exact_total(shares, lower) <= exact_total(shares, higher)
+}
+
+// Returns the top of the run of close totals that `start` is in. Treating a whole run as one tie
+// means that no third design can come between two that should tie.
+fn level_of(start: Int, totals: [Int], margin: Size) -> Int {
+  claim result >= start and is_top(result, totals, margin)
+  claim every other: Int {
+    if other >= start and is_top(other, totals, margin) { result <= other }
+  }
+
+  var level = start
+  while totals.first_where(other => level < other <= level + margin) is some(higher) {
+    invariant level >= start
+    invariant every other: Int {
+      if other >= start and is_top(other, totals, margin) { level <= other }
+    }
+
+    level = higher
+  }
+
+  level
+}
+
+spec fn is_top(level: Int, totals: [Int], margin: Int) -> Bool {
+  every other in totals { other <= level or other > level + margin }
+}
+
+// Gives designs that tie the same total, and keeps the others in order.
+fn leveled(totals: [Int], margin: Size) -> List<Int> {
+  claim result.size == totals.size
+  claim every one in 0..totals.size {
+    every other in 0..totals.size {
+      (if totals[one] <= totals[other] + margin { result[one] <= result[other] })
+        and (if is_clearly_above(totals[one], totals[other], totals, margin) {
+          result[one] > result[other]
+        })
+    }
+  }
+
+  totals.map(own => level_of(own, totals, margin))
+}
+
+// No run of close totals leads up from `lower`.
+pub spec fn is_clearly_above(higher: Int, lower: Int, totals: [Int], margin: Int) -> Bool {
+  higher > lower and is_top(lower, totals, margin)
+}
+
+fn places_of(levels: [Int]) -> List<Size> {
+  claim result.size == levels.size
+  claim every one in 0..levels.size {
+    every other in 0..levels.size {
+      (result[one] < result[other]) == (levels[one] > levels[other])
+    }
+  } by {
+    fewer_are_above_a_higher_level(levels, levels[one], levels[other])
+    fewer_are_above_a_higher_level(levels, levels[other], levels[one])
+  }
+
+  levels.map(level => 1 + levels.count(other => other > level))
+}
+
+proof fn fewer_are_above_a_higher_level(levels: [Int], lower: Int, higher: Int) {
+  claim if lower < higher {
+    levels.count(other => other > lower)
+      >= levels.count(other => other > higher) + Int(levels.has(higher))
+  }
+}
+
+// A design is ahead of another only if its total is higher by more than the margin, and it is ahead
+// if there's a clear gap between them.
+pub spec fn follows_totals(standings: [Standing], totals: [Int], margin: Int) -> Bool {
+  standings.size == totals.size and every one in 0..totals.size {
+    every other in 0..totals.size {
+      is_ahead = standings[one].place < standings[other].place
+      (if is_ahead { totals[one] > totals[other] + margin })
+        and (if is_clearly_above(totals[one], totals[other], totals, margin) { is_ahead })
+    }
+  }
+}
+
+// Returns a standing for each design, in the order that they were given.
+pub fn rank(shares: [Weight], designs: [List<Score>]) -> List<Standing> {
+  require designs.all(scores => scores.size == shares.size)
+
+  // **Rule 4.**
+  claim follows_totals(
+    result,
+    designs.map(scores => exact_total(shares, scores)),
+    200 * shares.size,
+  )
+
+  margin = tie_margin(shares.size)
+  totals = designs.map(scores => total(shares, scores))
+  prove totals == designs.map(scores => exact_total(shares, scores))
+  levels = leveled(totals, margin)
+  places = places_of(levels)
+  lows = designs.map(scores => total(shares, scores.map(range => score.exactly(range.low))))
+  highs = designs.map(scores => total(shares, scores.map(range => score.exactly(range.high))))
+  standings = List.filled_by(designs.size, at => Standing {
+    place: places[at],
+    total: levels[at],
+    lowest: lows[at],
+    highest: highs[at],
+    could_win: every other in 0..lows.size { other == at or highs[at] > lows[other] + margin },
+  })
+
+  prove every at in 0..places.size { standings[at].place == places[at] }
+  standings
+}
+
+pub fn Standing.is_tied(self, standings: [Standing]) -> Bool {
+  standings.count(other => other.place == @place) > 1
+}

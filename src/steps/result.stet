@@ -1,0 +1,44 @@
+// The last step: the ranking, and how far it can be trusted.
+import extra/term_ui as ui
+import /src/analysis { Analysis, Obstacle, Ranked }
+import /src/app { App }
+import /src/ranking
+import /src/score
+import /src/styles
+import /src/wording
+
+pub fn show(edit app: App) {
+  match app.analysis().outcome {
+    :waiting(obstacle) => waiting(edit app, obstacle)
+    :ranked(ranked) => ui.scroll("result", () => ui.column(gap: 1, () => {
+      verdict(app.analysis(), ranked)
+      ranking_table(app.analysis(), ranked)
+    }))
+  }
+}
+
+fn waiting(edit app: App, obstacle: Obstacle) {
+  ui.text(wording.no_ranking(app.decision(), obstacle), style: styles.warning)
+  if ui.is_pressed(:enter, help: "go there") { app.go_to_obstacle(obstacle) }
+}
+
+fn verdict(analysis: Analysis, ranked: Ranked) {
+  ui.column(() => {
+    ui.text(wording.verdict(analysis.decision, ranked), style: styles.accent)
+    for caution in wording.cautions(analysis, ranked) { ui.text(caution, style: styles.warning) }
+  })
+}
+
+fn ranking_table(analysis: Analysis, ranked: Ranked) {
+  ui.column(
+    () => for row in wording.ranking_rows(analysis.decision, ranked) {
+      ui.row(gap: 1, () => {
+        ui.label(row.place, align: :right, width: :fixed(4))
+        ui.label(row.name, width: :percent(30))
+        ui.label(row.total, style: styles.strong, width: :fit)
+        ui.progress_bar(row.standing.total, score.best * ranking.point, style: styles.accent)
+        ui.label(row.range, width: :fixed(10))
+      })
+    }
+  )
+}
