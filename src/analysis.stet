@@ -5,6 +5,7 @@ import ./decision { Cell, Decision, Design, Pair }
 import ./links
 import ./ranking { Standing }
 import ./score { Score }
+import ./sensitivity { Upset }
 import ./weights { Fit, Weight }
 
 pub type Weighing = no_criteria | unconnected(Pair) | weighed(Fit)
@@ -12,8 +13,15 @@ pub type Weighing = no_criteria | unconnected(Pair) | weighed(Fit)
 // The first thing that has to be done before there can be a ranking.
 pub type Obstacle = no_criteria | unconnected(Pair) | no_designs | unscored(Cell)
 
-// The weights are in the order of the criteria, and the standings in that of the designs.
-pub data Ranked { weights: List<Weight>, standings: List<Standing> }
+pub data Ranked {
+  // One for each criterion.
+  weights: List<Weight>,
+  upsets: List<Upset?>,
+  // One for each design.
+  scores: List<List<Score>>,
+  standings: List<Standing>,
+  smallest_upset: Upset?,
+}
 
 pub type Outcome = waiting(Obstacle) | ranked(Ranked)
 
@@ -28,6 +36,13 @@ pub type Analysis {
 
   // **Rule 3.**
   claim if @outcome is :ranked(ranked) { respects_scores(@decision.designs, ranked.standings) }
+
+  // **Rules 4 and 5,** for the scores that the team gave.
+  claim if @outcome is :ranked(ranked) {
+    has_scores_of(@decision.designs, ranked.scores)
+      and shows_ties(ranked)
+      and has_smallest_upset(ranked)
+  }
 
 spec fn is_ready(decision: Decision) -> Bool {
   decision.criteria.size > 0
@@ -57,6 +72,28 @@ spec fn is_no_better(one: Design, other: Design) -> Bool {
   }
 }
 
+spec fn has_scores_of(designs: [Design], scores: [List<Score>]) -> Bool {
+  scores.size == designs.size and every row, design in designs {
+    scores[row].size == design.scores.size
+      and every at, score in design.scores { score == some(scores[row][at]) }
+  }
+}
+
+spec fn shows_ties(ranked: Ranked) -> Bool {
+  totals = ranked.scores.map(scores => ranking.exact_total(ranked.weights, scores))
+  ranking.follows_totals(ranked.standings, totals, 200 * ranked.weights.size)
+}
+
+spec fn has_smallest_upset(ranked: Ranked) -> Bool {
+  (if ranked.smallest_upset is some(upset) { is_possible(upset, ranked) }) and every other: Upset {
+    if is_possible(other, ranked) { sensitivity.is_within(ranked.smallest_upset, other) }
+  }
+}
+
+spec fn is_possible(upset: Upset, ranked: Ranked) -> Bool {
+  sensitivity.is_real(upset, ranked.weights, ranked.scores, ranked.standings)
+}
+
 pub fn Analysis.of(take decision: Decision) -> Analysis {
   claim identical(result.decision, old decision)
 
@@ -79,6 +116,11 @@ fn weigh(decision: Decision) -> Weighing {
 fn judge(decision: Decision, shares: [Weight]) -> Outcome {
   claim (result is :ranked(_)) == (decision.designs.size > 0 and decision.is_scored())
   claim if result is :ranked(ranked) { respects_scores(decision.designs, ranked.standings) }
+  claim if result is :ranked(ranked) {
+    has_scores_of(decision.designs, ranked.scores)
+      and shows_ties(ranked)
+      and has_smallest_upset(ranked)
+  }
 
   if decision.designs.is_empty() { return :waiting(:no_designs) }
   if decision.first_unscored() is some(cell) { return :waiting(:unscored(cell)) }
@@ -97,7 +139,9 @@ fn judge(decision: Decision, shares: [Weight]) -> Outcome {
     }
   }
 
-  :ranked(Ranked { weights: shares, standings })
+  upsets = sensitivity.upsets(shares, scores, standings)
+  smallest_upset = sensitivity.smallest(upsets)
+  :ranked(Ranked { weights: shares, upsets, scores, standings, smallest_upset })
 }
 
 fn given_scores(design: Design) -> List<Score> {

@@ -211,3 +211,32 @@ test "a tie is shown as a tie" {
   expect line_with(screen, "1 Tabs") == "=1 Tabs 4.30"
     and line_with(screen, "1 Wizard") == "=1 Wizard 4.30"
 }
+
+test "the result gives the smallest change, and where each weight tips" {
+  screen = screen_after("{two_designs}8\r4\r4\r5\r7\r7\r")
+  expect screen.words()
+    .list()
+    .join(" ")
+    .contains(
+      "lowering Clarity from 60.0% past 50.0% (-10.0 percentage points) puts Wizard ahead of Tabs."
+    )
+  expect line_with(screen, "30.0%") == "Effort 30.0% 41.7% +11.7 Wizard"
+}
+
+test "a winner that's best on everything can't be tipped" {
+  screen = screen_after("{two_designs}8\r8\r7\r5\r7\r7\r")
+  expect screen.contains("No change to any one weight would alter the winner.")
+  expect line_with(screen, "30.0%") == "Effort 30.0% never"
+}
+
+test "the slightest change breaks a tie" {
+  screen = screen_after("{two_designs}5\r3\r4\r4\r5\r4\r")
+  expect screen.words().list().join(" ").contains("by less than 0.1 percentage points")
+  expect line_with(screen, "10.0%") == "Consistency 10.0% never"
+}
+
+test "a ranking that rests on a circle says so" {
+  screen = screen_after("{three_criteria}\t3\r2r\r1\r\taTabs\r\r5\r5\r5\r")
+  expect screen.contains("The weights rest on 1 circular judgment.")
+  expect screen.contains("Circular: Clarity > Effort = Consistency > Clarity")
+}

@@ -4,6 +4,7 @@ import ./circles { Circle }
 import ./decision { Decision, Pair }
 import ./ranking { Standing }
 import ./ratio { Ratio, times }
+import ./sensitivity { Upset }
 import ./weights { Disagreement }
 
 pub fn digit(number: Int) -> Char {
@@ -53,9 +54,12 @@ pub fn missing_link(decision: Decision, gap: Pair) -> Text {
 // A tenth of a percent, in the units of a weight.
 const tenth = weights.scale / 1000
 
-fn tenths(count: Int) -> Text { "{count / 10}.{count % 10}" }
+fn percentage_points(weight: Size) -> Text {
+  tenths = (weight + tenth / 2) / tenth
+  "{tenths / 10}.{tenths % 10}"
+}
 
-pub fn percent(weight: Size) -> Text { "{tenths((weight + tenth / 2) / tenth)}%" }
+pub fn percent(weight: Size) -> Text { "{percentage_points(weight)}%" }
 
 pub fn no_ranking(decision: Decision, obstacle: Obstacle) -> Text {
   reason: Text = match obstacle {
@@ -87,6 +91,40 @@ pub fn verdict(decision: Decision, ranked: Ranked) -> Text {
     else panic("a ranking has a first place")
   is_tie = ranked.standings.count(standing => standing.place == 1) > 1
   if is_tie { "{winners} tie for first." } else { "{winners} wins." }
+}
+
+pub fn smallest_change(decision: Decision, ranked: Ranked) -> Text {
+  upset = ranked.smallest_upset else return "No change to any one weight would alter the winner."
+  weight = ranked.weights[upset.criterion]
+  amount = if is_slight(upset) {
+    "from {percent(weight)} by less than 0.1 percentage points"
+  } else {
+    "from {percent(weight)} past {percent(weight + upset.change)} ({change(upset)} percentage points)"
+  }
+
+  move = "{if upset.change < 0 { "lowering" } else { "raising" }} {decision.criteria[upset.criterion].name}"
+  effect = "{decision.designs[upset.rival].name} ahead of {decision.designs[upset.winner].name}"
+  "The smallest change that alters the winner: {move} {amount} puts {effect}."
+}
+
+// The change would round to 0.0.
+fn is_slight(upset: Upset) -> Bool { upset.change.abs() < tenth / 2 }
+
+fn change(upset: Upset) -> Text {
+  if is_slight(upset) { return "<0.1" }
+  "{if upset.change < 0 { "-" } else { "+" }}{percentage_points(upset.change.abs())}"
+}
+
+pub const weight_headings: List<Text> = ["Criterion", "Weight", "Tips at", "Change", "In favor of"]
+
+// Returns the cells below `weight_headings`, for each criterion.
+pub fn weight_rows(decision: Decision, ranked: Ranked) -> List<List<Text>> {
+  List.filled_by(decision.criteria.size, at => {
+    (name, weight) = (decision.criteria[at].name, ranked.weights[at])
+    upset = ranked.upsets[at] else return [name, percent(weight), "never", "", ""]
+    rival = decision.designs[upset.rival].name
+    [name, percent(weight), percent(weight + upset.change), change(upset), rival]
+  })
 }
 
 // Reasons to doubt the ranking, other than its weights.

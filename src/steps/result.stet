@@ -1,5 +1,6 @@
 // The last step: the ranking, and how far it can be trusted.
 import extra/term_ui as ui
+import extra/tui { Style }
 import /src/analysis { Analysis, Obstacle, Ranked }
 import /src/app { App }
 import /src/ranking
@@ -13,6 +14,8 @@ pub fn show(edit app: App) {
     :ranked(ranked) => ui.scroll("result", () => ui.column(gap: 1, () => {
       verdict(app.analysis(), ranked)
       ranking_table(app.analysis(), ranked)
+      weight_table(app.analysis(), ranked)
+      circle_list(app.analysis())
     }))
   }
 }
@@ -25,6 +28,7 @@ fn waiting(edit app: App, obstacle: Obstacle) {
 fn verdict(analysis: Analysis, ranked: Ranked) {
   ui.column(() => {
     ui.text(wording.verdict(analysis.decision, ranked), style: styles.accent)
+    ui.text(wording.smallest_change(analysis.decision, ranked))
     for caution in wording.cautions(analysis, ranked) { ui.text(caution, style: styles.warning) }
   })
 }
@@ -40,5 +44,38 @@ fn ranking_table(analysis: Analysis, ranked: Ranked) {
         ui.label(row.range, width: :fixed(10))
       })
     }
+  )
+}
+
+fn weight_table(analysis: Analysis, ranked: Ranked) {
+  ui.column(() => {
+    weight_row(wording.weight_headings, styles.muted)
+    for at, cells in wording.weight_rows(analysis.decision, ranked) {
+      weight_row(cells, Style { bold: ranked.smallest_upset?.criterion == at })
+    }
+  })
+}
+
+fn weight_row(cells: [Text], style: Style) {
+  ui.row(
+    gap: 2,
+    style: style,
+    () => for at, cell in cells {
+      is_name = at == 0 or at == cells.size - 1
+      if is_name {
+        ui.label(cell, width: :fill)
+      } else {
+        ui.label(cell, align: :right, width: :fixed(7))
+      }
+    },
+  )
+}
+
+fn circle_list(analysis: Analysis) {
+  ui.column(
+    style: styles.warning,
+    () => for circle in analysis.circles {
+      ui.text("Circular: {wording.circle(analysis.decision, circle)}")
+    },
   )
 }
