@@ -38,10 +38,10 @@ fn step_bar(edit app: App) {
         Run { text: " {step.title}  " }
       }),
       wraps: false,
-      width: :fill,
+      width: :fit,
     )
 
-    ui.label("Tab: next step", style: styles.muted)
+    ui.label("Tab: next step", style: styles.muted, align: :right, width: :fill)
   })
 
   // A list would otherwise take Tab, to move the focus.

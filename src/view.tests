@@ -240,3 +240,55 @@ test "a ranking that rests on a circle says so" {
   expect screen.contains("The weights rest on 1 circular judgment.")
   expect screen.contains("Circular: Clarity > Effort = Consistency > Clarity")
 }
+
+test "Enter alone leads from step to step" {
+  expect screen_after("{three_criteria}\r2\r\r3\r\r").contains("[Score]")
+}
+
+test "a small screen still shows the steps, and the answer that disagrees most" {
+  var form = Form.new((50, 18))
+  screen = form.press("{three_criteria}\t3\r2r\r1\r")
+  expect screen.contains("Result") and screen.contains("6× off")
+}
+
+// The keys that do something, with the commonest more than once.
+const all_keys: List<Text> = [
+  "\t",
+  back_tab,
+  up,
+  down,
+  left,
+  right,
+  escape,
+  backspace,
+  "\r",
+  "\r",
+  "\r",
+  "1",
+  "4",
+  "9",
+  "-",
+  "?",
+  "a",
+  "aNew\r\r",
+  "e",
+  "g",
+  "r",
+  "t",
+  "u",
+  "w",
+  "x",
+  "x",
+]
+
+test "no keys break the form, and undo always gets back to the start" (
+  picks: List<u8>,
+  size: (u8, u8),
+) {
+  var form = Form.new((size.0 % 100, size.1 % 40))
+  _ = form.press("{two_designs}8\r4\r4\r5-7\r7\r7\r")
+  for pick in picks.first_items(60) { _ = form.press(all_keys[pick % all_keys.size]) }
+  _ = form.press(escape)
+  while form.app.can_undo() { _ = form.press("u") }
+  expect form.app.decision() == Decision.new()
+}

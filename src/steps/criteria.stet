@@ -13,6 +13,7 @@ pub fn show(edit app: App) {
 
   at = ui.list("criteria", names.size, app.criterion, row => ui.label(" {names[row]}"))
   app.criterion = at
+  if ui.is_pressed(:enter, help: "next") { app.go_to(:compare) }
   if ui.is_pressed(:char('e'), help: "rename") { app.ask_name(:criterion(at)) }
   if ui.is_pressed(:char('x'), help: "remove") {
     app.change((edit decision) => decision.remove_criterion(at))

@@ -7,10 +7,19 @@ import /src/styles
 import /src/weights { Disagreement, Weight, scale }
 import /src/wording
 
-const max_weight_rows = 7
 const max_circles_shown = 2
+const max_circle_rows = 5
+
+// The weights leave this many rows for the circles and the disagreements.
+const rows_for_problems = 12
 
 pub fn show(edit app: App) {
+  ui.with_size((_, rows) => ui.column(height: :fill, gap: 1, () => {
+    sections(edit app, max_weight_rows: max(rows - rows_for_problems, 1))
+  }))
+}
+
+fn sections(edit app: App, max_weight_rows: Size) {
   circle_warnings(app.analysis())
   match app.analysis().weighing {
     :no_criteria => ui.text("List your criteria first.")
@@ -18,7 +27,7 @@ pub fn show(edit app: App) {
       ui.text("No weights yet. {wording.missing_link(app.decision(), gap)}", style: styles.warning)
     }
     :weighed(fit) => {
-      weight_bars(app.decision(), fit.weights)
+      weight_bars(app.decision(), fit.weights, max_weight_rows)
       disagreement_list(edit app, fit.disagreements)
     }
   }
@@ -27,7 +36,7 @@ pub fn show(edit app: App) {
 fn circle_warnings(analysis: Analysis) {
   if analysis.circles.is_empty() { return }
 
-  ui.column(style: styles.warning, () => {
+  ui.column(height: :at_most(max_circle_rows), style: styles.warning, () => {
     ui.label(wording.circle_count(analysis), style: styles.strong)
     for circle in analysis.circles.first_items(max_circles_shown) {
       ui.text(wording.circle(analysis.decision, circle))
@@ -38,7 +47,7 @@ fn circle_warnings(analysis: Analysis) {
   })
 }
 
-fn weight_bars(decision: Decision, weights: [Weight]) {
+fn weight_bars(decision: Decision, weights: [Weight], max_weight_rows: Size) {
   ui.column(() => {
     ui.label("Weights", style: styles.strong)
     height: ui.Length = :fixed(min(weights.size, max_weight_rows))
@@ -59,7 +68,9 @@ fn weight_bars(decision: Decision, weights: [Weight]) {
 
 fn disagreement_list(edit app: App, found: [Disagreement]) {
   if found.is_empty() {
-    return ui.text("No answer disagrees with the others.", style: styles.good)
+    ui.text("No answer disagrees with the others.", style: styles.good)
+    if ui.is_pressed(:enter, help: "next") { app.go_to(:scores) }
+    return
   }
 
   ui.column(() => {
