@@ -1,4 +1,5 @@
 // What the team has entered, and the ways that it can change.
+import json { Json }
 import unicode
 import ./ratio { Ratio }
 import ./score { Score }
@@ -30,6 +31,8 @@ pub type Decision {
     "a criterion must have a comparison, or null, for each one before it"
   claim every design in @designs { design.scores.size == @criteria.size },
     "a design must have a score, or null, for each criterion"
+
+pub Decision is Json { is_saved = true }
 
 pub table NameProblem | message: Str {
   blank               | "Type a name first."

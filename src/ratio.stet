@@ -35,6 +35,17 @@ pub Ratio is Shown {
   }
 }
 
+pub Ratio is FromText {
+  fn read(text: Str) -> Ratio? {
+    if text.strip_prefix("1/") is some(below) { return (try whole_ratio(below)).reciprocal() }
+    whole_ratio(text)
+  }
+}
+
+fn whole_ratio(text: Str) -> Ratio? { times(try Strength.of(try text.parse_digits(10))) }
+
+test "a ratio reads back from its text" (ratio: Ratio) { expect Ratio.read("{ratio}") == ratio }
+
 test "the scale runs from 1/9 through 1 to 9" {
   var seen: List<Ratio> = [times(9).reciprocal()]
   while seen[seen.size - 1].raised() is some(next) { seen.push(next) }

@@ -1,4 +1,5 @@
 // How well a design does on a criterion. Higher is always better.
+import json { Json }
 
 pub const worst = 1
 pub const best = 9
@@ -7,6 +8,8 @@ pub type Points = Int where worst <= it <= best
 
 // A team that's sure gives the same number for both ends.
 pub data Score { low: Points, high: Points } where low <= high, "low can't be above high"
+
+pub Score is Json
 
 pub fn exactly(points: Points) -> Score { Score { low: points, high: points } }
 

@@ -1,0 +1,146 @@
+// The decision record. It's one Markdown file, which has a report for people, then the data that
+// the form reopens, and then any notes that the team adds. So the report can't fall out of step
+// with the data.
+import json
+import extra/tui
+import ./analysis { Analysis, Ranked }
+import ./decision { Decision }
+import ./score
+import ./wording
+
+const data_start = "```scorecard"
+const data_end = "```"
+
+const preface = "<!-- scorecard rewrites all but the notes that you add at the end. -->"
+
+pub data Record { decision: Decision = Decision.new(), notes: Text = "" }
+
+pub type Unreadable = not_a_record | damaged(json.Error)
+
+pub Unreadable is Shown {
+  fn text(self) -> LogLine {
+    match self {
+      :not_a_record => "it isn't a decision record"
+      :damaged(problem) => "its data is damaged: {problem}"
+    }
+  }
+}
+
+// An empty file is a new record. The report is ignored, since it follows from the data.
+pub fn parse(contents: [u8]) -> Record {
+  text = contents.utf8() else fail Unreadable.not_a_record
+  if text.is_blank() { return Record {} }
+
+  // A name is one line and its backticks are escaped, so it can't pass for a fence.
+  (_, some(rest)) = text.cut_text("\n{data_start}") else fail Unreadable.not_a_record
+  (encoded, some(notes)) = rest.cut_text("\n{data_end}") else fail Unreadable.not_a_record
+  decision = json.decode_saved<Decision>(encoded) catch e { fail Unreadable.damaged(e) }
+  Record { decision, notes: notes.trim_prefix("\r").trim_prefix("\n") }
+}
+
+pub fn render(analysis: Analysis, notes: Str) -> Text {
+  decision = analysis.decision
+  var blocks: List<Text> = ["# {escaped(decision.title)}", preface]
+  match analysis.outcome {
+    :waiting(obstacle) => blocks.push(escaped(wording.no_ranking(decision, obstacle)))
+    :ranked(ranked) => blocks += results(analysis, ranked)
+  }
+
+  blocks += section(
+    "Circular judgments",
+    analysis.circles.map(circle => wording.circle(decision, circle)),
+  )
+  if analysis.weighing is :weighed(fit) {
+    lines = fit.disagreements.map(found => wording.disagreement(decision, found))
+    blocks += section("Answers that disagree, the worst first", lines)
+  }
+
+  blocks += section("Comparisons", judgments(decision))
+  if not decision.designs.is_empty() { blocks += scores(decision) }
+  blocks += ["## Data", "{data_start}\n{json.encode(decision)}\n{data_end}"]
+  "{blocks.join("\n\n")}\n{notes}"
+}
+
+fn results(analysis: Analysis, ranked: Ranked) -> List<Text> {
+  decision = analysis.decision
+  rows = wording.ranking_rows(decision, ranked)
+  var blocks: List<Text> = [
+    "**{escaped(wording.verdict(decision, ranked))}**",
+    escaped(wording.smallest_change(decision, ranked)),
+  ]
+
+  blocks += wording.cautions(analysis, ranked).map(caution => escaped(caution))
+  blocks + [
+    "## Ranking",
+    markdown_table(["Place", "Design", "Total", "Range"], rows.map(row => [
+      row.place,
+      row.name,
+      row.total,
+      row.range,
+    ])),
+    "## Weights",
+    "Each row moves one weight, while the others keep their proportions.",
+    markdown_table(wording.weight_headings, wording.weight_rows(decision, ranked)),
+  ]
+}
+
+fn judgments(decision: Decision) -> List<Text> {
+  decision.pairs().filter_map(pair => {
+    wording.judgment(decision, pair, try decision.comparison(pair.first, pair.second))
+  })
+}
+
+fn scores(decision: Decision) -> List<Text> {
+  var headings: List<Text> = ["Design"]
+  headings.extend(decision.criterion_names())
+  rows = decision.designs.map(design => {
+    var row: List<Text> = [design.name]
+    row + design.scores.map(given => if given is some(range) { "{range}" } else { "" })
+  })
+
+  [
+    "## Scores",
+    "{score.worst} is worst and {score.best} is best. A range counts as its middle.",
+    markdown_table(headings, rows),
+  ]
+}
+
+// A section with no items is left out.
+fn section(heading: Str, items: [Text]) -> List<Text> {
+  if items.is_empty() { return [] }
+  ["## {heading}", items.map(item => "- {escaped(item)}").join("\n")]
+}
+
+// The columns are lined up, for someone who reads the file as it is.
+fn markdown_table(headings: [Text], rows: [List<Text>]) -> Text {
+  var lines: List<List<Text>> = [headings.map(heading => escaped(heading))]
+  lines += rows.map(row => row.map(cell => escaped(cell)))
+  widths = List.filled_by(headings.size, column => {
+    lines.map(line => tui.display_width(line[column])).max()
+      else panic("there's a line of headings")
+  })
+
+  lines.insert(1, widths.map(width => "-".repeat(width)))
+  var written = List<Text>()
+  for line in lines {
+    var text = "|"
+    for column, cell in line {
+      text.add(" {cell}{" ".repeat(widths[column] - tui.display_width(cell))} |")
+    }
+
+    written.push(text)
+  }
+
+  written.join("\n")
+}
+
+// Keeps a name from being read as formatting, a link, HTML or the end of a cell.
+fn escaped(text: Str) -> Text {
+  var safe = ""
+  for char in text.chars {
+    if char is '\\' | '`' | '*' | '_' | '[' | ']' | '<' | '|' | '#' | '&' | '~' { safe.push('\\') }
+    safe.push_char(char)
+  }
+
+  safe
+}
