@@ -1,38 +1,151 @@
-// These tests run the real main on a fake terminal. Time is simulated, so waiting takes no time.
+// These tests run the real main on a simulated machine, with its terminal and its disk.
 import sockets { FakeSignals }
-import system { FakeEnv, FakeLog, FakeStdin, FakeStdout }
+import system { FakeDisk, FakeEnv, FakeStdin, FakeStdout }
 import unix { FakeTerminal }
+import extra/tui
+import server/scenarios { HostProcess, becomes_true, read_file, start_command, write_file }
 
-with Env = FakeEnv.new(),
-  Log = FakeLog.new(),
-  Signals = FakeSignals.new(),
-  Stdin = FakeStdin { input: [], stays_open: true },
-  Stdout, Console = FakeStdout.new(),
-  Terminal = FakeTerminal.new()
+const whole_form = "aClarity\rEffort\r\r\r3\r\raTabs\rWizard\r\r8\r4\r5\r7\r"
 
-test "q quits, and the terminal is put back" {
-  // If the q were lost, the program would rightly keep running.
-  run_as_written()
-  Stdin.after(1s, "aEffort\r\r")
-  Stdin.after(2s, "q")
+fn screen(program: HostProcess) -> Text {
+  var pane = tui.Pane.new(80, 24, 0)
+  _ = pane.push(program.terminal_output().bytes)
+  pane.frame(0).text()
+}
+
+// Types the keys, and waits for the screen to show the text.
+fn press(program: HostProcess, keys: Str, expected: Str) {
+  program.type_text(keys)
+  expect becomes_true(5s, () => screen(program).contains(expected))
+}
+
+fn start(arguments: Str = "") -> HostProcess {
+  program = start_command(arguments, has_terminal: true)
+  press(program, "", "What matters")
+  program
+}
+
+fn quit(program: HostProcess) -> Int? {
+  program.type_text("q")
+  program.wait_for_exit(10s)
+}
+
+fn is_saved_soon(text: Str) -> Bool {
+  becomes_true(1s, () => read_file("decision.md") is some(saved) and saved.contains(text))
+}
+
+test "a decision is saved on quitting, and reopens" with scenarios {
+  scenarios.run(main, autostart: false, () => {
+    first = start("layout.md")
+    first.type_text(whole_form)
+    expect quit(first) == 0
+    expect read_file("layout.md") is some(saved) and saved.contains("**Tabs wins.**")
+    press(start("layout.md"), "\t\t\t\t", "Tabs wins.")
+  })
+}
+
+test "only looking creates no file" with scenarios {
+  scenarios.run(main, autostart: false, () => {
+    expect quit(start()) == 0 and read_file("decision.md") is none
+  })
+}
+
+test "work is saved as it's done, so it survives a kill" with scenarios {
+  scenarios.run(main, autostart: false, () => {
+    program = start()
+    program.type_text(whole_form)
+    expect is_saved_soon("Tabs wins.")
+    program.signal(:kill)
+    press(start(), "", "Clarity")
+  })
+}
+
+test "the last edit is saved after Ctrl-C, which isn't a success" with scenarios {
+  scenarios.run(main, autostart: false, () => {
+    program = start()
+    program.type_text("aEffort\r\x03")
+    expect program.wait_for_exit(10s) == 130 and is_saved_soon("Effort")
+  })
+}
+
+test "the last edit is saved after a signal" with scenarios {
+  scenarios.run(main, autostart: false, () => {
+    program = start()
+    press(program, "aEffort\r", "Effort")
+    program.signal(each(:term, :hup))
+    expect program.wait_for_exit(10s) is not none and is_saved_soon("Effort")
+  })
+}
+
+test "notes that are added while the form is open are kept" with scenarios {
+  scenarios.run(main, autostart: false, () => {
+    program = start()
+    program.type_text("aEffort\r")
+    expect is_saved_soon("Effort")
+    write_file("decision.md", "{read_file("decision.md") else ""}\nAgreed on Tuesday.\n")
+    program.type_text("Cost\r")
+    expect is_saved_soon("Cost") and is_saved_soon("```\n\nAgreed on Tuesday.\n")
+  })
+}
+
+test "of two copies that edit one record at once, one saves and the other prints" with scenarios {
+  scenarios.run(main, autostart: false, () => {
+    (one, other) = (start(), start())
+    one.type_text("aSpeed\r\r")
+    other.type_text("aPrice\r\r")
+    expect is_saved_soon("## Data")
+    (kept, refused, name) = if is_saved_soon("Speed") {
+      (one, other, "Price")
+    } else {
+      (other, one, "Speed")
+    }
+
+    press(refused, "", "Not saved: somebody else has changed the decision in the file")
+    expect quit(kept) == 0 and quit(refused) == 1
+    expect not is_saved_soon(name) and refused.terminal_output().contains(`"name":"` + name)
+  })
+}
+
+test "a save that fails is reported, and tried again" with scenarios {
+  scenarios.run(main, autostart: false, () => {
+    program = start()
+    scenarios.main_host().edit_disk(disk => disk.free_bytes = 0)
+    press(program, "aEffort\r\r", "Not saved")
+    scenarios.main_host().edit_disk(disk => disk.free_bytes = 1 << 20)
+    expect is_saved_soon("Effort")
+      and becomes_true(1s, () => not screen(program).contains("Not saved"))
+    expect quit(program) == 0
+  })
+}
+
+test "a file that isn't a record is left alone" with scenarios {
+  scenarios.run(main, autostart: false, () => {
+    write_file("decision.md", "# Shopping list\n")
+    program = start_command("", has_terminal: true)
+    expect program.wait_for_exit(10s) == 1 and read_file("decision.md") == "# Shopping list\n"
+    expect screen(program).contains("it isn't a decision record")
+  })
+}
+
+test "it says so if there's no terminal" with scenarios {
+  scenarios.run(main, autostart: false, () => {
+    program = start_command("")
+    expect program.wait_for_exit(10s) == 1 and program.stderr().contains("can't use the terminal")
+  })
+}
+
+test "the terminal is put back after q, and after SIGTERM"
+    with Env = FakeEnv.new(),
+      Fs, Disk, FileInfo, FileControl = FakeDisk.new(),
+      Signals = FakeSignals.new(),
+      Stdin = FakeStdin { input: [], stays_open: true },
+      Stdout, Console = FakeStdout.new(),
+      Terminal = FakeTerminal.new() {
+  run_as_written()  // If the key or the signal were lost, the program would rightly keep running.
+  Stdin.after(1s, "q")
   expect main() == 0 and Terminal.mode is :normal
-  expect Stdout.out.contains("Effort")
-}
 
-test "Ctrl-C isn't a success" {
-  run_as_written()
-  Stdin.after(1s, "\x03")
-  expect main() == 130
-}
-
-test "the terminal is put back after SIGTERM" {
-  run_as_written()  // If the signal were lost, the program would rightly keep running.
   Signals.after(1s, :term)
   _ = main()
   expect Terminal.mode is :normal and Signals.exit_signal == :term
-}
-
-test "it says so if there's no terminal" {
-  Terminal.attached = false
-  expect main() == 1 and Log.lines.any(line => line.contains("can't use the terminal"))
 }

@@ -9,8 +9,13 @@ import ./steps/review
 import ./steps/scores
 import ./styles
 
-pub fn show(edit app: App) {
-  ui.label(" {app.decision().title}", style: styles.strong)
+pub fn show(edit app: App, file_name: Str, save_problem: Text?) {
+  ui.row(gap: 2, padding: (1, 0), () => {
+    ui.label(app.decision().title, style: styles.strong, width: :fit)
+    ui.label(file_name, style: styles.muted, align: :right, width: :fill)
+  })
+
+  if save_problem is some(problem) { ui.text(" Not saved: {problem}", style: styles.error) }
   step_bar(edit app)
   ui.separator()
   ui.column(height: :fill, gap: 1, padding: (1, 0), () => match app.step {

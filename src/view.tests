@@ -22,7 +22,9 @@ fn Form.new(size: (Int, Int) = (80, 24)) -> Form {
 }
 
 fn Form.frame(edit self) -> tui.Frame {
-  @session.render((edit provider) => with ui.View = edit provider { show(edit @app) })
+  @session.render((edit provider) => with ui.View = edit provider {
+    show(edit @app, "decision.md", none)
+  })
 }
 
 // Types the keys, and returns the text on the screen.

@@ -1,0 +1,47 @@
+// Keeps the record's file up to date, without overwriting what somebody else has put there.
+import io
+import ./analysis { Analysis }
+import ./decision { Decision }
+import ./record { Record }
+
+pub type Storage {
+  // The decision that was last read or saved, and then any whose saves have failed since. A save
+  // that fails may still have reached the file.
+  ours: List<Frozen<Decision>>,
+  // Why the last save failed.
+  pub readonly problem: Text? = none,
+}
+
+pub data ChangedElsewhere {}
+
+pub ChangedElsewhere is Shown {
+  fn text(self) -> LogLine { "somebody else has changed the decision in the file" }
+}
+
+// A missing file is a new decision, which isn't created until there's something to save.
+pub fn open(path: Path) -> (Storage, Decision) {
+  contents = io.read(path) catch io.Error { reason: :missing, .. } { List<u8>() }
+  decision = record.parse(contents).decision
+  (Storage { ours: [Frozen.of(decision)] }, decision)
+}
+
+pub fn Storage.is_behind(self, decision: Decision) -> Bool {
+  @problem is not none or @ours[0].value != decision
+}
+
+// The notes are taken from the file as it is now, so they can be edited while the form is open.
+pub fn Storage.save(edit self, path: Path, analysis: Analysis) {
+  if not @holds(analysis.decision) { @ours.push(Frozen.of(analysis.decision)) }
+  io.update(path, wait: 1s, contents => {
+    found = record.parse(contents else "".bytes)
+    if found != Record {} and not @holds(found.decision) { fail ChangedElsewhere {} }
+    record.render(analysis, found.notes).into_bytes()
+  }) catch e {
+    @problem = "{e}"
+    return
+  }
+
+  self = Storage { ours: [Frozen.of(analysis.decision)] }
+}
+
+fn Storage.holds(self, decision: Decision) -> Bool { @ours.any(own => own.value == decision) }
