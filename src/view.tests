@@ -294,3 +294,8 @@ test "no keys break the form, and undo always gets back to the start" (
   while form.app.can_undo() { _ = form.press("u") }
   expect form.app.decision() == Decision.new()
 }
+
+test "top marks total 9, though six equal weights round up" {
+  screen = screen_after("aA\rB\rC\rD\rE\rF\r\r\t{"g1".repeat(5)}\t\taTabs\r\r{"9\r".repeat(6)}")
+  expect line_with(screen, "1 Tabs") == "1 Tabs 9.00"
+}
