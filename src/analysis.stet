@@ -81,7 +81,7 @@ spec fn has_scores_of(designs: [Design], scores: [List<Score>]) -> Bool {
 
 spec fn shows_ties(ranked: Ranked) -> Bool {
   totals = ranked.scores.map(scores => ranking.exact_total(ranked.weights, scores))
-  ranking.follows_totals(ranked.standings, totals, 200 * ranked.weights.size)
+  ranking.follows_totals(ranked.standings, totals, ranking.allowed_gap(ranked.weights.size))
 }
 
 spec fn has_smallest_upset(ranked: Ranked) -> Bool {

@@ -22,6 +22,9 @@ pub data Standing {
 // one weight has been changed and the others scaled up.
 pub fn tie_margin(criterion_count: Size) -> Size { criterion_count * (point / 1_000_000) }
 
+// The same margin, stated apart for the claims.
+pub spec fn allowed_gap(criterion_count: Int) -> Int { 200 * criterion_count }
+
 pub fn halves(score: Score) -> Int { score.low + score.high }
 
 pub spec fn exact_total(shares: [Weight], scores: [Score]) -> Int {
@@ -140,7 +143,7 @@ pub fn rank(shares: [Weight], designs: [List<Score>]) -> List<Standing> {
   claim follows_totals(
     result,
     designs.map(scores => exact_total(shares, scores)),
-    200 * shares.size,
+    allowed_gap(shares.size),
   )
 
   margin = tie_margin(shares.size)

@@ -28,7 +28,7 @@ pub spec fn overtakes(
     and 0 <= shares[criterion] + change <= shares.sum()
     and total_after(shares, criterion, change, rival)
         - total_after(shares, criterion, change, winner)
-      > 200 * shares.size * (shares.sum() - shares[criterion])
+      > ranking.allowed_gap(shares.size) * (shares.sum() - shares[criterion])
 }
 
 // Returns the x nearest to 0, from `low` to `high`, at which `start + slope * x` is above 0.
