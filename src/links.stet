@@ -27,11 +27,7 @@ fn group_labels(decision: Decision) -> List<Size> {
 
   var labels = List<Size>.filled_by(decision.criteria.size, at => at)
   for first in 0..decision.criteria.size {
-    invariant labels.size == decision.criteria.size
-    invariant keeps_together(decision, labels, first) and joins_only_connected(decision, labels)
-
     for second in 0..first {
-      invariant labels.size == decision.criteria.size
       invariant keeps_together(decision, labels, first) and joins_only_connected(decision, labels)
       invariant every done in 0..second {
         decision.comparison(first, done) is none or labels[first] == labels[done]

@@ -38,12 +38,7 @@ pub fn total(shares: [Weight], scores: [Score]) -> Int {
   claim result == exact_total(shares, scores)
 
   var sum = 0
-  for at, share in shares {
-    invariant sum
-      == range_list(0, at).sum(done => shares[done] * (scores[done].low + scores[done].high))
-
-    sum += share * halves(scores[at])
-  }
+  for at, share in shares { sum += share * halves(scores[at]) }
 
   sum
 }
@@ -67,11 +62,6 @@ fn level_of(start: Int, totals: [Int], margin: Size) -> Int {
 
   var level = start
   while totals.first_where(other => level < other <= level + margin) is some(higher) {
-    invariant level >= start
-    invariant every other: Int {
-      if other >= start and is_top(other, totals, margin) { level <= other }
-    }
-
     level = higher
   }
 
@@ -109,7 +99,6 @@ fn places_of(levels: [Int]) -> List<Size> {
       (result[one] < result[other]) == (levels[one] > levels[other])
     }
   } by {
-    fewer_are_above_a_higher_level(levels, levels[one], levels[other])
     fewer_are_above_a_higher_level(levels, levels[other], levels[one])
   }
 

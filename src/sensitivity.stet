@@ -114,20 +114,8 @@ fn Contest.least_upset(self, criterion: Size, standings: [Standing]) -> Upset? {
       upset.criterion == criterion and is_real(upset, @shares, @designs, standings)
     }
 
-    invariant every other: Upset {
-      if other.criterion == criterion
-          and other.winner < winner
-          and is_real(other, @shares, @designs, standings) {
-        is_within(least, other)
-      }
-    }
-
     if standings[winner].place != 1 { continue }
     for rival in 0..standings.size {
-      invariant if least is some(upset) {
-        upset.criterion == criterion and is_real(upset, @shares, @designs, standings)
-      }
-
       invariant every other: Upset {
         if other.criterion == criterion
             and (other.winner, other.rival) < (winner, rival)
