@@ -24,4 +24,24 @@ The spec leaves these open. Each says what the program does for now.
    would.
 6. If our judgments go round in a circle, we're told.
 7. Our work isn't lost: the record reopens as we left it, and a save never overwrites somebody
-   else's changes.
+   else's answers or notes.
+
+## Other rules
+- A name is one line that isn't blank. Two criteria, or two designs, can't be given names that differ
+  only in case.
+- Removing a criterion removes its comparisons and scores. Nothing asks first, since undo goes back
+  as far as the start of the session.
+- On the Compare step, a digit keeps the side that's already favored, or else favors the left.
+- An answer disagrees if it's at least 1.1 times off the ratio that all of the other answers imply.
+  That ratio is shown beside the question only on a revisit, so it doesn't steer a first answer.
+- A circle may include answers of "as much as", if it has at least one of "more". Enough circles are
+  listed to include every preference that's on one, and not every possible circle.
+- Tied designs are marked as in "=1", and the next place is skipped. A run of totals, each within the
+  margin of the next, is one tie.
+- Totals have two decimals, or more if two that don't tie would look the same.
+- No file is created until something is entered. An empty file is a new record, and any other file
+  that isn't a record is refused and left alone.
+- A failed save is shown and tried again. It also fails if somebody else has changed the decision in
+  the file. If it still fails when the form ends, the record is printed instead.
+- The exit code is 0 after `q`, 130 after Ctrl-C, 2 for a wrong command line, and 1 if the record
+  can't be opened or saved or there's no terminal.
