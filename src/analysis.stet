@@ -85,9 +85,11 @@ spec fn shows_ties(ranked: Ranked) -> Bool {
 }
 
 spec fn has_smallest_upset(ranked: Ranked) -> Bool {
-  (if ranked.smallest_upset is some(upset) { is_possible(upset, ranked) }) and every other: Upset {
-    if is_possible(other, ranked) { sensitivity.is_within(ranked.smallest_upset, other) }
-  }
+  ranking.has_winners(ranked.standings)
+    and (if ranked.smallest_upset is some(upset) { is_possible(upset, ranked) })
+    and every other: Upset {
+      if is_possible(other, ranked) { sensitivity.is_within(ranked.smallest_upset, other) }
+    }
 }
 
 spec fn is_possible(upset: Upset, ranked: Ranked) -> Bool {

@@ -95,6 +95,10 @@ pub spec fn is_clearly_above(higher: Int, lower: Int, totals: [Int], margin: Int
 fn places_of(levels: [Int]) -> List<Size> {
   claim result.size == levels.size
   claim every one in 0..levels.size {
+    (result[one] == 1) == every other in 0..levels.size { levels[other] <= levels[one] }
+  }
+
+  claim every one in 0..levels.size {
     every other in 0..levels.size {
       (result[one] < result[other]) == (levels[one] > levels[other])
     }
@@ -124,9 +128,19 @@ pub spec fn follows_totals(standings: [Standing], totals: [Int], margin: Int) ->
   }
 }
 
+// First place goes to the designs that nothing is ahead of.
+pub spec fn has_winners(standings: [Standing]) -> Bool {
+  every one in 0..standings.size {
+    (standings[one].place == 1)
+      == every other in 0..standings.size { standings[other].place >= standings[one].place }
+  }
+}
+
 // Returns a standing for each design, in the order that they were given.
 pub fn rank(shares: [Weight], designs: [List<Score>]) -> List<Standing> {
   require designs.all(scores => scores.size == shares.size)
+
+  claim has_winners(result)
 
   // **Rule 4.**
   claim follows_totals(
