@@ -87,10 +87,21 @@ fn designs_where(decision: Decision, ranked: Ranked, passes: fn(Standing) -> Boo
 }
 
 pub fn verdict(decision: Decision, ranked: Ranked) -> Text {
+  // **Rule 4.** However many designs share first place, it's announced as a tie.
+  claim result.ends_with(
+    if is_first_shared(ranked.standings) { " tie for first." } else { " wins." }
+  )
+
   winners = designs_where(decision, ranked, standing => standing.place == 1)
     else panic("a ranking has a first place")
   is_tie = ranked.standings.count(standing => standing.place == 1) > 1
   if is_tie { "{winners} tie for first." } else { "{winners} wins." }
+}
+
+spec fn is_first_shared(standings: [Standing]) -> Bool {
+  any one in 0..standings.size {
+    any other in 0..one { standings[one].place == 1 and standings[other].place == 1 }
+  }
 }
 
 pub fn smallest_change(decision: Decision, ranked: Ranked) -> Text {

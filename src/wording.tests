@@ -5,7 +5,26 @@ test "totals get more decimals when two would otherwise look tied" {
   chain = compared(4, [(0, 1, times(9)), (1, 2, times(9)), (2, 3, times(9))])
   five = exactly(5)
   decision = scored(chain, [[five], [five, five, five, exactly(6)], [five]])
-  :ranked(ranked) = Analysis.of(decision).outcome else panic("it should have a ranking")
-  expect ranking_rows(decision, ranked).map(row => "{row.place} {row.name} {row.total}")
+  expect ranking_rows(decision, ranked_of(decision))
+      .map(row => "{row.place} {row.name} {row.total}")
     == ["1 D1 5.001", "=2 D0 5.000", "=2 D2 5.000"]
+}
+
+fn ranked_of(decision: Decision) -> Ranked {
+  :ranked(ranked) = Analysis.of(decision).outcome else panic("it should have a ranking")
+  ranked
+}
+
+// There's one criterion, and a design for each of these scores.
+fn verdict_on(marks: [Int]) -> Text {
+  decision = scored(compared(1, []), marks.map(mark => [exactly(mark)]))
+  verdict(decision, ranked_of(decision))
+}
+
+test verdict_on {
+  [5]             => "D0 wins."
+  [5, 7, 5]       => "D1 wins."
+  [7, 5, 7]       => "D0 and D2 tie for first."
+  [7, 7, 7]       => "D0, D1 and D2 tie for first."
+  [7, 7, 5, 7, 7] => "D0, D1, D3 and D4 tie for first."
 }
