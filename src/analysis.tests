@@ -1,5 +1,5 @@
 import ./ratio { times }
-import ./samples { Sample, compared, scored }
+import ./samples { Large, Sample, compared, scored, shaped }
 import ./score { between, exactly }
 
 fn places(decision: Decision) -> List<Size> {
@@ -47,4 +47,41 @@ test "swapping scores between criteria that matter equally is a tie" (one: Score
     (2, 3, times(2)),
   ])
   expect places(scored(twins, [[one, other, one, one], [other, one, one, one]])) == [1, 1]
+}
+
+// With no answer to spare, the weights have just the ratios that were given. So if one criterion
+// matters k times as much as another, a point on the first is worth k points on the second.
+test "trading points at the rate that the team gave is a tie" (large: Large, pick: u8) {
+  decision = shaped(large.count + 1, each(:steep, :tree), large.seed)
+  answered =
+    decision.pairs().filter_map(pair => (pair, try decision.comparison(pair.first, pair.second)))
+  (pair, ratio) = answered[pick % answered.size]
+  rows = [(pair.first, ratio.denominator), (pair.second, ratio.numerator)].map(((at, halves)) => {
+    var row = List.filled(decision.criteria.size, exactly(1))
+    row[at] = between(1 + halves / 2, 1 + halves.ceil_div(2))
+    row
+  })
+
+  expect places(scored(decision, rows)) == [1, 1]
+}
+
+// Every tenth criterion matters as much as the next 9 together, which are all rounded the same way.
+// The scores are as far apart as they can be, so the errors add up.
+test "a tie survives when the rounding of most weights favors one side" {
+  count = 10 * each(1..=12)
+  star = compared(
+    count,
+    List.filled_by(count - 1, at => (0, at + 1, times(if at % 10 == 9 { 1 } else { 9 }))),
+  )
+  rows = [(9, 1), (1, 9)].map(((heavy, light)) => [exactly(heavy)] + List.filled(9, exactly(light)))
+  expect places(scored(star, rows)) == [1, 1]
+}
+
+test "a design that's worse on every criterion is strictly behind, in a large decision" (
+  large: Large,
+  own: [Score; 7],
+) {
+  better = own.map(score => between(max(score.low, 2), max(score.high, 2)))
+  worse = better.map(score => between(score.low - 1, score.high))
+  expect places(scored(large.decision(), [worse, better])) == [2, 1]
 }

@@ -1,4 +1,6 @@
 // Ranks designs by the weighted middles of their scores.
+part rounding
+
 import ./score { Score }
 import ./weights { Weight }
 

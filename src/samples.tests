@@ -1,4 +1,5 @@
 // Decisions for the tests of several modules.
+import random
 import ./decision { Cell, Decision }
 import ./links
 import ./ratio { Ratio, times }
@@ -45,4 +46,38 @@ pub fn Sample.connected(self) -> Decision {
   }
 
   decision
+}
+
+// How a criterion is compared with those before it.
+pub type Shape =
+  | steep   // It matters 7 to 9 times less than the last one, so the weights soon round to 0.
+  | tree    // It's compared with just one of them.
+  | sparse  // It's compared with one or two.
+  | dense   // It's compared with all of them.
+
+pub type LargeCount = Int where 1 <= it <= 40
+
+// A connected decision that's too large to generate an answer at a time.
+pub data Large { count: LargeCount, shape: Shape, seed: u32 }
+
+pub fn Large.decision(self) -> Decision { shaped(@count, @shape, @seed) }
+
+pub fn shaped(count: Size, shape: Shape, seed: u32) -> Decision {
+  var rng = random.new(seed), answers = List<(Int, Int, Ratio)>()
+  for at in 1..count {
+    partners: List<Int> = match shape {
+      :steep => [at - 1]
+      :tree => [rng.below(at)]
+      :sparse => [at - 1, rng.below(at)]
+      :dense => List.filled_by(at, partner => partner)
+    }
+
+    for partner in partners {
+      ratio = times(rng.between(if shape is :steep { 7 } else { 1 }, 9))
+      is_reversed = shape is not :steep and rng.chance(0.5)
+      answers.push((partner, at, if is_reversed { ratio.reciprocal() } else { ratio }))
+    }
+  }
+
+  compared(count, answers)
 }

@@ -1,5 +1,5 @@
 import ./ratio { times }
-import ./samples { Sample, compared }
+import ./samples { Large, Sample, Shape, compared, shaped }
 
 fn fit_of(decision: Decision) -> Fit {
   if links.missing_link(decision) is not none { panic("the test's comparisons are connected") }
@@ -62,6 +62,53 @@ test "with pairs missing, each criterion's errors cancel" (sample: Sample) {
 
     expect (product - 1.0).abs() < 0.001
   }
+}
+
+// Another way to the same fit. It holds the first logarithm at 0, says that each other criterion's
+// errors cancel, and solves those equations by elimination and substitution.
+fn unrounded_weights(decision: Decision) -> List<F64> {
+  count = decision.criteria.size
+  var rows = List.filled(count, List.filled(count + 1, 0.0))
+  for row in 1..count {
+    for column in 0..count {
+      ratio = decision.comparison(row, column) else continue
+      rows[row][row] += 1.0
+      rows[row][column] -= 1.0
+      rows[row][count] += (F64(ratio.numerator) / F64(ratio.denominator)).ln()
+    }
+  }
+
+  for pivot in 1..count {
+    for row in pivot + 1..count {
+      factor = rows[row][pivot] / rows[pivot][pivot]
+      for column in pivot..=count { rows[row][column] -= factor * rows[pivot][column] }
+    }
+  }
+
+  var logs = List.filled(count, 0.0)
+  for row in reverse 1..count {
+    var rest = rows[row][count]
+    for column in row + 1..count { rest -= rows[row][column] * logs[column] }
+    logs[row] = rest / rows[row][row]
+  }
+
+  sizes = logs.map(log => log.exp())
+  sizes.map(size => size / sizes.sum() * F64(scale))
+}
+
+// `ranking.rounding_keeps_a_tie` relies on this being at most 1.
+fn worst_rounding(decision: Decision) -> F64 {
+  (weights, unrounded) = (weights_of(decision), unrounded_weights(decision))
+  List.filled_by(weights.size, at => (F64(weights[at]) - unrounded[at]).abs()).max()
+    else panic("there's a criterion")
+}
+
+test "each weight is the nearest whole number, however uneven they are" (large: Large) {
+  expect worst_rounding(large.decision()) < 0.501
+}
+
+test "each weight is the nearest whole number, with 150 criteria" {
+  expect worst_rounding(shaped(150, each(Shape.all), seed: 1)) < 0.501
 }
 
 // The criteria matter in the proportions 8, 4, 2, 2 and 1, and every pair says so.
