@@ -11,7 +11,8 @@ The spec leaves these open. Each says what the program does for now.
    share what's left of 100%. The change is measured in percentage points, and not relative to the
    weight.
 4. **Does drawing level alter the winner?** No, a design has to overtake a winner. So a tie for
-   first is altered by any change that separates the tied designs.
+   first is altered by any change that separates the tied designs, which a third design between
+   them can put off.
 5. **Should circular judgments hold the ranking back?** No. The ranking carries a warning, on the
    screen and in the record.
 

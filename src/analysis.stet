@@ -44,6 +44,23 @@ pub type Analysis {
       and has_smallest_upset(ranked)
   }
 
+  // The numbers beside the ranking belong to those scores too.
+  claim if @outcome is :ranked(ranked) { has_right_numbers(ranked) and has_each_upset(ranked) }
+
+  // The ranking uses the weights that the review shows.
+  claim if @outcome is :ranked(ranked) {
+    @weighing is :weighed(fit) and ranked.weights == fit.weights
+  }
+
+  // Those are the fit to these comparisons, and the circles are the ones found in them.
+  claim if @weighing is :weighed(fit) {
+    links.is_connected(@decision)
+      and identical(fit, weights.fit(@decision))
+      and fit.weights.size == @decision.criteria.size
+  }
+
+  claim @circles == circles.find(@decision)
+
 spec fn is_ready(decision: Decision) -> Bool {
   decision.criteria.size > 0
     and links.is_connected(decision)
@@ -86,10 +103,32 @@ spec fn shows_ties(ranked: Ranked) -> Bool {
 
 spec fn has_smallest_upset(ranked: Ranked) -> Bool {
   ranking.has_winners(ranked.standings)
-    and (if ranked.smallest_upset is some(upset) { is_possible(upset, ranked) })
+    and (if ranked.smallest_upset is some(upset) {
+      is_possible(upset, ranked) and ranked.upsets.has(ranked.smallest_upset)
+    })
     and every other: Upset {
       if is_possible(other, ranked) { sensitivity.is_within(ranked.smallest_upset, other) }
     }
+}
+
+spec fn has_right_numbers(ranked: Ranked) -> Bool {
+  totals = ranked.scores.map(scores => ranking.exact_total(ranked.weights, scores))
+  ranking.counts_places(ranked.standings)
+    and ranking.shows_totals(ranked.standings, totals)
+    and ranking.shows_ranges(ranked.standings, ranked.weights, ranked.scores)
+}
+
+// Each criterion has the least upset that its weight can cause, and none only if it can't cause
+// one.
+spec fn has_each_upset(ranked: Ranked) -> Bool {
+  ranked.upsets.size == ranked.weights.size and every at, found in ranked.upsets {
+    (if found is some(upset) { upset.criterion == at and is_possible(upset, ranked) })
+      and every other: Upset {
+        if other.criterion == at and is_possible(other, ranked) {
+          sensitivity.is_within(found, other)
+        }
+      }
+  }
 }
 
 spec fn is_possible(upset: Upset, ranked: Ranked) -> Bool {
@@ -122,6 +161,10 @@ fn judge(decision: Decision, shares: [Weight]) -> Outcome {
     has_scores_of(decision.designs, ranked.scores)
       and shows_ties(ranked)
       and has_smallest_upset(ranked)
+  }
+
+  claim if result is :ranked(ranked) {
+    ranked.weights == shares and has_right_numbers(ranked) and has_each_upset(ranked)
   }
 
   if decision.designs.is_empty() { return :waiting(:no_designs) }

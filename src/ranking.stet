@@ -58,6 +58,7 @@ pub proof fn lower_scores_total_less(shares: [Weight], lower: [Score], higher: [
 // means that no third design can come between two that should tie.
 fn level_of(start: Int, totals: [Int], margin: Size) -> Int {
   claim result >= start and is_top(result, totals, margin)
+  claim result == start or totals.has(result)
   claim every other: Int {
     if other >= start and is_top(other, totals, margin) { result <= other }
   }
@@ -70,13 +71,18 @@ fn level_of(start: Int, totals: [Int], margin: Size) -> Int {
   level
 }
 
-spec fn is_top(level: Int, totals: [Int], margin: Int) -> Bool {
+pub spec fn is_top(level: Int, totals: [Int], margin: Int) -> Bool {
   every other in totals { other <= level or other > level + margin }
 }
 
 // Gives designs that tie the same total, and keeps the others in order.
 fn leveled(totals: [Int], margin: Size) -> List<Int> {
   claim result.size == totals.size
+  claim every one in 0..totals.size {
+    result[one] >= totals[one]
+      and any top in 0..totals.size { totals[top] == result[one] and result[top] == result[one] }
+  }
+
   claim every one in 0..totals.size {
     every other in 0..totals.size {
       (if totals[one] <= totals[other] + margin { result[one] <= result[other] })
@@ -94,8 +100,16 @@ pub spec fn is_clearly_above(higher: Int, lower: Int, totals: [Int], margin: Int
   higher > lower and is_top(lower, totals, margin)
 }
 
+// The design `one` is ahead of `other`, since there's a clear gap somewhere between their totals.
+pub spec fn is_ahead(one: Int, other: Int, totals: [Int], margin: Int) -> Bool {
+  0 <= one < totals.size and 0 <= other < totals.size and any edge in 0..totals.size {
+    totals[other] <= totals[edge] and is_clearly_above(totals[one], totals[edge], totals, margin)
+  }
+}
+
 fn places_of(levels: [Int]) -> List<Size> {
   claim result.size == levels.size
+  claim every at, level in levels { result[at] == 1 + levels.count(other => other > level) }
   claim every one in 0..levels.size {
     (result[one] == 1) == every other in 0..levels.size { levels[other] <= levels[one] }
   }
@@ -123,9 +137,9 @@ proof fn fewer_are_above_a_higher_level(levels: [Int], lower: Int, higher: Int) 
 pub spec fn follows_totals(standings: [Standing], totals: [Int], margin: Int) -> Bool {
   standings.size == totals.size and every one in 0..totals.size {
     every other in 0..totals.size {
-      is_ahead = standings[one].place < standings[other].place
-      (if is_ahead { totals[one] > totals[other] + margin })
-        and (if is_clearly_above(totals[one], totals[other], totals, margin) { is_ahead })
+      is_before = standings[one].place < standings[other].place
+      (if is_before { totals[one] > totals[other] + margin })
+        and (if is_clearly_above(totals[one], totals[other], totals, margin) { is_before })
     }
   }
 }
@@ -138,11 +152,62 @@ pub spec fn has_winners(standings: [Standing]) -> Bool {
   }
 }
 
+// A place is 1 more than the number of designs that are ahead.
+pub spec fn counts_places(standings: [Standing]) -> Bool {
+  every own in standings {
+    own.place == 1 + standings.count(other => other.place < own.place)
+  }
+}
+
+proof fn counting_finds_the_winners(standings: [Standing]) {
+  require counts_places(standings)
+
+  claim has_winners(standings)
+}
+
+// A design is given its own total, or in a tie, the highest of those that share its place.
+pub spec fn shows_totals(standings: [Standing], totals: [Int]) -> Bool {
+  standings.size == totals.size and every own in standings {
+    (any at in 0..totals.size { standings[at].place == own.place and totals[at] == own.total })
+      and every at in 0..totals.size { standings[at].place != own.place or totals[at] <= own.total }
+  }
+}
+
+pub spec fn shows_ranges(standings: [Standing], shares: [Weight], designs: [List<Score>]) -> Bool {
+  standings.size == designs.size and every at, scores in designs {
+    standings[at].lowest == lowest_total(shares, scores)
+      and standings[at].highest == highest_total(shares, scores)
+  }
+}
+
+spec fn lowest_total(shares: [Weight], scores: [Score]) -> Int {
+  range_list(0, min(shares.size, scores.size)).sum(at => shares[at] * 2 * scores[at].low)
+}
+
+spec fn highest_total(shares: [Weight], scores: [Score]) -> Int {
+  range_list(0, min(shares.size, scores.size)).sum(at => shares[at] * 2 * scores[at].high)
+}
+
+fn worst_case(shares: [Weight], scores: [Score]) -> Int {
+  claim result == lowest_total(shares, scores)
+
+  total(shares, scores.map(range => score.exactly(range.low)))
+}
+
+fn best_case(shares: [Weight], scores: [Score]) -> Int {
+  claim result == highest_total(shares, scores)
+
+  total(shares, scores.map(range => score.exactly(range.high)))
+}
+
 // Returns a standing for each design, in the order that they were given.
 pub fn rank(shares: [Weight], designs: [List<Score>]) -> List<Standing> {
   require designs.all(scores => scores.size == shares.size)
 
-  claim has_winners(result)
+  claim counts_places(result)
+  claim has_winners(result) by { counting_finds_the_winners(result) }
+  claim shows_totals(result, designs.map(scores => exact_total(shares, scores)))
+  claim shows_ranges(result, shares, designs)
 
   // **Rule 4.**
   claim follows_totals(
@@ -156,8 +221,8 @@ pub fn rank(shares: [Weight], designs: [List<Score>]) -> List<Standing> {
   prove totals == designs.map(scores => exact_total(shares, scores))
   levels = leveled(totals, margin)
   places = places_of(levels)
-  lows = designs.map(scores => total(shares, scores.map(range => score.exactly(range.low))))
-  highs = designs.map(scores => total(shares, scores.map(range => score.exactly(range.high))))
+  lows = designs.map(scores => worst_case(shares, scores))
+  highs = designs.map(scores => best_case(shares, scores))
   standings = List.filled_by(designs.size, at => Standing {
     place: places[at],
     total: levels[at],
@@ -167,9 +232,20 @@ pub fn rank(shares: [Weight], designs: [List<Score>]) -> List<Standing> {
   })
 
   prove every at in 0..places.size { standings[at].place == places[at] }
+  prove every at in 0..places.size { standings[at].total == levels[at] }
+  prove every at in 0..places.size {
+    standings[at].lowest == lows[at] and standings[at].highest == highs[at]
+  }
+
   standings
 }
 
 pub fn Standing.is_tied(self, standings: [Standing]) -> Bool {
+  claim result == any one in 0..standings.size {
+    any other in 0..one {
+      standings[one].place == @place and standings[other].place == @place
+    }
+  }
+
   standings.count(other => other.place == @place) > 1
 }

@@ -1,5 +1,6 @@
 // Finds how far one weight has to move before a winner is overtaken. The other weights keep their
 // proportions, and share what's left.
+import ./race { Runner }
 import ./ranking { Standing, exact_total }
 import ./score { Score }
 import ./weights { Weight }
@@ -16,37 +17,33 @@ spec fn total_after(shares: [Weight], criterion: Int, change: Int, scores: [Scor
   (shares[criterion] + change) * own * rest + from_others * (rest - change)
 }
 
-// The changed weight is from 0 to 100%, and the rival then leads by more than the margin for a tie.
-pub spec fn overtakes(
+spec fn totals_after(
   shares: [Weight],
   criterion: Int,
   change: Int,
-  winner: [Score],
-  rival: [Score],
-) -> Bool {
-  0 <= criterion < shares.size
-    and 0 <= shares[criterion] + change <= shares.sum()
-    and total_after(shares, criterion, change, rival)
-        - total_after(shares, criterion, change, winner)
-      > ranking.allowed_gap(shares.size) * (shares.sum() - shares[criterion])
+  designs: [List<Score>],
+) -> [Int] {
+  designs.map(scores => total_after(shares, criterion, change, scores))
 }
 
-// Returns the x nearest to 0, from `low` to `high`, at which `start + slope * x` is above 0.
-fn nearest_above_zero(start: Int, slope: Int, low: Int, high: Int) -> Int? {
-  require low <= 0 <= high
-
-  claim if result is some(x) { low <= x <= high and start + slope * x > 0 }
-  claim every other: Int {
-    if low <= other <= high and start + slope * other > 0 {
-      result is some(x) and x.abs() <= other.abs()
-    }
-  }
-
-  if start > 0 { return 0 }
-  if slope == 0 { return none }
-  distance = -start / slope.abs() + 1
-  x = if slope > 0 { distance } else { -distance }
-  if low <= x <= high { x } else { none }
+// The changed weight is from 0 to 100%, and ranking the designs again, by the same rule for ties,
+// puts the rival ahead of a design that was in first place.
+pub spec fn is_real(
+  upset: Upset,
+  shares: [Weight],
+  designs: [List<Score>],
+  standings: [Standing],
+) -> Bool {
+  upset.criterion < shares.size
+    and 0 <= shares[upset.criterion] + upset.change <= shares.sum()
+    and upset.winner < standings.size
+    and standings[upset.winner].place == 1
+    and ranking.is_ahead(
+      upset.rival,
+      upset.winner,
+      totals_after(shares, upset.criterion, upset.change, designs),
+      ranking.allowed_gap(shares.size) * (shares.sum() - shares[upset.criterion]),
+    )
 }
 
 // The weights and scores, with the sums that every search needs.
@@ -56,43 +53,59 @@ type Contest { shares: [Weight], designs: [List<Score>], whole: Int, totals: Lis
     scores.size == @shares.size and @totals[at] == exact_total(@shares, scores)
   }
 
-fn Contest.least_change(self, criterion: Size, winner: Size, rival: Size) -> Int? {
-  require criterion < @shares.size and winner < @designs.size and rival < @designs.size
+// Raises the weight if `direction` is 1, and lowers it if that's -1.
+fn Contest.first_upset(self, criterion: Size, direction: Int, standings: [Standing]) -> Upset? {
+  require criterion < @shares.size and standings.size == @designs.size and direction.abs() == 1
 
-  claim if result is some(change) {
-    overtakes(@shares, criterion, change, @designs[winner], @designs[rival])
+  claim if result is some(upset) {
+    upset.criterion == criterion and is_real(upset, @shares, @designs, standings)
   }
 
-  claim every other: Int {
-    if overtakes(@shares, criterion, other, @designs[winner], @designs[rival]) {
-      result is some(change) and change.abs() <= other.abs()
+  claim every other: Upset {
+    if other.criterion == criterion
+        and other.change * direction >= 0
+        and is_real(other, @shares, @designs, standings) {
+      is_within(result, other)
     }
   }
 
   rest = @whole - @shares[criterion]
-  lead = @totals[rival] - @totals[winner]
-  lead_here =
-    ranking.halves(@designs[rival][criterion]) - ranking.halves(@designs[winner][criterion])
-  start = (lead - ranking.tie_margin(@shares.size)) * rest
-  nearest_above_zero(start, slope: lead_here * @whole - lead, low: -@shares[criterion], high: rest)
-}
+  runners = List.filled_by(@designs.size, at => Runner {
+    start: @totals[at] * rest,
+    pace: direction * (ranking.halves(@designs[at][criterion]) * @whole - @totals[at]),
+    is_winner: standings[at].place == 1,
+  })
 
-// The upset happens as it says, and to a design in first place.
-pub spec fn is_real(
-  upset: Upset,
-  shares: [Weight],
-  designs: [List<Score>],
-  standings: [Standing],
-) -> Bool {
-  max(upset.winner, upset.rival) < min(designs.size, standings.size)
-    and standings[upset.winner].place == 1
-    and overtakes(
-      shares,
-      upset.criterion,
-      upset.change,
-      designs[upset.winner],
-      designs[upset.rival],
-    )
+  margin = ranking.tie_margin(@shares.size) * rest
+  room = if direction > 0 { rest } else { @shares[criterion] }
+  prove every step in 0..=room {
+    race.totals_at(runners, step) == totals_after(@shares, criterion, direction * step, @designs)
+  } by {
+    prove every at in 0..runners.size {
+      race.total_at(runners[at], step)
+        == total_after(@shares, criterion, direction * step, @designs[at])
+    }
+  }
+
+  prove every other: Upset {
+    if other.criterion == criterion
+        and other.change * direction >= 0
+        and is_real(other, @shares, @designs, standings) {
+      other.change.abs() <= room and race.is_passed(runners, margin, race.Pass {
+        step: other.change.abs(),
+        winner: other.winner,
+        rival: other.rival,
+      })
+    }
+  } by {
+    prove direction * other.change.abs() == other.change
+    prove other.change.abs() <= room
+    prove race.totals_at(runners, other.change.abs())
+      == totals_after(@shares, criterion, other.change, @designs)
+  }
+
+  pass = try race.first_pass(runners, margin, room)
+  Upset { criterion, change: direction * pass.step, winner: pass.winner, rival: pass.rival }
 }
 
 fn Contest.least_upset(self, criterion: Size, standings: [Standing]) -> Upset? {
@@ -108,29 +121,7 @@ fn Contest.least_upset(self, criterion: Size, standings: [Standing]) -> Upset? {
     }
   }
 
-  var least: Upset? = none
-  for winner in 0..standings.size {
-    invariant if least is some(upset) {
-      upset.criterion == criterion and is_real(upset, @shares, @designs, standings)
-    }
-
-    if standings[winner].place != 1 { continue }
-    for rival in 0..standings.size {
-      invariant every other: Upset {
-        if other.criterion == criterion
-            and (other.winner, other.rival) < (winner, rival)
-            and is_real(other, @shares, @designs, standings) {
-          is_within(least, other)
-        }
-      }
-
-      change = @least_change(criterion, winner, rival) else continue
-      if least is some(upset) and upset.change.abs() <= change.abs() { continue }
-      least = Upset { criterion, change, winner, rival }
-    }
-  }
-
-  least
+  smallest([@first_upset(criterion, 1, standings), @first_upset(criterion, -1, standings)])
 }
 
 pub spec fn is_within(found: Upset?, other: Upset) -> Bool {

@@ -28,3 +28,16 @@ test verdict_on {
   [7, 7, 7]       => "D0, D1 and D2 tie for first."
   [7, 7, 5, 7, 7] => "D0, D1, D3 and D4 tie for first."
 }
+
+// C6 has so little weight that each total is within the margin of the next, though D2 is more than
+// that above D0. Raising any other weight only brings them closer.
+test "a tie that's a run of totals is altered only by a change that parts it" {
+  chain = compared(7, List.filled_by(6, at => (at, at + 1, times(9))))
+  decision = scored(chain, [1, 5, 9].map(last => List.filled(6, exactly(5)) + [exactly(last)]))
+  ranked = ranked_of(decision)
+  expect verdict(decision, ranked) == "D0, D1 and D2 tie for first."
+  expect smallest_change(decision, ranked)
+    .ends_with("raising C6 from 0.0% by less than 0.1 percentage points puts D2 ahead of D0.")
+  expect weight_rows(decision, ranked).map(row => row[3])
+    == ["-0.5", "-4.3", "", "", "", "", "<0.1"]
+}
