@@ -1,6 +1,7 @@
 // Ranks designs by the weighted middles of their scores.
 part rounding
 
+import ./ranges
 import ./score { Score }
 import ./weights { Weight }
 
@@ -175,29 +176,10 @@ pub spec fn shows_totals(standings: [Standing], totals: [Int]) -> Bool {
 
 pub spec fn shows_ranges(standings: [Standing], shares: [Weight], designs: [List<Score>]) -> Bool {
   standings.size == designs.size and every at, scores in designs {
-    standings[at].lowest == lowest_total(shares, scores)
-      and standings[at].highest == highest_total(shares, scores)
+    standings[at].lowest == exact_total(shares, ranges.at_bottom(scores))
+      and standings[at].highest == exact_total(shares, ranges.at_top(scores))
+      and standings[at].could_win == ranges.can_win(at, shares, designs)
   }
-}
-
-spec fn lowest_total(shares: [Weight], scores: [Score]) -> Int {
-  range_list(0, min(shares.size, scores.size)).sum(at => shares[at] * 2 * scores[at].low)
-}
-
-spec fn highest_total(shares: [Weight], scores: [Score]) -> Int {
-  range_list(0, min(shares.size, scores.size)).sum(at => shares[at] * 2 * scores[at].high)
-}
-
-fn worst_case(shares: [Weight], scores: [Score]) -> Int {
-  claim result == lowest_total(shares, scores)
-
-  total(shares, scores.map(range => score.exactly(range.low)))
-}
-
-fn best_case(shares: [Weight], scores: [Score]) -> Int {
-  claim result == highest_total(shares, scores)
-
-  total(shares, scores.map(range => score.exactly(range.high)))
 }
 
 // Returns a standing for each design, in the order that they were given.
@@ -221,20 +203,21 @@ pub fn rank(shares: [Weight], designs: [List<Score>]) -> List<Standing> {
   prove totals == designs.map(scores => exact_total(shares, scores))
   levels = leveled(totals, margin)
   places = places_of(levels)
-  lows = designs.map(scores => worst_case(shares, scores))
-  highs = designs.map(scores => best_case(shares, scores))
+  outlooks = ranges.outlooks(shares, designs)
   standings = List.filled_by(designs.size, at => Standing {
     place: places[at],
     total: levels[at],
-    lowest: lows[at],
-    highest: highs[at],
-    could_win: every other in 0..lows.size { other == at or highs[at] > lows[other] + margin },
+    lowest: outlooks[at].lowest,
+    highest: outlooks[at].highest,
+    could_win: outlooks[at].could_win,
   })
 
   prove every at in 0..places.size { standings[at].place == places[at] }
   prove every at in 0..places.size { standings[at].total == levels[at] }
   prove every at in 0..places.size {
-    standings[at].lowest == lows[at] and standings[at].highest == highs[at]
+    standings[at].lowest == outlooks[at].lowest
+      and standings[at].highest == outlooks[at].highest
+      and standings[at].could_win == outlooks[at].could_win
   }
 
   standings

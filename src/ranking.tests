@@ -39,3 +39,36 @@ test "a design could win if its best beats everyone else's worst" {
   standings = rank([weights.scale], [[between(5, 9)], [between(3, 6)], [between(1, 5)]])
   expect standings.map(standing => standing.could_win) == [true, true, false]
 }
+
+test "a design can't win if another loser is sure to beat it" {
+  standings = rank([weights.scale], [[between(3, 9)], [exactly(5)], [between(1, 4)]])
+  expect standings.map(standing => standing.could_win) == [true, true, false]
+}
+
+// Each range has at most three scores in it, so that every choice can be ranked.
+test "a design could win just if it wins alone under some choice of scores" (
+  cells: [(score.Points, u8); 6],
+  split: u8,
+) {
+  first = weights.scale / 10 * Int(split % 11)
+  shares: List<Weight> = [first, weights.scale - first]
+  given = cells.map(((low, width)) => between(low, min(low + width % 3, score.best)))
+
+  var choices: List<List<Score>> = [[]]
+  for range in given {
+    choices = choices.flat_map(
+      start => List.filled_by(range.high - range.low + 1, at => start + [exactly(range.low + at)])
+    )
+  }
+
+  var has_won = [false; 3]
+  for choice in choices {
+    if places(rank(shares, in_pairs(choice))).find((1, false)) is some(winner) {
+      has_won[winner] = true
+    }
+  }
+
+  expect rank(shares, in_pairs(given)).map(standing => standing.could_win) == has_won
+}
+
+fn in_pairs(cells: [Score]) -> List<List<Score>> { cells.chunks(2).map(pair => copy pair) }

@@ -1,5 +1,5 @@
 import ./samples { compared, scored }
-import ./score { exactly }
+import ./score { Score, between, exactly }
 
 test "totals get more decimals when two would otherwise look tied" {
   chain = compared(4, [(0, 1, times(9)), (1, 2, times(9)), (2, 3, times(9))])
@@ -40,4 +40,17 @@ test "a tie that's a run of totals is altered only by a change that parts it" {
     .ends_with("raising C6 from 0.0% by less than 0.1 percentage points puts D2 ahead of D0.")
   expect weight_rows(decision, ranked).map(row => row[3])
     == ["-0.5", "-4.3", "", "", "", "", "<0.1"]
+}
+
+test "every loser that could win is named, whatever its place" {
+  rows: List<List<Score>> = [
+    [between(6, 8)],
+    [between(5, 8)],
+    [exactly(6)],
+    [between(1, 9)],
+    [between(1, 7)],
+  ]
+  decision = scored(compared(1, []), rows)
+  expect cautions(Analysis.of(decision), ranked_of(decision))
+    == ["Within the ranges of the scores, D1, D3 and D4 could win instead."]
 }
