@@ -47,6 +47,9 @@ pub type Analysis {
   // The numbers beside the ranking belong to those scores too.
   claim if @outcome is :ranked(ranked) { has_right_numbers(ranked) and has_each_upset(ranked) }
 
+  // The team is never told that the winner would lose with the weights left as they are.
+  claim if @outcome is :ranked(ranked) { has_no_empty_change(ranked) }
+
   // The ranking uses the weights that the review shows.
   claim if @outcome is :ranked(ranked) {
     @weighing is :weighed(fit) and ranked.weights == fit.weights
@@ -131,6 +134,12 @@ spec fn has_each_upset(ranked: Ranked) -> Bool {
   }
 }
 
+spec fn has_no_empty_change(ranked: Ranked) -> Bool {
+  every found in ranked.upsets {
+    if found is some(upset) { upset.change != 0 }
+  }
+}
+
 spec fn is_possible(upset: Upset, ranked: Ranked) -> Bool {
   sensitivity.is_real(upset, ranked.weights, ranked.scores, ranked.standings)
 }
@@ -167,6 +176,8 @@ fn judge(decision: Decision, shares: [Weight]) -> Outcome {
     ranked.weights == shares and has_right_numbers(ranked) and has_each_upset(ranked)
   }
 
+  claim if result is :ranked(ranked) { has_no_empty_change(ranked) }
+
   if decision.designs.is_empty() { return :waiting(:no_designs) }
   if decision.first_unscored() is some(cell) { return :waiting(:unscored(cell)) }
 
@@ -185,6 +196,14 @@ fn judge(decision: Decision, shares: [Weight]) -> Outcome {
   }
 
   upsets = sensitivity.upsets(shares, scores, standings)
+  prove every found in upsets {
+    if found is some(upset) { upset.change != 0 }
+  } by {
+    if found is some(upset) {
+      sensitivity.an_upset_takes_a_change(upset, shares, scores, standings)
+    }
+  }
+
   smallest_upset = sensitivity.smallest(upsets)
   :ranked(Ranked { weights: shares, upsets, scores, standings, smallest_upset })
 }

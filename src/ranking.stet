@@ -174,6 +174,24 @@ pub spec fn shows_totals(standings: [Standing], totals: [Int]) -> Bool {
   }
 }
 
+// So `is_ahead`, by which an upset is judged, is the order that a ranking has.
+pub proof fn gaps_decide_the_order(
+  standings: [Standing],
+  totals: [Int],
+  margin: Int,
+  one: Size,
+  other: Size,
+) {
+  require margin >= 0
+    and follows_totals(standings, totals, margin)
+    and shows_totals(standings, totals)
+  require one < standings.size and other < standings.size
+
+  claim (standings[one].place < standings[other].place) == is_ahead(one, other, totals, margin)
+
+  prove is_top(standings[other].total, totals, margin)
+}
+
 pub spec fn shows_ranges(standings: [Standing], shares: [Weight], designs: [List<Score>]) -> Bool {
   standings.size == designs.size and every at, scores in designs {
     standings[at].lowest == exact_total(shares, ranges.at_bottom(scores))

@@ -46,6 +46,46 @@ pub spec fn is_real(
     )
 }
 
+// Leaving the weights as they are upsets nobody.
+pub proof fn an_upset_takes_a_change(
+  upset: Upset,
+  shares: [Weight],
+  designs: [List<Score>],
+  standings: [Standing],
+) {
+  spec totals = designs.map(scores => exact_total(shares, scores))
+  spec margin = ranking.allowed_gap(shares.size)
+
+  require every scores in designs { scores.size == shares.size }
+  require ranking.follows_totals(standings, totals, margin)
+  require ranking.shows_totals(standings, totals) and ranking.has_winners(standings)
+  require is_real(upset, shares, designs, standings)
+
+  claim upset.change != 0
+
+  if upset.change == 0 {
+    rest = shares.sum() - shares[upset.criterion]
+    after = totals_after(shares, upset.criterion, 0, designs)
+    ranking.gaps_decide_the_order(standings, totals, margin, upset.rival, upset.winner)
+    scaling_opens_no_gap(totals, after, margin, rest, upset.rival, upset.winner)
+  }
+}
+
+proof fn scaling_opens_no_gap(
+  totals: [Int],
+  scaled: [Int],
+  margin: Int,
+  factor: Int,
+  one: Size,
+  other: Size,
+) {
+  require factor >= 0 and scaled.size == totals.size
+  require every at in 0..totals.size { scaled[at] == totals[at] * factor }
+  require ranking.is_ahead(one, other, scaled, margin * factor)
+
+  claim ranking.is_ahead(one, other, totals, margin)
+}
+
 // The weights and scores, with the sums that every search needs.
 type Contest { shares: [Weight], designs: [List<Score>], whole: Int, totals: List<Int> }
   claim @whole == @shares.sum() and @totals.size == @designs.size
