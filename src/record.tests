@@ -1,7 +1,9 @@
 import ./decision { Name }
+import ./model { Model }
 import ./ratio { times }
-import ./samples { Sample, compared, scored }
+import ./samples { Large, Sample, compared, scored }
 import ./score { Score, between, exactly }
+import ./sensitivity { Upset }
 
 fn example() -> Decision {
   var decision =
@@ -112,4 +114,98 @@ test "data that breaks a rule is refused" {
   )
 
   expect parse(written(example()).replace(good, bad)) fails :damaged(_)
+}
+
+// Returns the cells of the table in that section, without its headings.
+fn table_in(text: Str, heading: Str) -> List<List<Text>> {
+  (_, some(rest)) = text.cut_text("## {heading}\n") else panic("there's no such section")
+  lines = rest.cut_text("\n## ").0.lines().filter(line => line.starts_with("|"))
+  lines[2..].map(line => line[1..line.size - 1].split('|').map(cell => "{cell.trim()}"))
+}
+
+fn shows_percent(text: Str, weight: Int) -> Bool {
+  text.trim_suffix("%").to_float() is some(shown) and (shown - F64(weight) / 1e6).abs() < 0.050001
+}
+
+fn check_report(decision: Decision) {
+  analysis = Analysis.of(decision)
+  :weighed(fit) = analysis.weighing else panic("it should have weights")
+  :ranked(ranked) = analysis.outcome else panic("it should have a ranking")
+  model = Model {
+    weights: fit.weights.map(weight => Int(weight)),
+    scores: decision.designs.map(design => design.scores.filter_map(given => given)),
+  }
+
+  text = render(analysis, notes: "")
+  expect text.lines().has("**{model.verdict()}**")
+  expect text.lines().first_where(line => line.starts_with("Within")).map(line => "{line}")
+    == model.caution()
+
+  rows = table_in(text, "Ranking")
+  expect rows == model.ranking(decimals: rows[0][2].size - 2)
+  expect every at in 1..rows.size {
+    (rows[at][2] == rows[at - 1][2]) == (rows[at][0] == rows[at - 1][0])
+  }
+
+  weight_rows = table_in(text, "Weights")
+  expect weight_rows.size == model.weights.size
+  for at, row in weight_rows {
+    check_upset(model, at, ranked.upsets[at])
+    check_weight_row(row, at, model.weights[at], ranked.upsets[at])
+  }
+
+  least = ranked.upsets.filter_map(found => found).min_by(upset => upset.change.abs())
+  expect text.lines().has(smallest_change_from(least, weight_rows))
+}
+
+// Ranks again at the change, at one unit less in each direction, and at every tenth of the scale.
+fn check_upset(model: Model, criterion: Size, found: Upset?) {
+  (weight, whole) = (model.weights[criterion], model.weights.sum())
+  distance = found.map(upset => upset.change.abs()) else (whole + 1)
+  for change in List.filled_by(11, tenths => whole * tenths / 10 - weight)
+      + [distance - 1, 1 - distance] {
+    if change.abs() < distance and 0 <= weight + change <= whole {
+      expect not model.is_upset_by(criterion, change)
+    }
+  }
+
+  upset = found else return
+  after = model.places_after(criterion, upset.change)
+  expect model.places()[upset.winner] == 1 and after[upset.winner] > 1 and after[upset.rival] == 1
+}
+
+fn check_weight_row(row: [Text], criterion: Size, weight: Int, found: Upset?) {
+  expect row[0] == "C{criterion}" and shows_percent(row[1], weight)
+  if found is some(upset) {
+    expect shows_percent(row[2], weight + upset.change) and row[4] == "D{upset.rival}"
+    expect if upset.change.abs() < 50_000 {
+      row[3] == `\<0.1`
+    } else {
+      shows_percent(row[3], upset.change)
+    }
+  } else {
+    expect row[2..] == ["never", "", ""]
+  }
+}
+
+// The sentence has to agree with its criterion's row in the table.
+fn smallest_change_from(least: Upset?, weight_rows: [List<Text>]) -> Text {
+  upset = least else return "No change to any one weight would alter the winner."
+  [name, weight, tip, change, rival] = weight_rows[upset.criterion] else panic("a row has 5 cells")
+  verb = if upset.change > 0 { "raising" } else { "lowering" }
+  amount: Text = if change == `\<0.1` {
+    "by less than 0.1 percentage points"
+  } else {
+    "past {tip} ({change} percentage points)"
+  }
+
+  effect = "puts {rival} ahead of D{upset.winner}"
+  "The smallest change that alters the winner: {verb} {name} from {weight} {amount} {effect}."
+}
+
+test "the report agrees with a plain model" (large: Large) { check_report(large.contest()) }
+
+// From about the seventh criterion on, a point is worth less than the margin.
+test "the report agrees with a plain model where totals form runs" {
+  check_report(Large { count: each(7, 9), shape: :steep, seed: u32(each(0..150)) }.contest())
 }

@@ -3,7 +3,7 @@ import random
 import ./decision { Cell, Decision }
 import ./links
 import ./ratio { Ratio, times }
-import ./score { Score }
+import ./score { Score, between }
 
 // The criteria are named C0, C1 and so on.
 pub fn compared(count: Size, answers: [(Int, Int, Ratio)]) -> Decision {
@@ -80,4 +80,22 @@ pub fn shaped(count: Size, shape: Shape, seed: u32) -> Decision {
   }
 
   compared(count, answers)
+}
+
+// Adds up to seven designs. Each starts as a copy of the one before, and is then scored anew from
+// some criterion on. So there are ties, and with steep weights, totals that barely differ.
+pub fn Large.contest(self) -> Decision {
+  var rng = random.new(@seed), row = List<Score>(), rows = List<List<Score>>()
+  alike = rng.below(min(@count, 8))
+  for _ in 0..rng.between(1, 7) {
+    if rng.chance(0.8) { row.truncate(alike) }
+    while row.size < @count {
+      end = rng.between(1, 9)
+      row.push(between(end, if rng.chance(0.5) { end } else { rng.between(1, 9) }))
+    }
+
+    rows.push(row)
+  }
+
+  scored(@decision(), rows)
 }
