@@ -1,5 +1,5 @@
 import ./ratio { times }
-import ./samples { Sample, compared }
+import ./samples { Large, Sample, compared }
 
 fn members(decision: Decision) -> List<List<Size>> { find(decision).map(circle => circle.members) }
 
@@ -40,7 +40,19 @@ fn closure(decision: Decision) -> List<List<Bool>> {
 }
 
 test "every circle is real, and every contradicted preference is in one" (sample: Sample) {
-  decision = sample.decision()
+  check_circles(sample.decision())
+}
+
+test "the circles are right in a large decision too" (large: Large) {
+  check_circles(large.decision())
+}
+
+test "one preference makes a circle of a long ring of equals" {
+  ring = List.filled_by(40, at => (at, (at + 1) % 40, times(if at == 0 { 2 } else { 1 })))
+  expect members(compared(40, ring)) == [List<Size>.filled_by(40, at => at)]
+}
+
+fn check_circles(decision: Decision) {
   circles = find(decision)
   for circle in circles {
     ratios = circle.links().filter_map(link => decision.comparison(link.first, link.second))
@@ -49,10 +61,11 @@ test "every circle is real, and every contradicted preference is in one" (sample
   }
 
   reaches = closure(decision)
+  listed_links = Set.of(circles.flat_map(circle => circle.links()))
   for pair in decision.pairs().flat_map(listed => [listed, listed.reversed()]) {
     ratio = decision.comparison(pair.first, pair.second) else continue
     if ratio.numerator > ratio.denominator {
-      expect circles.any(circle => circle.links().has(pair)) == reaches[pair.second][pair.first]
+      expect listed_links.has(pair) == reaches[pair.second][pair.first]
     }
   }
 }

@@ -70,6 +70,19 @@ test "a record shows ties, circles and disagreements" {
   expect text.contains("- C0 matters 2× as much as C1, but the other answers favor C1 by 4×.")
 }
 
+test "a record lists every circle, with or without a ranking" (sample: Sample) {
+  decision = scored(sample.decision(), List.filled(each(0, 2), [exactly(5)]))
+  analysis = Analysis.of(decision)
+  text = render(analysis, notes: "")
+  listed = text.lines().filter(line => line.starts_with("- ") and line.contains(" > "))
+  expect listed.map(line => line.replace(" = ", " > ")) == analysis.circles.map(circle => {
+    "- {circle.members.map(at => "C{at}").join(" > ")} > C{circle.members[0]}"
+  })
+
+  is_doubtful = analysis.outcome is :ranked(_) and not listed.is_empty()
+  expect text.contains("The weights rest on {listed.size} circular judgment") == is_doubtful
+}
+
 test "a record reopens as it was saved" (
   sample: Sample,
   rows: [[Score; 2]; 3],

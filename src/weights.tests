@@ -161,3 +161,14 @@ test "a disagreement is what a fit without that answer gives" (sample: Sample) {
     }
   }
 }
+
+test "an answer is checked by the others, however long the way round" {
+  ring = List.filled_by(100, at => (at, (at + 1) % 100, times(if at == 0 { 2 } else { 1 })))
+  listed = fit_of(compared(100, ring)).disagreements
+  expect listed.size == 100 and listed.all(item => (item.factor - 2.0).abs() < 1e-6)
+  expect fit_of(shaped(100, each(:steep, :tree), seed: 1)).disagreements.is_empty()
+}
+
+test "no answer is listed that's less than 1.1 times off" (large: Large) {
+  expect fit_of(large.decision()).disagreements.all(item => item.factor >= 1.1)
+}
