@@ -1,6 +1,9 @@
 // These tests type into the form, with no terminal.
 import extra/tui
 import ./decision { Decision }
+import ./ratio { times }
+import ./samples { Large, Sample, compared }
+import ./wording
 
 const up = "\x1b[A"
 const down = "\x1b[B"
@@ -298,4 +301,93 @@ test "no keys break the form, and undo always gets back to the start" (
 test "top marks total 9, though six equal weights round up" {
   screen = screen_after("aA\rB\rC\rD\rE\rF\r\r\t{"g1".repeat(5)}\t\taTabs\r\r{"9\r".repeat(6)}")
   expect line_with(screen, "1 Tabs") == "1 Tabs 9.00"
+}
+
+// The screen is large enough that nothing is cut off.
+fn Form.showing(decision: Decision) -> Form {
+  Form { app: App.new(decision), session: ui.Session.new((170, 70)) }
+}
+
+// Returns the words of each line, without any bar.
+fn plain_lines(screen: Str) -> List<Text> {
+  screen.lines()
+    .map(line => line.words().filter(word => word.bytes.any(byte => byte < 128)).join(" "))
+}
+
+fn has_rows(lines: [Text], rows: [List<Text>]) -> Bool {
+  block = rows.map(row => row.filter(cell => not cell.is_empty()).join(" ")).join("\n")
+  lines.join("\n").contains("\n{block}\n")
+}
+
+// record.tests compares these words with a model.
+test "the result shows the same words and rows as the record" (large: Large) {
+  decision = large.contest()
+  var form = Form.showing(decision)
+  lines = plain_lines(form.press(back_tab))
+  :ranked(ranked) = form.app.analysis().outcome else panic("it should have a ranking")
+  expect lines.has(wording.verdict(decision, ranked))
+  expect lines.has(wording.smallest_change(decision, ranked))
+  expect wording.cautions(form.app.analysis(), ranked).all(caution => lines.has(caution))
+  expect has_rows(lines, wording.ranking_rows(decision, ranked)
+    .map(row => [row.place, row.name, row.total, row.range]))
+  expect has_rows(lines, [wording.weight_headings] + wording.weight_rows(decision, ranked))
+}
+
+test "each pair's row shows its own answer, and the reciprocal of that" (sample: Sample) {
+  decision = sample.decision()
+  var form = Form.showing(decision)
+  lines = plain_lines(form.press("\t"))
+  for pair in decision.pairs() {
+    (one, other) = ("C{pair.first}", "C{pair.second}")
+    (forward, backward): (Text, Text) = match decision.comparison(pair.first, pair.second) {
+      some(given) if given.numerator > 1 => ("{given.numerator}", "1/{given.numerator}")
+      some(given) if given.denominator > 1 => ("1/{given.denominator}", "{given.denominator}")
+      some(_) => ("1", "1")
+      none => ("?", "?")
+    }
+
+    expect lines.has("{forward} {one} to {other} {backward} {other} to {one}")
+  }
+}
+
+test "r gives the exact reciprocal of any answer, and the mark moves across" {
+  strength = each(2..=9)
+  var form = Form.showing(compared(2, [(0, 1, times(strength))]))
+  expect form.press("\t").contains("[{strength}] {strength - 1}")
+  expect form.press("r").contains("{strength - 1}[{strength}]")
+  expect form.app.decision().comparison(1, 0) == times(strength)
+}
+
+test "the review tells of every circle, even before there are weights" {
+  count = each(1..=4)
+  triangles = List.filled_by(3 * count, at => (at, at / 3 * 3 + (at + 1) % 3, times(2)))
+  var form = Form.showing(compared(3 * count + 1, triangles))
+  screen = form.press("\t\t")
+  expect screen.contains("{count} circular judgment") and screen.contains("C0 > C1 > C2 > C0")
+  expect line_with(screen, " more") == if count > 2 { "and {count - 2} more" } else { "" }
+}
+
+test "the implied ratio is shown beside the question only on a revisit" {
+  var form = Form.new()
+  expect not form.press("{three_criteria}\t3\r2r\r1").contains("the other answers")
+  expect form.press("\r\r").contains("the other answers")
+  expect not form.press("\r{back_tab}").contains("the other answers")
+}
+
+test "the table shows each design's own scores, and marks the selected one" {
+  lines = plain_lines(screen_after("{two_designs}8\r4-6\r\r5\r7\r2{left}"))
+  expect lines.has("Tabs 8 4–6") and lines.has("Wizard 5 [7] 2")
+}
+
+test "a design can't be renamed to another's name" {
+  expect screen_after("{two_designs}e{clear_line}WIZARD\r").contains("already in the list")
+}
+
+test "an edit that changes nothing isn't a step to undo" {
+  expect scores_after("77u") == ". . ., . . ."
+}
+
+test "removing a criterion moves the selection off its pairs" {
+  expect screen_after("{three_criteria}\t\r\r{back_tab}x\t4")
+    .contains("Clarity matters 4× as much as Effort")
 }
