@@ -127,6 +127,22 @@ test "a file that isn't a record is left alone" with scenarios {
   })
 }
 
+test "an undo is saved too" with scenarios {
+  scenarios.run(main, autostart: false, () => {
+    program = start()
+    program.type_text("aEffort\r\r")
+    expect is_saved_soon("Effort")
+    program.type_text("u")
+    expect is_saved_soon("There are no criteria.")
+  })
+}
+
+test "a wrong command line exits with 2" with scenarios {
+  scenarios.run(main, autostart: false, () => {
+    expect start_command("one.md two.md").wait_for_exit(10s) == 2
+  })
+}
+
 test "it says so if there's no terminal" with scenarios {
   scenarios.run(main, autostart: false, () => {
     program = start_command("")

@@ -1,6 +1,9 @@
 import sim
 import system { FakeDisk }
-import ./samples { compared }
+import ./decision { Cell }
+import ./ratio { times }
+import ./samples { compared, scored }
+import ./score { between, exactly }
 
 with Fs, Disk, FileInfo, FileControl = FakeDisk.new()
 
@@ -35,4 +38,91 @@ test "a file that has been replaced by something else isn't overwritten" {
   storage.save("decision.md", version(1))
   expect storage.problem == "it isn't a decision record"
   expect io.read_text("decision.md") == "# Shopping list\n"
+}
+
+// Each of these changes one small part of a decision, or changes it back.
+type Edit = title | criterion | answer | design | range
+
+fn original() -> Decision { scored(compared(2, [(0, 1, times(2))]), [[exactly(5)]]) }
+
+fn edited(take decision: Decision, kind: Edit, is_back: Bool = false) -> Decision {
+  match kind {
+    :title => decision.title = if is_back { original().title } else { "Layout" }
+    :criterion => decision.rename_criterion(0, if is_back { "C0" } else { "Cost" })
+    :answer => decision.compare(0, 1, times(if is_back { 2 } else { 3 }))
+    :design => decision.rename_design(0, if is_back { "D0" } else { "Tabs" })
+    :range =>
+      decision.set_score(Cell { design: 0, criterion: 1 }, between(5, if is_back { 5 } else { 6 }))
+  }
+
+  decision
+}
+
+test "any one change has to be saved, and isn't overwritten by another copy" {
+  var ours = open("decision.md").0
+  ours.save("decision.md", Analysis.of(original()))
+  var theirs = open("decision.md").0
+  changed = edited(original(), each(Edit.all))
+  expect theirs.is_behind(changed) and not theirs.is_behind(original())
+
+  theirs.save("decision.md", Analysis.of(changed))
+  ours.save("decision.md", version(3))
+  expect ours.problem is not none and open("decision.md").1 == changed
+}
+
+type Action = change(Edit, Bool) | reopen | add_note
+
+test "a copy saves only over a decision that it knows, and keeps every note" (
+  actions: List<(Bool, Action)>,
+) {
+  var on_disk = Record { decision: original() }
+  io.save("decision.md", record.render(Analysis.of(original()), notes: ""))
+  var copies = List.filled(2, open("decision.md"))
+
+  // What each copy last read or saved, and what it has tried to save since.
+  var known: List<List<Decision>> = [[original()], [original()]]
+  for (is_second, action) in actions.first_items(20) {
+    who = Int(is_second)
+    match action {
+      :change(kind, is_back) => {
+        decision = edited(copies[who].1, kind, is_back)
+        copies[who].1 = decision
+        copies[who].0.save("decision.md", Analysis.of(decision))
+        known[who].push(decision)
+        is_allowed = known[who].has(on_disk.decision)
+        expect copies[who].0.is_behind(decision) == not is_allowed
+        if is_allowed {
+          on_disk.decision = decision
+          known[who] = [decision]
+        }
+      }
+      :reopen => {
+        copies[who] = open("decision.md")
+        known[who] = [on_disk.decision]
+      }
+      :add_note => {
+        io.save("decision.md", "{io.read_text("decision.md")}Agreed.\n")
+        on_disk.notes.add("Agreed.\n")
+      }
+    }
+
+    expect record.parse(io.read("decision.md")) == on_disk
+  }
+}
+
+test "a record that has been removed or emptied is written again" {
+  var storage = open("decision.md").0
+  storage.save("decision.md", version(1))
+  if each(true, false) { io.remove("decision.md") } else { io.save("decision.md", "") }
+  storage.save("decision.md", version(2))
+  expect storage.problem is none and saved_version() == 2
+}
+
+test "notes that aren't UTF-8 stop a save, and are left as they are" {
+  var storage = open("decision.md").0
+  storage.save("decision.md", version(1))
+  contents = io.read("decision.md") + [0xe9]
+  io.save("decision.md", contents)
+  storage.save("decision.md", version(2))
+  expect storage.problem is not none and io.read("decision.md") == contents
 }
