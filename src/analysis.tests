@@ -85,3 +85,14 @@ test "a design that's worse on every criterion is strictly behind, in a large de
   worse = better.map(score => between(score.low - 1, score.high))
   expect places(scored(large.decision(), [worse, better])) == [2, 1]
 }
+
+// Without the first criterion, which has 8/9 of the weight, the two would tie but for rounding.
+test "drawing level isn't an upset, though the rounding has been scaled up" {
+  (count, at) = (each(12, 40), each(1..11))
+  chain = compared(count, List.filled_by(count - 1, first => (first, first + 1, times(9))))
+  var rows = List.filled(2, List.filled(count, exactly(1)))
+  rows[0][at] = between(1, 2)
+  rows[1][at + 1] = between(5, 6)
+  rows[each(0, 1)][0] = exactly(9)
+  expect Analysis.of(scored(chain, rows)).outcome is :ranked(ranked) and ranked.upsets[0] is none
+}

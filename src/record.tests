@@ -1,3 +1,4 @@
+import random
 import ./decision { Name }
 import ./model { Model }
 import ./ratio { times }
@@ -221,4 +222,16 @@ test "the report agrees with a plain model" (large: Large) { check_report(large.
 // From about the seventh criterion on, a point is worth less than the margin.
 test "the report agrees with a plain model where totals form runs" {
   check_report(Large { count: each(7, 9), shape: :steep, seed: u32(each(0..150)) }.contest())
+}
+
+// This is the hardest case for the search, as designs keep moving into each other's gaps.
+test "the report agrees with a plain model when 100 designs are in one run" {
+  var rng = random.new(1), rows = List.filled(100, List.filled(5, exactly(5)))
+  for edit row in rows {
+    for _ in 5..40 { row.push(between(rng.between(1, 9), rng.between(1, 9))) }
+  }
+
+  decision = scored(compared(40, List.filled_by(39, at => (at, at + 1, times(9)))), rows)
+  expect table_in(written(decision), "Ranking").all(row => row[0] == "=1")
+  check_report(decision)
 }

@@ -111,6 +111,12 @@ test "each weight is the nearest whole number, with 150 criteria" {
   expect worst_rounding(shaped(150, each(Shape.all), seed: 1)) < 0.501
 }
 
+// So lowering one weight to 0 scales the others' rounding by at most 10, which the margin allows
+// for.
+test "no weight among several is above 90%" (large: Large) {
+  expect large.count == 1 or weights_of(large.decision()).all(weight => weight <= scale / 10 * 9)
+}
+
 // The criteria matter in the proportions 8, 4, 2, 2 and 1, and every pair says so.
 fn consistent() -> Decision {
   sizes = [8, 4, 2, 2, 1]
