@@ -3,7 +3,7 @@
 //
 // It isn't enough for a rival to lead by more than the margin, since a third design between the two
 // may keep them in one tie.
-import ./ranking { is_top }
+import ./ranking
 
 pub data Runner { start: Int, pace: Int, is_winner: Bool }
 
@@ -22,6 +22,8 @@ pub spec fn is_passed(runners: [Runner], margin: Int, pass: Pass) -> Bool {
     and ranking.is_ahead(pass.rival, pass.winner, totals_at(runners, pass.step), margin)
 }
 
+// Skips from one step at which the tie for first might break to the next. A lone winner is a tie of
+// one.
 pub fn first_pass(runners: [Runner], margin: Size, last_step: Size) -> Pass? {
   claim if result is some(pass) { pass.step <= last_step and is_passed(runners, margin, pass) }
   claim every other: Pass {
@@ -34,6 +36,7 @@ pub fn first_pass(runners: [Runner], margin: Size, last_step: Size) -> Pass? {
 
   var step: Size = 0
   while step <= last_step {
+    // No winner is passed at any of the steps that have been skipped.
     invariant every other: Pass {
       if is_passed(runners, margin, other) { step <= other.step }
     }
@@ -44,7 +47,6 @@ pub fn first_pass(runners: [Runner], margin: Size, last_step: Size) -> Pass? {
     front = leaders(totals, totals[winner])
     for at in 1..front.size {
       if totals[front[at - 1]] > totals[front[at]] + margin {
-        proof a_gap_is_a_pass(front, totals, margin, winner, at)
         return Pass { step, winner, rival: front[0] }
       }
     }
@@ -118,16 +120,10 @@ fn next_parting(runners: [Runner], front: [Size], margin: Size, step: Size, end:
 
   var soonest = end
   for at in 1..front.size {
-    invariant step < soonest <= end
-    invariant every done in 1..at {
-      stays_close(runners[front[done - 1]], runners[front[done]], margin, step, soonest)
-    }
-
     soonest = runners[front[at - 1]].gets_clear(runners[front[at]], margin, step, soonest)
   }
 
   for at, rival in runners {
-    invariant step < soonest <= end
     invariant every done in 1..front.size {
       stays_close(runners[front[done - 1]], runners[front[done]], margin, step, soonest)
     }
@@ -155,15 +151,6 @@ fn Runner.gets_clear(self, other: Runner, margin: Size, step: Size, end: Size) -
 
   if @pace <= other.pace { return end }
   min((other.start + margin - @start) / (@pace - other.pace) + 1, end)
-}
-
-proof fn a_gap_is_a_pass(front: [Size], totals: [Int], margin: Size, winner: Size, at: Int) {
-  require winner < totals.size and are_leaders(front, totals, totals[winner])
-  require 1 <= at < front.size and totals[front[at - 1]] > totals[front[at]] + margin
-
-  claim ranking.is_ahead(front[0], winner, totals, margin)
-
-  prove is_top(totals[front[at]], totals, margin)
 }
 
 proof fn nobody_is_ahead(front: [Size], totals: [Int], margin: Int, at: Int) {

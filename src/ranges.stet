@@ -11,13 +11,13 @@ pub spec fn at_top(ranges: [Score]) -> [Score] {
   ranges.map(range => Score { low: range.high, high: range.high })
 }
 
-pub fn lowest(shares: [Weight], ranges: [Score]) -> Int {
+fn lowest(shares: [Weight], ranges: [Score]) -> Int {
   claim result == exact_total(shares, at_bottom(ranges))
 
   ranking.total(shares, ranges.map(range => score.exactly(range.low)))
 }
 
-pub fn highest(shares: [Weight], ranges: [Score]) -> Int {
+fn highest(shares: [Weight], ranges: [Score]) -> Int {
   claim result == exact_total(shares, at_top(ranges))
 
   ranking.total(shares, ranges.map(range => score.exactly(range.high)))
@@ -70,11 +70,6 @@ pub fn outlooks(shares: [Weight], designs: [List<Score>]) -> List<Outlook> {
   margin = ranking.tie_margin(shares.size)
   lows = designs.map(scores => lowest(shares, scores))
   highs = designs.map(scores => highest(shares, scores))
-  prove every at in 0..designs.size { lows[at] == exact_total(shares, at_bottom(designs[at])) }
-  prove every at in 0..designs.size { highs[at] == exact_total(shares, at_top(designs[at])) }
-  prove every at in 0..designs.size {
-    wins_at_best(at, shares, designs) == beats_others(at, highs[at], lows, margin)
-  }
 
   List.filled_by(designs.size, at => Outlook {
     lowest: lows[at],

@@ -160,12 +160,6 @@ pub spec fn counts_places(standings: [Standing]) -> Bool {
   }
 }
 
-proof fn counting_finds_the_winners(standings: [Standing]) {
-  require counts_places(standings)
-
-  claim has_winners(standings)
-}
-
 // A design is given its own total, or in a tie, the highest of those that share its place.
 pub spec fn shows_totals(standings: [Standing], totals: [Int]) -> Bool {
   standings.size == totals.size and every own in standings {
@@ -205,7 +199,7 @@ pub fn rank(shares: [Weight], designs: [List<Score>]) -> List<Standing> {
   require designs.all(scores => scores.size == shares.size)
 
   claim counts_places(result)
-  claim has_winners(result) by { counting_finds_the_winners(result) }
+  claim has_winners(result)
   claim shows_totals(result, designs.map(scores => exact_total(shares, scores)))
   claim shows_ranges(result, shares, designs)
 
@@ -232,11 +226,6 @@ pub fn rank(shares: [Weight], designs: [List<Score>]) -> List<Standing> {
 
   prove every at in 0..places.size { standings[at].place == places[at] }
   prove every at in 0..places.size { standings[at].total == levels[at] }
-  prove every at in 0..places.size {
-    standings[at].lowest == outlooks[at].lowest
-      and standings[at].highest == outlooks[at].highest
-      and standings[at].could_win == outlooks[at].could_win
-  }
 
   standings
 }

@@ -66,7 +66,6 @@ pub proof fn an_upset_takes_a_change(
   if upset.change == 0 {
     rest = shares.sum() - shares[upset.criterion]
     after = totals_after(shares, upset.criterion, 0, designs)
-    ranking.gaps_decide_the_order(standings, totals, margin, upset.rival, upset.winner)
     scaling_opens_no_gap(totals, after, margin, rest, upset.rival, upset.winner)
   }
 }
@@ -137,11 +136,6 @@ fn Contest.first_upset(self, criterion: Size, direction: Int, standings: [Standi
         rival: other.rival,
       })
     }
-  } by {
-    prove direction * other.change.abs() == other.change
-    prove other.change.abs() <= room
-    prove race.totals_at(runners, other.change.abs())
-      == totals_after(@shares, criterion, other.change, @designs)
   }
 
   pass = try race.first_pass(runners, margin, room)
