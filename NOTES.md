@@ -38,10 +38,13 @@ The spec leaves these open. Each says what the program does for now.
 - A circle may include answers of "as much as", if it has at least one of "more". Enough circles are
   listed to include every preference that's on one, and not every possible circle.
 - Tied designs are marked as in "=1", and the next place is skipped. A run of totals, each within the
-  margin of the next, is one tie.
+  margin of the next, is one tie, and each of its designs shows the highest total.
+- The designs that "could win instead" are those outside first place that could be first alone.
+- The design that a change is said to favor is the one that then has the highest total.
 - Totals have two decimals, or more if two that don't tie would look the same.
 - No file is created until something is entered. An empty file is a new record, and any other file
-  that isn't a record is refused and left alone.
+  that isn't a record is refused and left alone. A record that's removed or emptied while the form
+  is open is written again at the next edit.
 - A failed save is shown and tried again. It also fails if somebody else has changed the decision in
   the file. If it still fails when the form ends, the record is printed instead.
 - The exit code is 0 after `q`, 130 after Ctrl-C, 2 for a wrong command line, and 1 if the record

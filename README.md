@@ -47,17 +47,40 @@ These hold for every decision, whatever weights are derived from it:
   scores, and never before.
 - A design never outranks one that's at least as good on every criterion, with ranges compared by
   their middles.
+- The ranking uses the team's scores, and the same weights as the review. Those weights and the
+  circular judgments are worked out from the comparisons as they are now.
 - Designs share a place if their totals are equal, or within the margin that allows for rounding (a
-  millionth of a point for each criterion). Where there's a clear gap, the higher total is ahead.
-- The smallest change puts the named design ahead of a winner by more than that margin, and no
-  smaller change to any one weight does that for any design. If none is found, there's none.
+  millionth of a point for each criterion). Where there's a clear gap, the higher total is ahead. A
+  place is 1 more than the number of designs ahead.
+- The verdict ends in "tie for first" if two or more designs share first place, and otherwise in
+  "wins".
+- A total is the weighted sum of the design's scores, and tied designs all get the highest of
+  theirs. Its lowest and highest totals have every score at the bottom and the top of its range.
+- A design counts as able to win just if some choice of scores, within everyone's ranges, puts it
+  first alone.
+- After the change that's given for a weight, ranking again by the same rule for ties puts the named
+  design ahead of a winner. No smaller change to that weight takes any winner out of first place,
+  and if none is found, there's none. Changes are counted in millionths of a percentage point, and
+  are never 0. The smallest change is the least of these.
+
+It's also proved that two designs which tie under the unrounded weights stay within the margin, for
+any number of criteria, as long as each weight is off by at most a millionth of a percentage point.
+That the weights are that close is only tested.
 
 ## What's only tested
 
-- The weights and the disagreements, which use floating point, and that their rounding stays within
-  the margin for a tie.
-- Finding circular judgments, and which designs could win within their ranges.
-- The keys, undo, and the words and rounded numbers on the screen and in the record.
+The proofs start from the derived weights and, apart from the verdict's ending, stop before anything
+is put into words. So these are only tested:
+
+- The weights and the disagreements, which use floating point. The weights are compared with a
+  second solver on generated decisions of up to 40 criteria, and on four of 150, including some so
+  uneven that most weights round to 0.
+- That rounding doesn't turn drawing level into overtaking, once a weight has been changed.
+- Finding circular judgments, and telling you of them.
+- The names, words and rounded numbers on the screen and in the record, including which designs the
+  verdict and the warning about ranges name. The result is compared with a plain model on generated
+  decisions.
+- Which missing answer or score you're sent to, the keys, and undo.
 - Saving and reopening, including crashes, a full disk and two copies on one file.
 
 The proofs don't rule out a panic: indexes and overflow are checked at run time, as is the data in a
@@ -68,8 +91,11 @@ record that's opened.
 | In src/ | |
 |-|-|
 | decision, ratio, score | What the team enters |
-| links, weights, circles, ranking, sensitivity | What follows from it |
+| links, weights, circles, ranking, ranges | What follows from it |
+| sensitivity, race | The least change to each weight that alters the winner |
+| rounding | The proof that the margin for a tie is wide enough |
 | analysis | Puts those together, and states the rules about the ranking |
 | wording | The sentences that the screen and the record share |
 | app, view, steps/ | The form |
 | record, storage, main | The file, and starting up |
+| samples.tests, model.tests | Generated decisions, and the plain model |
