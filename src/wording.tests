@@ -54,3 +54,9 @@ test "every loser that could win is named, whatever its place" {
   expect cautions(Analysis.of(decision), ranked_of(decision))
     == ["Within the ranges of the scores, D1, D3 and D4 could win instead."]
 }
+
+test "rivals that tie with each other are still named" {
+  decision = scored(compared(1, []), [[between(3, 9)], [exactly(5)], [exactly(5)]])
+  expect cautions(Analysis.of(decision), ranked_of(decision))
+    == ["Within the ranges of the scores, D1 and D2 could win instead."]
+}
