@@ -3,6 +3,7 @@
 import ./circles { Circle }
 import ./decision { Cell, Decision, Design, Pair }
 import ./links
+import ./ranges
 import ./ranking { Standing }
 import ./score { Score }
 import ./sensitivity { Upset }
@@ -49,6 +50,9 @@ pub type Analysis {
 
   // The team is never told that the winner would lose with the weights left as they are.
   claim if @outcome is :ranked(ranked) { has_no_empty_change(ranked) }
+
+  // A winner never looks safe when the ranges in the scores could make it lose.
+  claim if @outcome is :ranked(ranked) { has_rival_if_at_risk(ranked) }
 
   // The ranking uses the weights that the review shows.
   claim if @outcome is :ranked(ranked) {
@@ -140,6 +144,13 @@ spec fn has_no_empty_change(ranked: Ranked) -> Bool {
   }
 }
 
+spec fn has_rival_if_at_risk(ranked: Ranked) -> Bool {
+  places = ranked.standings.map(standing => standing.place)
+  if ranges.winners_can_lose(ranked.weights, ranked.scores, places) {
+    any standing in ranked.standings { standing.place > 1 and standing.could_win }
+  }
+}
+
 spec fn is_possible(upset: Upset, ranked: Ranked) -> Bool {
   sensitivity.is_real(upset, ranked.weights, ranked.scores, ranked.standings)
 }
@@ -177,6 +188,7 @@ fn judge(decision: Decision, shares: [Weight]) -> Outcome {
   }
 
   claim if result is :ranked(ranked) { has_no_empty_change(ranked) }
+  claim if result is :ranked(ranked) { has_rival_if_at_risk(ranked) }
 
   if decision.designs.is_empty() { return :waiting(:no_designs) }
   if decision.first_unscored() is some(cell) { return :waiting(:unscored(cell)) }

@@ -50,6 +50,32 @@ pub spec fn can_win(design: Int, shares: [Weight], designs: [List<Score>]) -> Bo
   any picked: List<List<Score>> { wins_with(picked, design, shares, designs) }
 }
 
+// Some choice of scores within everyone's ranges puts a design clear of all that are in first
+// place.
+pub spec fn winners_can_lose(shares: [Weight], designs: [List<Score>], places: [Size]) -> Bool {
+  opaque
+  any picked: List<List<Score>> {
+    any design in 0..designs.size { beats_winners(picked, design, shares, designs, places) }
+  }
+}
+
+spec fn beats_winners(
+  picked: [List<Score>],
+  design: Int,
+  shares: [Weight],
+  designs: [List<Score>],
+  places: [Size],
+) -> Bool {
+  0 <= design < picked.size == designs.size
+    and places.size == designs.size
+    and every other in 0..designs.size {
+      is_choice(picked[other], designs[other])
+        and (places[other] != 1
+          or exact_total(shares, picked[design])
+            > exact_total(shares, picked[other]) + allowed_gap(shares.size))
+    }
+}
+
 pub data Outlook { lowest: Int, highest: Int, could_win: Bool }
 
 pub fn outlooks(shares: [Weight], designs: [List<Score>]) -> List<Outlook> {
