@@ -39,7 +39,8 @@ The spec leaves these open. Each says what the program does for now.
   listed to include every preference that's on one, and not every possible circle.
 - Tied designs are marked as in "=1", and the next place is skipped. A run of totals, each within the
   margin of the next, is one tie, and each of its designs shows the highest total.
-- The designs that "could win instead" are those outside first place that could be first alone.
+- The designs that "could win instead" are those that could lead all of the present winners by more
+  than the margin, with no design leading them by that much. So they may tie with each other.
 - The design that a change is said to favor is the one that then has the highest total.
 - Totals have two decimals, or more if two that don't tie would look the same.
 - No file is created until something is entered. An empty file is a new record, and any other file

@@ -56,8 +56,9 @@ These hold for every decision, whatever weights are derived from it:
   "wins".
 - A total is the weighted sum of the design's scores, and tied designs all get the highest of
   theirs. Its lowest and highest totals have every score at the bottom and the top of its range.
-- A design counts as able to win just if some choice of scores, within everyone's ranges, puts it
-  first alone.
+- A design counts as able to win just if some choice of scores, within everyone's ranges, has it
+  lead the present winners, with no design leading it. A lead is more than the margin. If any choice
+  has a design lead the present winners, at least one design counts as able to win in their place.
 - After the change that's given for a weight, ranking again by the same rule for ties puts the named
   design ahead of a winner. No smaller change to that weight takes any winner out of first place,
   and if none is found, there's none. Changes are counted in millionths of a percentage point, and

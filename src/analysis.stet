@@ -207,6 +207,8 @@ fn judge(decision: Decision, shares: [Weight]) -> Outcome {
     }
   }
 
+  proof ranges.a_rival_can_win(shares, scores, standings.map(standing => standing.place))
+
   upsets = sensitivity.upsets(shares, scores, standings)
   prove every found in upsets {
     if found is some(upset) { upset.change != 0 }

@@ -65,8 +65,9 @@ pub fn Model.verdict(self) -> Text {
 fn Model.wins_at_its_best(self, design: Int) -> Bool {
   var totals = @totals_by(range => 2 * range.low)
   totals[design] = @totals_by(range => 2 * range.high)[design]
-  places = places_by(totals, @margin())
-  @designs().filter(at => places[at] == 1) == [design]
+  leads = totals.map(total => totals[design] - total)
+  winners = @designs().filter(at => @places()[at] == 1)
+  winners.all(at => leads[at] > @margin()) and leads.all(lead => lead >= -@margin())
 }
 
 pub fn Model.caution(self) -> Text? {

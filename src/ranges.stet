@@ -30,24 +30,32 @@ spec fn is_choice(picked: [Score], ranges: [Score]) -> Bool {
   }
 }
 
+// To win, a design has to overtake one that's now in first place, but may tie with any other.
+spec fn is_enough(own: Int, theirs: Int, their_place: Int, margin: Int) -> Bool {
+  theirs <= own + margin and (their_place != 1 or own > theirs + margin)
+}
+
 spec fn wins_with(
   picked: [List<Score>],
   design: Int,
   shares: [Weight],
   designs: [List<Score>],
+  places: [Size],
 ) -> Bool {
-  0 <= design < picked.size == designs.size and every other in 0..designs.size {
-    is_choice(picked[other], designs[other])
-      and (other == design
-        or exact_total(shares, picked[design])
-          > exact_total(shares, picked[other]) + allowed_gap(shares.size))
-  }
+  0 <= design < picked.size == designs.size
+    and places.size == designs.size
+    and every other in 0..designs.size {
+      (own, theirs) = (exact_total(shares, picked[design]), exact_total(shares, picked[other]))
+      is_choice(picked[other], designs[other])
+        and (other == design or is_enough(own, theirs, places[other], allowed_gap(shares.size)))
+    }
 }
 
-// Some choice of scores within everyone's ranges would put the design first, alone.
-pub spec fn can_win(design: Int, shares: [Weight], designs: [List<Score>]) -> Bool {
+// Some choice of scores within everyone's ranges would put the design first, and clear of any
+// others that are in first place now.
+pub spec fn can_win(design: Int, shares: [Weight], designs: [List<Score>], places: [Size]) -> Bool {
   opaque
-  any picked: List<List<Score>> { wins_with(picked, design, shares, designs) }
+  any picked: List<List<Score>> { wins_with(picked, design, shares, designs, places) }
 }
 
 // Some choice of scores within everyone's ranges puts a design clear of all that are in first
@@ -78,8 +86,8 @@ spec fn beats_winners(
 
 pub data Outlook { lowest: Int, highest: Int, could_win: Bool }
 
-pub fn outlooks(shares: [Weight], designs: [List<Score>]) -> List<Outlook> {
-  require designs.all(scores => scores.size == shares.size)
+pub fn outlooks(shares: [Weight], designs: [List<Score>], places: [Size]) -> List<Outlook> {
+  require places.size == designs.size and designs.all(scores => scores.size == shares.size)
 
   claim result.size == designs.size
   claim every at, scores in designs {
@@ -87,10 +95,12 @@ pub fn outlooks(shares: [Weight], designs: [List<Score>]) -> List<Outlook> {
       and result[at].highest == exact_total(shares, at_top(scores))
   }
 
-  claim every at in 0..designs.size { result[at].could_win == can_win(at, shares, designs) } by {
-    the_extremes_are_a_choice(at, shares, designs)
-    no_choice_does_better(at, shares, designs)
-    prove result[at].could_win == wins_at_best(at, shares, designs)
+  claim every at in 0..designs.size {
+    result[at].could_win == can_win(at, shares, designs, places)
+  } by {
+    the_extremes_are_a_choice(at, shares, designs, places)
+    no_choice_does_better(at, shares, designs, places)
+    prove result[at].could_win == wins_at_best(at, shares, designs, places)
   }
 
   margin = ranking.tie_margin(shares.size)
@@ -100,41 +110,65 @@ pub fn outlooks(shares: [Weight], designs: [List<Score>]) -> List<Outlook> {
   List.filled_by(designs.size, at => Outlook {
     lowest: lows[at],
     highest: highs[at],
-    could_win: beats_others(at, highs[at], lows, margin),
+    could_win: takes_first(at, highs[at], lows, places, margin),
   })
 }
 
-fn beats_others(design: Size, own: Int, totals: [Int], margin: Size) -> Bool {
-  every other in 0..totals.size { other == design or own > totals[other] + margin }
-}
-
-// The design's best beats everyone else's worst.
-spec fn wins_at_best(design: Int, shares: [Weight], designs: [List<Score>]) -> Bool {
-  0 <= design < designs.size and every other in 0..designs.size {
-    other == design
-      or exact_total(shares, at_top(designs[design]))
-        > exact_total(shares, at_bottom(designs[other])) + allowed_gap(shares.size)
+fn takes_first(design: Size, own: Int, totals: [Int], places: [Size], margin: Size) -> Bool {
+  every other in 0..totals.size {
+    lead = own - totals[other]
+    other == design or (if places[other] == 1 { lead > margin } else { lead >= -margin })
   }
 }
 
-proof fn the_extremes_are_a_choice(design: Size, shares: [Weight], designs: [List<Score>]) {
+// The design's best is enough against everyone else's worst.
+spec fn wins_at_best(
+  design: Int,
+  shares: [Weight],
+  designs: [List<Score>],
+  places: [Size],
+) -> Bool {
+  0 <= design < designs.size == places.size and every other in 0..designs.size {
+    own = exact_total(shares, at_top(designs[design]))
+    theirs = exact_total(shares, at_bottom(designs[other]))
+    other == design or is_enough(own, theirs, places[other], allowed_gap(shares.size))
+  }
+}
+
+proof fn the_extremes_are_a_choice(
+  design: Size,
+  shares: [Weight],
+  designs: [List<Score>],
+  places: [Size],
+) {
   require designs.size <= 1 << 48 and every scores in designs { scores.size <= 1 << 48 }
 
-  claim if wins_at_best(design, shares, designs) { can_win(design, shares, designs) }
+  claim if wins_at_best(design, shares, designs, places) {
+    can_win(design, shares, designs, places)
+  }
 
-  if wins_at_best(design, shares, designs) {
+  if wins_at_best(design, shares, designs, places) {
     picked = designs.map(scores => at_bottom(scores)).with_item_at(design, at_top(designs[design]))
-    prove wins_with(picked, design, shares, designs)
+    prove wins_with(picked, design, shares, designs, places)
   }
 }
 
-proof fn no_choice_does_better(design: Size, shares: [Weight], designs: [List<Score>]) {
+proof fn no_choice_does_better(
+  design: Size,
+  shares: [Weight],
+  designs: [List<Score>],
+  places: [Size],
+) {
   require every scores in designs { scores.size == shares.size }
 
-  claim if can_win(design, shares, designs) { wins_at_best(design, shares, designs) }
+  claim if can_win(design, shares, designs, places) {
+    wins_at_best(design, shares, designs, places)
+  }
 
   prove every picked: List<List<Score>> {
-    if wins_with(picked, design, shares, designs) { wins_at_best(design, shares, designs) }
+    if wins_with(picked, design, shares, designs, places) {
+      wins_at_best(design, shares, designs, places)
+    }
   } by {
     ranking.lower_scores_total_less(shares, picked[design], at_top(designs[design]))
     prove every other in 0..designs.size {
@@ -142,5 +176,43 @@ proof fn no_choice_does_better(design: Size, shares: [Weight], designs: [List<Sc
     } by {
       ranking.lower_scores_total_less(shares, at_bottom(designs[other]), picked[other])
     }
+  }
+}
+
+// Under a choice that beats the winners, the design with the highest total wins.
+pub proof fn a_rival_can_win(shares: [Weight], designs: [List<Score>], places: [Size]) {
+  claim if winners_can_lose(shares, designs, places) {
+    any rival in 0..places.size {
+      places[rival] != 1 and can_win(rival, shares, designs, places)
+    }
+  }
+
+  prove every picked: List<List<Score>> {
+    if any design in 0..designs.size { beats_winners(picked, design, shares, designs, places) } {
+      any rival in 0..places.size {
+        places[rival] != 1 and can_win(rival, shares, designs, places)
+      }
+    }
+  } by {
+    spec top = leader(shares, picked, picked.size)
+    prove places[top] != 1 and wins_with(picked, top, shares, designs, places)
+    prove can_win(top, shares, designs, places)
+  }
+}
+
+// The design with the highest total, among the first `count`.
+spec fn leader(shares: [Weight], picked: [List<Score>], count: Int) -> Int {
+  claim if 0 < count <= picked.size {
+    0 <= result < count and every other in 0..count {
+      exact_total(shares, picked[other]) <= exact_total(shares, picked[result])
+    }
+  }
+
+  if not 1 < count <= picked.size { return 0 }
+  (earlier, last) = (leader(shares, picked, count - 1), count - 1)
+  if exact_total(shares, picked[last]) > exact_total(shares, picked[earlier]) {
+    last
+  } else {
+    earlier
   }
 }

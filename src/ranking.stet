@@ -16,7 +16,8 @@ pub data Standing {
   // The totals with every score at the bottom of its range, and at the top.
   lowest: Int,
   highest: Int,
-  // Some choice of scores within everyone's ranges would put it first, alone.
+  // Some choice of scores within everyone's ranges would put it first, and clear of any other
+  // winner.
   could_win: Bool,
 }
 
@@ -187,10 +188,11 @@ pub proof fn gaps_decide_the_order(
 }
 
 pub spec fn shows_ranges(standings: [Standing], shares: [Weight], designs: [List<Score>]) -> Bool {
+  places = standings.map(standing => standing.place)
   standings.size == designs.size and every at, scores in designs {
     standings[at].lowest == exact_total(shares, ranges.at_bottom(scores))
       and standings[at].highest == exact_total(shares, ranges.at_top(scores))
-      and standings[at].could_win == ranges.can_win(at, shares, designs)
+      and standings[at].could_win == ranges.can_win(at, shares, designs, places)
   }
 }
 
@@ -215,7 +217,7 @@ pub fn rank(shares: [Weight], designs: [List<Score>]) -> List<Standing> {
   prove totals == designs.map(scores => exact_total(shares, scores))
   levels = leveled(totals, margin)
   places = places_of(levels)
-  outlooks = ranges.outlooks(shares, designs)
+  outlooks = ranges.outlooks(shares, designs, places)
   standings = List.filled_by(designs.size, at => Standing {
     place: places[at],
     total: levels[at],
@@ -226,6 +228,7 @@ pub fn rank(shares: [Weight], designs: [List<Score>]) -> List<Standing> {
 
   prove every at in 0..places.size { standings[at].place == places[at] }
   prove every at in 0..places.size { standings[at].total == levels[at] }
+  prove standings.map(standing => standing.place) == places
 
   standings
 }

@@ -46,7 +46,7 @@ test "a design can't win if another loser is sure to beat it" {
 }
 
 // Each range has at most three scores in it, so that every choice can be ranked.
-test "a design could win just if it wins alone under some choice of scores" (
+test "a design could win just if some choice of scores puts it first, without another winner" (
   cells: [(score.Points, u8); 6],
   split: u8,
 ) {
@@ -61,14 +61,17 @@ test "a design could win just if it wins alone under some choice of scores" (
     )
   }
 
+  standings = rank(shares, in_pairs(given))
   var has_won = [false; 3]
   for choice in choices {
-    if places(rank(shares, in_pairs(choice))).find((1, false)) is some(winner) {
-      has_won[winner] = true
+    after = rank(shares, in_pairs(choice))
+    winners = [0, 1, 2].filter(at => after[at].place == 1)
+    for winner in winners {
+      if winners.all(at => at == winner or standings[at].place > 1) { has_won[winner] = true }
     }
   }
 
-  expect rank(shares, in_pairs(given)).map(standing => standing.could_win) == has_won
+  expect standings.map(standing => standing.could_win) == has_won
 }
 
 fn in_pairs(cells: [Score]) -> List<List<Score>> { cells.chunks(2).map(pair => copy pair) }
