@@ -88,6 +88,20 @@ test "notes that are added while the form is open are kept" with scenarios {
   })
 }
 
+test "work that an editor has written over is printed on quitting" with scenarios {
+  scenarios.run(main, autostart: false, () => {
+    program = start()
+    program.type_text("aEffort\r")
+    expect is_saved_soon("Effort")
+    in_editor = "{read_file("decision.md") else ""}Agreed on Tuesday.\n"
+    program.type_text("Cost\r\r")
+    expect is_saved_soon("Cost")
+    write_file("decision.md", in_editor)
+    expect quit(program) == 1 and program.terminal_output().contains(`"name":"Cost"`)
+    expect read_file("decision.md") == in_editor
+  })
+}
+
 test "of two copies that edit one record at once, one saves and the other prints" with scenarios {
   scenarios.run(main, autostart: false, () => {
     (one, other) = (start(), start())
