@@ -102,6 +102,61 @@ test "work that an editor has written over is printed on quitting" with scenario
   })
 }
 
+// What can happen to the file while the form is open.
+type Mishap = nothing | removed | emptied | rolled_back | changed | cut_short | replaced | disk_full
+
+fn suffer(mishap: Mishap, earlier: Str) {
+  saved = read_file("decision.md") else panic("the test has saved a record")
+  match mishap {
+    :nothing => {}
+    :removed => scenarios.remove_file("decision.md")
+    :emptied => write_file("decision.md", "")
+    :rolled_back => write_file("decision.md", earlier)
+    :changed => write_file("decision.md", saved.replace("Effort", "Speed"))
+    :cut_short => write_file("decision.md", saved[..saved.size - 9])
+    :replaced => write_file("decision.md", "# Shopping list\n")
+    :disk_full => scenarios.main_host().edit_disk(disk => disk.free_bytes = 0)
+  }
+}
+
+test "whatever happens to the file, the work ends up in it or is printed" with scenarios {
+  (mishap, (last_key, usual_code)) = (each(Mishap.all), each(("q", 0), ("\x03", 130)))
+  scenarios.run(main, autostart: false, () => {
+    program = start()
+    program.type_text("aEffort\r")
+    expect is_saved_soon("Effort")
+    earlier = read_file("decision.md") else ""
+    program.type_text("Cost\r\r")
+    expect is_saved_soon("Cost")
+    ours = read_file("decision.md")
+    suffer(mishap, earlier)
+    theirs = read_file("decision.md")
+
+    program.type_text(last_key)
+    exit_code = program.wait_for_exit(10s)
+    is_printed = program.terminal_output().contains(`"name":"Cost"`)
+    if mishap is :rolled_back | :changed | :cut_short | :replaced {
+      expect exit_code == 1 and is_printed and read_file("decision.md") == theirs
+    } else {
+      expect exit_code == usual_code and not is_printed and read_file("decision.md") == ours
+    }
+  })
+}
+
+test "whatever happens to the file, a copy that only looked ends quietly" with scenarios {
+  mishap = each(Mishap.all)
+  scenarios.run(main, autostart: false, () => {
+    author = start()
+    author.type_text("aEffort\r\r")
+    expect quit(author) == 0
+
+    reader = start()
+    suffer(mishap, earlier: "")
+    theirs = read_file("decision.md")
+    expect quit(reader) == 0 and read_file("decision.md") == theirs
+  })
+}
+
 test "of two copies that edit one record at once, one saves and the other prints" with scenarios {
   scenarios.run(main, autostart: false, () => {
     (one, other) = (start(), start())
