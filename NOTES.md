@@ -46,6 +46,8 @@ The spec leaves these open. Each says what the program does for now.
 - No file is created until something is entered. An empty file is a new record, and any other file
   that isn't a record is refused and left alone. A record that's removed or emptied while the form
   is open is written again at the next edit.
+- If the form has saved anything, it checks as it ends that the file still has that decision, and
+  otherwise saves again.
 - A failed save is shown and tried again. It also fails if somebody else has changed the decision in
   the file. If it still fails when the form ends, the record is printed instead.
 - The exit code is 0 after `q`, 130 after Ctrl-C, 2 for a wrong command line, and 1 if the record

@@ -65,8 +65,8 @@ fn main() -> u8 {
     io.report(1, "scorecard: can't use the terminal: {e}")
   }
 
-  // The work is saved however the form ended.
-  if state.is_unsaved() { state.save(path) }
+  // The work is saved however the form ended, and whatever has happened to the file.
+  if state.is_unsaved() or state.storage.has_lost_work(path) { state.save(path) }
   problem = state.storage.problem else return exit_code
   Console.print(record.render(state.app.analysis(), notes: ""))
   io.report(

@@ -8,6 +8,7 @@ pub type Storage {
   // The decision that was last read or saved, and then any whose saves have failed since. A save
   // that fails may still have reached the file.
   ours: List<Frozen<Decision>>,
+  has_saved: Bool = false,
   // Why the last save failed.
   pub readonly problem: Text? = none,
 }
@@ -29,6 +30,13 @@ pub fn Storage.is_behind(self, decision: Decision) -> Bool {
   @problem is not none or @ours[0].value != decision
 }
 
+// Returns true if what was last saved would no longer reopen.
+pub fn Storage.has_lost_work(self, path: Path) -> Bool {
+  if not @has_saved { return false }
+  (_, found) = open(path) catch _ { return true }
+  found != @ours[0].value
+}
+
 // The notes are taken from the file as it is now, so they can be edited while the form is open.
 pub fn Storage.save(edit self, path: Path, analysis: Analysis) {
   if not @holds(analysis.decision) { @ours.push(Frozen.of(analysis.decision)) }
@@ -41,7 +49,7 @@ pub fn Storage.save(edit self, path: Path, analysis: Analysis) {
     return
   }
 
-  self = Storage { ours: [Frozen.of(analysis.decision)] }
+  self = Storage { ours: [Frozen.of(analysis.decision)], has_saved: true }
 }
 
 fn Storage.holds(self, decision: Decision) -> Bool { @ours.any(own => own.value == decision) }
