@@ -70,6 +70,15 @@ test "any one change has to be saved, and isn't overwritten by another copy" {
   expect ours.problem is not none and open("decision.md").1 == changed
 }
 
+test "a decision that another copy has cleared isn't overwritten" {
+  var ours = open("decision.md").0
+  ours.save("decision.md", version(1))
+  var theirs = open("decision.md").0
+  theirs.save("decision.md", version(0))
+  ours.save("decision.md", version(2))
+  expect ours.problem is not none and saved_version() == 0
+}
+
 type Action = change(Edit, Bool) | reopen | add_note
 
 test "a copy saves only over a decision that it knows, and keeps every note" (
