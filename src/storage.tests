@@ -79,7 +79,7 @@ test "a decision that another copy has cleared isn't overwritten" {
   expect ours.problem is not none and saved_version() == 0
 }
 
-type Action = change(Edit, Bool) | reopen | add_note
+type Action = change(Edit, Bool) | clear | reopen | add_note
 
 test "a copy saves only over a decision that it knows, and keeps every note" (
   actions: List<(Bool, Action)>,
@@ -93,8 +93,14 @@ test "a copy saves only over a decision that it knows, and keeps every note" (
   for (is_second, action) in actions.first_items(20) {
     who = Int(is_second)
     match action {
-      :change(kind, is_back) => {
-        decision = edited(copies[who].1, kind, is_back)
+      :change(_, _) | :clear => {
+        start = if copies[who].1 == Decision.new() { original() } else { copies[who].1 }
+        decision = if action is :change(kind, is_back) {
+          edited(start, kind, is_back)
+        } else {
+          Decision.new()
+        }
+
         copies[who].1 = decision
         copies[who].0.save("decision.md", Analysis.of(decision))
         known[who].push(decision)
