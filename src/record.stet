@@ -13,7 +13,7 @@ const data_end = "```"
 
 const preface = "<!-- scorecard rewrites all but the notes that you add at the end. -->"
 
-pub data Record { decision: Decision = Decision.new(), notes: Text = "" }
+pub data Record { decision: Decision, notes: Text = "" }
 
 pub type Unreadable = not_a_record | damaged(json.Error)
 
@@ -26,10 +26,10 @@ pub Unreadable is Shown {
   }
 }
 
-// An empty file is a new record. The report is ignored, since it follows from the data.
-pub fn parse(contents: [u8]) -> Record {
+// An empty file has no record yet. The report is ignored, since it follows from the data.
+pub fn parse(contents: [u8]) -> Record? {
   text = contents.utf8() else fail Unreadable.not_a_record
-  if text.is_blank() { return Record {} }
+  if text.is_blank() { return none }
 
   // A name is one line and its backticks are escaped, so it can't pass for a fence.
   (_, some(rest)) = text.cut_text("\n{data_start}") else fail Unreadable.not_a_record

@@ -110,8 +110,8 @@ test "a record with Windows line ends reopens" {
   expect parse(written(example()).replace("\n", "\r\n")) == Record { decision: example() }
 }
 
-test "an empty file is a new record, and any other file is refused" {
-  expect parse("") == Record {}
+test "an empty file has no record yet, and any other file is refused" {
+  expect parse("") is none
   expect parse("# Shopping list\n") fails :not_a_record
   expect parse(written(example()).trim_suffix("```\n")) fails :not_a_record
 }

@@ -2,7 +2,7 @@
 import io
 import ./analysis { Analysis }
 import ./decision { Decision }
-import ./record { Record }
+import ./record
 
 pub type Storage {
   // The decision that was last read or saved, and then any whose saves have failed since. A save
@@ -22,7 +22,7 @@ pub ChangedElsewhere is Shown {
 // A missing file is a new decision, which isn't created until there's something to save.
 pub fn open(path: Path) -> (Storage, Decision) {
   contents = io.read(path) catch io.Error { reason: :missing, .. } { List<u8>() }
-  decision = record.parse(contents).decision
+  decision = record.parse(contents)?.decision else Decision.new()
   (Storage { ours: [Frozen.of(decision)] }, decision)
 }
 
@@ -42,8 +42,8 @@ pub fn Storage.save(edit self, path: Path, analysis: Analysis) {
   if not @holds(analysis.decision) { @ours.push(Frozen.of(analysis.decision)) }
   io.update(path, wait: 1s, contents => {
     found = record.parse(contents else "".bytes)
-    if found != Record {} and not @holds(found.decision) { fail ChangedElsewhere {} }
-    record.render(analysis, found.notes).into_bytes()
+    if found is some(theirs) and not @holds(theirs.decision) { fail ChangedElsewhere {} }
+    record.render(analysis, found?.notes else "").into_bytes()
   }) catch e {
     @problem = "{e}"
     return

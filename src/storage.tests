@@ -84,7 +84,7 @@ type Action = change(Edit, Bool) | clear | reopen | add_note
 test "a copy saves only over a decision that it knows, and keeps every note" (
   actions: List<(Bool, Action)>,
 ) {
-  var on_disk = Record { decision: original() }
+  var on_disk = record.Record { decision: original() }
   io.save("decision.md", record.render(Analysis.of(original()), notes: ""))
   var copies = List.filled(2, open("decision.md"))
 
