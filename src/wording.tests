@@ -42,6 +42,21 @@ test "a tie that's a run of totals is altered only by a change that parts it" {
     == ["-0.5", "-4.3", "", "", "", "", "<0.1"]
 }
 
+test "a weight that tips near the end of its scale isn't said to go past the end" {
+  chain = compared(5, List.filled_by(4, at => (at, at + 1, times(9))))
+  alike = List.filled(3, exactly(5))
+  decision =
+    scored(chain, [[exactly(9)] + alike + [exactly(5)], [exactly(1)] + alike + [between(5, 6)]])
+  expect smallest_change(decision, ranked_of(decision))
+    .ends_with("lowering C0 from 88.9% to 0.0% (-88.9 percentage points) puts D1 ahead of D0.")
+}
+
+test "the table says which way the slightest change goes" {
+  decision =
+    scored(compared(2, [(0, 1, times(1))]), [[exactly(9), exactly(1)], [exactly(1), exactly(9)]])
+  expect weight_rows(decision, ranked_of(decision))[0] == ["C0", "50.0%", "50.0%", "+<0.1", "D0"]
+}
+
 test "every loser that could win is named, whatever its place" {
   rows: List<List<Score>> = [
     [between(6, 8)],
