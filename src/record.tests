@@ -2,7 +2,7 @@ import random
 import ./decision { Name }
 import ./model { Model }
 import ./ratio { times }
-import ./samples { Large, Sample, compared, scored }
+import ./samples { Large, Sample, compared, scored, shaped }
 import ./score { Score, between, exactly }
 import ./sensitivity { Upset }
 
@@ -170,6 +170,19 @@ fn check_report(decision: Decision) {
 
   least = ranked.upsets.filter_map(found => found).min_by(upset => upset.change.abs())
   expect text.lines().has(smallest_change_from(least, weight_rows))
+  check_changes_can_be_made(text, ranked.upsets)
+}
+
+// A reader can tell which way to move each weight, and is never sent off the scale.
+fn check_changes_can_be_made(text: Str, upsets: [Upset?]) {
+  for at, row in table_in(text, "Weights") {
+    upset = upsets[at] else continue
+    expect row[3].starts_with(if upset.change > 0 { "+" } else { "-" })
+  }
+
+  if text.cut_text(" past ").1 is some(rest) {
+    expect rest.cut('%').0.to_float() is some(tip) and 0.0 < tip < 100.0
+  }
 }
 
 // Ranks again at the change, at one unit less in each direction, and at every tenth of the scale.
@@ -222,6 +235,15 @@ test "the report agrees with a plain model" (large: Large) { check_report(large.
 // From about the seventh criterion on, a point is worth less than the margin.
 test "the report agrees with a plain model where totals form runs" {
   check_report(Large { count: each(7, 9), shape: :steep, seed: u32(each(0..150)) }.contest())
+}
+
+// One design leads on the heaviest criterion, and the other only on the lightest.
+test "the report agrees with a plain model where a weight tips near the end of its scale" {
+  count = each(2..=7)
+  var rows = List.filled(2, List.filled(count, exactly(1)))
+  rows[0][0] = exactly(each(2..=9))
+  rows[1][count - 1] = between(1, each(2, 9))
+  check_report(scored(shaped(count, :steep, seed: 1), rows))
 }
 
 // This is the hardest case for the search, as designs keep moving into each other's gaps.
