@@ -206,7 +206,7 @@ fn check_weight_row(row: [Text], criterion: Size, weight: Int, found: Upset?) {
   if found is some(upset) {
     expect shows_percent(row[2], weight + upset.change) and row[4] == "D{upset.rival}"
     expect if upset.change.abs() < 50_000 {
-      row[3] == `\<0.1`
+      row[3][1..] == `\<0.1`
     } else {
       shows_percent(row[3], upset.change)
     }
@@ -220,10 +220,10 @@ fn smallest_change_from(least: Upset?, weight_rows: [List<Text>]) -> Text {
   upset = least else return "No change to any one weight would alter the winner."
   [name, weight, tip, change, rival] = weight_rows[upset.criterion] else panic("a row has 5 cells")
   verb = if upset.change > 0 { "raising" } else { "lowering" }
-  amount: Text = if change == `\<0.1` {
+  amount: Text = if change[1..] == `\<0.1` {
     "by less than 0.1 percentage points"
   } else {
-    "past {tip} ({change} percentage points)"
+    "{if tip is "0.0%" | "100.0%" { "to" } else { "past" }} {tip} ({change} percentage points)"
   }
 
   effect = "puts {rival} ahead of D{upset.winner}"

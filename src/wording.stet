@@ -110,7 +110,7 @@ pub fn smallest_change(decision: Decision, ranked: Ranked) -> Text {
   amount = if is_slight(upset) {
     "from {percent(weight)} by less than 0.1 percentage points"
   } else {
-    "from {percent(weight)} past {percent(weight + upset.change)} ({change(upset)} percentage points)"
+    "from {percent(weight)} {how_far(weight + upset.change)} ({change(upset)} percentage points)"
   }
 
   move = "{if upset.change < 0 { "lowering" } else { "raising" }} {decision.criteria[upset.criterion].name}"
@@ -118,12 +118,18 @@ pub fn smallest_change(decision: Decision, ranked: Ranked) -> Text {
   "The smallest change that alters the winner: {move} {amount} puts {effect}."
 }
 
+// A weight can't go past either end of its scale.
+fn how_far(weight: Size) -> Text {
+  shown = percent(weight)
+  if shown is "0.0%" | "100.0%" { "to {shown}" } else { "past {shown}" }
+}
+
 // The change would round to 0.0.
 fn is_slight(upset: Upset) -> Bool { upset.change.abs() < tenth / 2 }
 
 fn change(upset: Upset) -> Text {
-  if is_slight(upset) { return "<0.1" }
-  "{if upset.change < 0 { "-" } else { "+" }}{percentage_points(upset.change.abs())}"
+  sign = if upset.change < 0 { "-" } else { "+" }
+  if is_slight(upset) { "{sign}<0.1" } else { "{sign}{percentage_points(upset.change.abs())}" }
 }
 
 pub const weight_headings: List<Text> = ["Criterion", "Weight", "Tips at", "Change", "In favor of"]

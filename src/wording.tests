@@ -39,7 +39,7 @@ test "a tie that's a run of totals is altered only by a change that parts it" {
   expect smallest_change(decision, ranked)
     .ends_with("raising C6 from 0.0% by less than 0.1 percentage points puts D2 ahead of D0.")
   expect weight_rows(decision, ranked).map(row => row[3])
-    == ["-0.5", "-4.3", "", "", "", "", "<0.1"]
+    == ["-0.5", "-4.3", "", "", "", "", "+<0.1"]
 }
 
 test "a weight that tips near the end of its scale isn't said to go past the end" {
