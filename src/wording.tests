@@ -10,6 +10,14 @@ test "totals get more decimals when two would otherwise look tied" {
     == ["1 D1 5.001", "=2 D0 5.000", "=2 D2 5.000"]
 }
 
+test "a range has as many decimals as its total" {
+  chain = compared(4, [(0, 1, times(9)), (1, 2, times(9)), (2, 3, times(9))])
+  five = exactly(5)
+  decision = scored(chain, [[five, five, five, between(5, 7)], [five]])
+  rows = ranking_rows(decision, ranked_of(decision))
+  expect rows[0].total == "5.001" and rows[0].range == "5.000–5.002"
+}
+
 fn ranked_of(decision: Decision) -> Ranked {
   :ranked(ranked) = Analysis.of(decision).outcome else panic("it should have a ranking")
   ranked
