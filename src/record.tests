@@ -161,6 +161,8 @@ fn check_report(decision: Decision) {
     (rows[at][2] == rows[at - 1][2]) == (rows[at][0] == rows[at - 1][0])
   }
 
+  for row in rows { check_total_is_in_range(row) }
+
   weight_rows = table_in(text, "Weights")
   expect weight_rows.size == model.weights.size
   for at, row in weight_rows {
@@ -171,6 +173,14 @@ fn check_report(decision: Decision) {
   least = ranked.upsets.filter_map(found => found).min_by(upset => upset.change.abs())
   expect text.lines().has(smallest_change_from(least, weight_rows))
   check_changes_can_be_made(text, ranked.upsets)
+}
+
+// A tied design shows the highest total in its tie, which may be above its own range.
+fn check_total_is_in_range(row: [Text]) {
+  (low, some(high)) = row[3].cut_text("–") else return
+  [lowest, total, highest] =
+    [low, row[2], high].filter_map(shown => shown.to_float()) else panic("they should be numbers")
+  expect lowest <= total and (total <= highest or row[0].starts_with("="))
 }
 
 // A reader can tell which way to move each weight, and is never sent off the scale.
