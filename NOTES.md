@@ -42,7 +42,7 @@ The spec leaves these open. Each says what the program does for now.
 - The designs that "could win instead" are those that could lead all of the present winners by more
   than the margin, with no design leading them by that much. So they may tie with each other.
 - The design that a change is said to favor is the one that then has the highest total.
-- Totals have two decimals, or more if two that don't tie would look the same.
+- Totals and their ranges have two decimals, or more if two totals that don't tie would look the same.
 - No file is created until something is entered. An empty file is a new record, and any other file
   that isn't a record is refused and left alone. A record that's removed or emptied while the form
   is open is written again at the next edit.

@@ -89,7 +89,11 @@ pub fn Model.ranking(self, decimals: Size) -> List<List<Text>> {
       if tied == [at] { "{places[at]}" } else { "={places[at]}" },
       "D{at}",
       in_points(total, decimals),
-      if lows[at] == highs[at] { "" } else { "{in_points(lows[at], 2)}–{in_points(highs[at], 2)}" },
+      if lows[at] == highs[at] {
+        ""
+      } else {
+        "{in_points(lows[at], decimals)}–{in_points(highs[at], decimals)}"
+      },
     ]
 
     row

@@ -7,3 +7,6 @@ pub const accent = Style { color: :cyan, bold: true }
 pub const good = Style { color: :green }
 pub const warning = Style { color: :yellow }
 pub const error = Style { color: :red, bold: true }
+
+// The width of a column that fits all of these.
+pub fn widest(cells: [Text]) -> Size { cells.map(cell => tui.display_width(cell)).max() else 0 }

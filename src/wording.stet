@@ -177,7 +177,7 @@ pub fn ranking_rows(decision: Decision, ranked: Ranked) -> List<RankingRow> {
       range: if is_sure {
         ""
       } else {
-        "{points(standing.lowest, 2)}–{points(standing.highest, 2)}"
+        "{points(standing.lowest, decimals)}–{points(standing.highest, decimals)}"
       },
       standing,
     })

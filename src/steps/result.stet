@@ -34,14 +34,16 @@ fn verdict(analysis: Analysis, ranked: Ranked) {
 }
 
 fn ranking_table(analysis: Analysis, ranked: Ranked) {
+  rows = wording.ranking_rows(analysis.decision, ranked)
+  range_width = styles.widest(rows.map(row => row.range)) + 1  // A scroll bar may come next.
   ui.column(
-    () => for row in wording.ranking_rows(analysis.decision, ranked) {
+    () => for row in rows {
       ui.row(gap: 1, () => {
         ui.label(row.place, align: :right, width: :fixed(4))
         ui.label(row.name, width: :percent(30))
         ui.label(row.total, style: styles.strong, width: :fit)
         ui.progress_bar(row.standing.total, score.best * ranking.point, style: styles.accent)
-        ui.label(row.range, width: :fixed(10))
+        ui.label(row.range, width: :fixed(range_width))
       })
     }
   )

@@ -1,6 +1,5 @@
 // The fourth step: listing the designs, and scoring each on each criterion.
 import extra/term_ui as ui
-import extra/tui
 import /src/app { App }
 import /src/decision { Cell }
 import /src/score { best, between, worst }
@@ -51,8 +50,8 @@ fn question(app: App) {
 fn grid(edit app: App, width: Size) {
   decision = copy app.decision()
   cell = app.cell
-  name_width = min(widest(decision.design_names()) + 1, max_name_width)
-  cell_width = widest(decision.criterion_names()).clamp(min_cell_width, max_cell_width)
+  name_width = min(styles.widest(decision.design_names()) + 1, max_name_width)
+  cell_width = styles.widest(decision.criterion_names()).clamp(min_cell_width, max_cell_width)
   per_page = max((width - name_width - 2) / (cell_width + 2), 1)
   first = cell.criterion / per_page * per_page
   end = min(first + per_page, decision.criteria.size)
@@ -84,8 +83,6 @@ fn grid(edit app: App, width: Size) {
     ui.label("Criteria {first + 1} to {end} of {decision.criteria.size}", style: styles.muted)
   }
 }
-
-fn widest(names: [Text]) -> Size { names.map(name => tui.display_width(name)).max() else 0 }
 
 fn score_keys(edit app: App) {
   if ui.is_pressed(:left) { app.move_cell(0, -1) }
