@@ -391,3 +391,11 @@ test "removing a criterion moves the selection off its pairs" {
   expect screen_after("{three_criteria}\t\r\r{back_tab}x\t4")
     .contains("Clarity matters 4× as much as Effort")
 }
+
+test "a question names its criteria, though the names are long" {
+  criteria =
+    "aEase of long-term maintenance for our team\rEase of long-term maintenance for customers\r\r"
+  expect screen_after("{criteria}\t3").contains("customers")
+  expect screen_after("{criteria}\t\t\taSingle page with a sidebar\r\r{right}")
+    .contains("customers")
+}
