@@ -2,7 +2,8 @@
 import extra/tui
 import ./decision { Decision }
 import ./ratio { times }
-import ./samples { Large, Sample, compared }
+import ./samples { Large, Sample, compared, scored }
+import ./score { exactly }
 import ./wording
 
 const up = "\x1b[A"
@@ -398,4 +399,26 @@ test "a question names its criteria, though the names are long" {
   expect screen_after("{criteria}\t3").contains("customers")
   expect screen_after("{criteria}\t\t\taSingle page with a sidebar\r\r{right}")
     .contains("customers")
+}
+
+// Names that begin with this many words in common, and so are up to 57 characters long.
+type SharedWords = Int where 0 <= it <= 11
+
+test "each step shows the ends of the names that it asks or reports about" (
+  in_criteria: SharedWords,
+  in_designs: SharedWords,
+) {
+  rows = [9, 5, 1].map(points => List.filled(3, exactly(points)))
+  var decision = scored(compared(3, [(0, 2, times(2)), (1, 2, times(3))]), rows)
+  for at in 0..3 {
+    decision.rename_criterion(at, "{"very ".repeat(in_criteria)}C{at}")
+    decision.rename_design(at, "{"very ".repeat(in_designs)}D{at}")
+  }
+
+  var form = Form { app: App.new(decision), session: ui.Session.new((80, 24)) }
+  for ends in ["C0 C1", "C0 C1 C2", "D0 C0", "D0 D1 D2 C0 C1 C2", "C0 C1 C2"] {
+    var screen = form.press("\t")
+    if form.app.step is :result { screen.add(form.press(down.repeat(12))) }
+    for end in ends.words() { expect screen.contains(end) }
+  }
 }
