@@ -45,18 +45,18 @@ fn question(app: App, pair: Pair) {
     ui.label("Which matters more, and how many times as much?", style: styles.strong)
     ui.label("")
     ui.row(gap: 2, () => {
-      ui.label(first, style: styles.accent, align: :right, width: :fill)
+      ui.text(first, style: styles.accent, align: :right, width: :fill)
       ui.styled_text(slider(answer), wraps: false, width: :fit)
-      ui.label(second, style: styles.accent, width: :fill)
+      ui.text(second, style: styles.accent, width: :fill)
     })
 
     if answer is some(ratio) {
-      ui.label(wording.judgment(decision, pair, ratio), align: :center)
+      ui.text(wording.judgment(decision, pair, ratio), align: :center)
     } else {
       ui.label("Slide with ← and →, or press 1 to 9.", style: styles.muted, align: :center)
     }
 
-    ui.label(objection(app, pair), style: styles.warning, align: :center)
+    ui.text(objection(app, pair), style: styles.warning, align: :center)
   })
 }
 

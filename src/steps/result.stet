@@ -40,7 +40,7 @@ fn ranking_table(analysis: Analysis, ranked: Ranked) {
     () => for row in rows {
       ui.row(gap: 1, () => {
         ui.label(row.place, align: :right, width: :fixed(4))
-        ui.label(row.name, width: :percent(30))
+        ui.text(row.name, width: :percent(30))
         ui.label(row.total, style: styles.strong, width: :fit)
         ui.progress_bar(row.standing.total, score.best * ranking.point, style: styles.accent)
         ui.label(row.range, width: :fixed(range_width))
@@ -65,7 +65,7 @@ fn weight_row(cells: [Text], style: Style) {
     () => for at, cell in cells {
       is_name = at == 0 or at == cells.size - 1
       if is_name {
-        ui.label(cell, width: :fill)
+        ui.text(cell, width: :fill)
       } else {
         ui.label(cell, align: :right, width: :fixed(7))
       }

@@ -14,12 +14,12 @@ const max_circle_rows = 5
 const rows_for_problems = 12
 
 pub fn show(edit app: App) {
-  ui.with_size((_, rows) => ui.column(height: :fill, gap: 1, () => {
-    sections(edit app, max_weight_rows: max(rows - rows_for_problems, 1))
+  ui.with_size((columns, rows) => ui.column(height: :fill, gap: 1, () => {
+    sections(edit app, columns, max_weight_rows: max(rows - rows_for_problems, 1))
   }))
 }
 
-fn sections(edit app: App, max_weight_rows: Size) {
+fn sections(edit app: App, columns: Size, max_weight_rows: Size) {
   circle_warnings(app.analysis())
   match app.analysis().weighing {
     :no_criteria => ui.text("List your criteria first.")
@@ -27,7 +27,7 @@ fn sections(edit app: App, max_weight_rows: Size) {
       ui.text("No weights yet. {wording.missing_link(app.decision(), gap)}", style: styles.warning)
     }
     :weighed(fit) => {
-      weight_bars(app.decision(), fit.weights, max_weight_rows)
+      weight_bars(app.decision(), fit.weights, columns, max_weight_rows)
       disagreement_list(edit app, fit.disagreements)
     }
   }
@@ -47,13 +47,14 @@ fn circle_warnings(analysis: Analysis) {
   })
 }
 
-fn weight_bars(decision: Decision, weights: [Weight], max_weight_rows: Size) {
+fn weight_bars(decision: Decision, weights: [Weight], columns: Size, max_weight_rows: Size) {
+  name_width = min(styles.widest(decision.criterion_names()), columns * 3 / 4)
   ui.column(() => {
     ui.label("Weights", style: styles.strong)
     height: ui.Length = :fixed(min(weights.size, max_weight_rows))
     ui.scroll_list("weights", weights.size, takes_focus: false, height: height, at => {
       ui.row(gap: 1, () => {
-        ui.label(decision.criteria[at].name, width: :percent(30))
+        ui.label(decision.criteria[at].name, width: :fixed(name_width))
         ui.label(wording.percent(weights[at]), align: :right, width: :fixed(6))
         ui.progress_bar(weights[at], scale, style: styles.accent)
       })

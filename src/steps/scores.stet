@@ -33,7 +33,7 @@ fn question(app: App) {
   design = app.decision().designs[app.cell.design].name
   criterion = app.decision().criteria[app.cell.criterion].name
   ui.column(() => {
-    ui.label("How well does {design} do on {criterion}?", style: styles.strong)
+    ui.text("How well does {design} do on {criterion}?", style: styles.strong)
     if app.range_start is some(start) {
       ui.text("From {start} to what? Type the other end of the range.", style: styles.accent)
     } else {
