@@ -106,6 +106,12 @@ test "names can't break a table or pass for the data" {
   expect parse(written(decision, notes)) == Record { decision, notes }
 }
 
+test "a name that starts with > doesn't become a quotation" {
+  var decision = example()
+  decision.rename_criterion(0, ">99% uptime")
+  expect written(decision).lines().has(`- \>99% uptime matters 3× as much as C1`)
+}
+
 test "a record with Windows line ends reopens" {
   expect parse(written(example()).replace("\n", "\r\n")) == Record { decision: example() }
 }
