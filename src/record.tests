@@ -112,6 +112,21 @@ test "a name that starts with > doesn't become a quotation" {
   expect written(decision).lines().has(`- \>99% uptime matters 3× as much as C1`)
 }
 
+// All that can begin a block in CommonMark, other than an indent. 12 stands for any number.
+const block_marks: List<Text> = ["#", ">", "-", "+", "*", "_", "12.", "12)", "```", "~~~", "<", "["]
+
+test "no name begins a block of Markdown, and each reads as it was typed" {
+  (mark, rest) = (each(block_marks), each("", " cost", "cost"))
+  var decision = compared(3, [(0, 1, times(2)), (1, 2, times(2)), (2, 0, times(2))])
+  decision.rename_criterion(0, mark + rest)
+  items =
+    written(decision).lines().filter_map(line => line.strip_prefix("- ").map(item => "{item}"))
+  expect not items.any(item => item.starts_with(mark))
+
+  // It begins a circle, a disagreement and a comparison.
+  expect items.count(item => item.replace(`\`, "").starts_with("{mark}{rest} ")) == 3
+}
+
 test "a record with Windows line ends reopens" {
   expect parse(written(example()).replace("\n", "\r\n")) == Record { decision: example() }
 }
