@@ -108,7 +108,17 @@ fn scores(decision: Decision) -> List<Text> {
 // A section with no items is left out.
 fn section(heading: Str, items: [Text]) -> List<Text> {
   if items.is_empty() { return [] }
-  ["## {heading}", items.map(item => "- {escaped(item)}").join("\n")]
+  ["## {heading}", items.map(item => list_item(item)).join("\n")]
+}
+
+const digits = ascii_set("0123456789")
+
+// At the start of an item, a name such as ">99%" or "1. Cost" would begin a quotation or a list.
+fn list_item(text: Str) -> Text {
+  var safe = escaped(text)
+  at = safe.skip(0, digits)
+  if safe.get(at) is some('>' | '-' | '+' | '.' | ')') { safe.insert(at, `\`) }
+  "- {safe}"
 }
 
 // The columns are lined up, for someone who reads the file as it is.
