@@ -422,3 +422,28 @@ test "each step shows the ends of the names that it asks or reports about" (
     for end in ends.words() { expect screen.contains(end) }
   }
 }
+
+// Checks how much of each bar on the screen is filled, to within a cell.
+fn check_bars(screen: Str, percents: [Int]) {
+  bars = screen.lines().filter(line => line.contains("█"))
+  expect bars.size == percents.size
+  for at, bar in bars {
+    (filled, empty) = (bar.count("█"), bar.count("░"))
+    expect (100 * filled - percents[at] * (filled + empty)).abs() <= 100
+  }
+}
+
+test "a bar shows a weight out of 100%, or a total out of 9" {
+  check_bars(screen_after("{two_designs}{back_tab}"), [60, 30, 10])
+  check_bars(screen_after("{two_designs}3\r3\r3\r9\r9\r9\r"), [100, 33])
+}
+
+test "the weight that takes the smallest change is the one in bold" {
+  var form = Form.new()
+  expect form.press("{two_designs}6\r5\r1\r5\r5\r6\r").contains("raising Consistency")
+  bold = form.frame().runs().map(line => {
+    line.filter(run => run.style.bold).map(run => run.text).join("")
+  })
+
+  expect bold.filter(line => line.contains("%")) is [only] and only.contains("Consistency")
+}
