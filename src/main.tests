@@ -206,6 +206,19 @@ test "an undo is saved too" with scenarios {
   })
 }
 
+test "Alt-Backspace in a name leaves the scores alone, and Esc still cancels" with scenarios {
+  scenarios.run(main, autostart: false, () => {
+    program = start()
+    press(program, "{whole_form}\x1b[Ze", "Rename the design")
+    for key in ["\x1b\x7f", "\x1b"] {
+      program.type_text(key)
+      scenarios.wait(1s)
+    }
+
+    expect quit(program) == 0 and is_saved_soon("Tabs wins.")
+  })
+}
+
 test "a wrong command line exits with 2" with scenarios {
   scenarios.run(main, autostart: false, () => {
     expect start_command("one.md two.md").wait_for_exit(10s) == 2
