@@ -23,8 +23,8 @@ Options is cli.Cli { file as "FILE" }
 const time_to_stop = 5s
 const save_interval = 250ms
 
-// The form only reads single keys, so the mouse is left for selecting text, and Esc is never Alt.
-const screen_options = ui.Options { uses_mouse: false, uses_alt: false }
+// The form only reads single keys, so the mouse is left for selecting text.
+const screen_options = ui.Options { uses_mouse: false }
 
 type State { app: App, storage: Storage }
 
