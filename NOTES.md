@@ -4,7 +4,8 @@
 The spec leaves these open. Each says what the program does for now.
 
 1. **How does a range rank?** By its middle. The lowest and highest totals are shown beside it, with
-   the designs that could pass the winner within their ranges.
+   the designs that could win instead within their ranges. There's no warning if the ranges could
+   only break a tie for first.
 2. **Does a missing score count as "unsure"?** No. It holds the ranking back, so that nobody wins on
    a score that the team never gave. A team with no idea can enter the whole range.
 3. **What is a change to one weight?** That weight moves, and the others keep their proportions and
@@ -15,6 +16,14 @@ The spec leaves these open. Each says what the program does for now.
    them can put off.
 5. **Should circular judgments hold the ranking back?** No. The ranking carries a warning, on the
    screen and in the record.
+6. **Should a circle always send us back to an answer?** Only answers that disagree are listed. A
+   long circle whose answers all have support (seen with 32 criteria) can have none, so the review
+   shows it above "No answer disagrees with the others."
+7. **Should work that can't be saved go to a second file?** No, it's printed. So it's lost if the
+   terminal is closed while a save is failing.
+8. **Should notes above the record's data be kept?** No, only those at its end, as the record says.
+9. **Should a record whose data was edited by hand to repeat a name be refused?** No. It opens, so
+   that one can be renamed, and until then the report can't tell the two apart.
 
 ## Rules that must always hold
 1. Reversing a comparison gives its exact reciprocal.
@@ -42,7 +51,8 @@ The spec leaves these open. Each says what the program does for now.
 - The designs that "could win instead" are those that could lead all of the present winners by more
   than the margin, with no design leading them by that much. So they may tie with each other.
 - The design that a change is said to favor is the one that then has the highest total.
-- Totals and their ranges have two decimals, or more if two totals that don't tie would look the same.
+- Totals and their ranges have two decimals, or more if two totals that don't tie would look the
+  same.
 - No file is created until something is entered. An empty file is a new record, and any other file
   that isn't a record is refused and left alone. A record that's removed or emptied while the form
   is open is written again at the next edit.

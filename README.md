@@ -82,7 +82,8 @@ is put into words. So these are only tested:
   verdict and the warning about ranges name. The result is compared with a plain model on generated
   decisions.
 - Which missing answer or score you're sent to, the keys, and undo.
-- Saving and reopening, including crashes, a full disk and two copies on one file.
+- Saving and reopening, including crashes, a full disk, two copies on one file, and a file that's
+  changed or removed while the form is open.
 
 The proofs don't rule out a panic: indexes and overflow are checked at run time, as is the data in a
 record that's opened.
