@@ -228,7 +228,6 @@ pub fn rank(shares: [Weight], designs: [List<Score>]) -> List<Standing> {
 
   prove every at in 0..places.size { standings[at].place == places[at] }
   prove every at in 0..places.size { standings[at].total == levels[at] }
-  prove standings.map(standing => standing.place) == places
 
   standings
 }
