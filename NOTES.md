@@ -3,27 +3,12 @@
 ## Open questions
 The spec leaves these open. Each says what the program does for now.
 
-1. **How does a range rank?** By its middle. The lowest and highest totals are shown beside it, with
-   the designs that could win instead within their ranges. There's no warning if the ranges could
-   only break a tie for first.
-2. **Does a missing score count as "unsure"?** No. It holds the ranking back, so that nobody wins on
-   a score that the team never gave. A team with no idea can enter the whole range.
-3. **What is a change to one weight?** That weight moves, and the others keep their proportions and
-   share what's left of 100%. The change is measured in percentage points, and not relative to the
-   weight.
-4. **Does drawing level alter the winner?** No, a design has to overtake a winner. So a tie for
-   first is altered by any change that separates the tied designs, which a third design between
-   them can put off.
-5. **Should circular judgments hold the ranking back?** No. The ranking carries a warning, on the
-   screen and in the record.
-6. **Should a circle always send us back to an answer?** Only answers that disagree are listed. A
-   long circle whose answers all have support (seen with 32 criteria) can have none, so the review
-   shows it above "No answer disagrees with the others."
-7. **Should work that can't be saved go to a second file?** No, it's printed. So it's lost if the
-   terminal is closed while a save is failing.
-8. **Should notes above the record's data be kept?** No, only those at its end, as the record says.
-9. **Should a record whose data was edited by hand to repeat a name be refused?** No. It opens, so
-   that one can be renamed, and until then the report can't tell the two apart.
+1. **Does undoing a removal change "somebody's answer"?** No. Bringing back a criterion, a design or
+   a person leaves the same person answering, unless the one who comes back was answering when they
+   were removed.
+2. **Should someone whose own comparisons don't connect every criterion see answers that disagree?**
+   No. Those come from a person's own weights, so they have none in the review or the record. Their
+   circles are still shown.
 
 ## Rules that must always hold
 1. Reversing a comparison gives its exact reciprocal.
@@ -35,30 +20,89 @@ The spec leaves these open. Each says what the program does for now.
 6. If our judgments go round in a circle, we're told.
 7. Our work isn't lost: the record reopens as we left it, and a save never overwrites somebody
    else's answers or notes.
+8. Everyone counts equally. The order of the people, or adding someone who answers nothing, never
+   changes the weights or the ranking. If all give the same answers, those are as for one person.
+9. If everyone scores one design at least as well as another on every criterion that they scored,
+   the other never outranks it.
+10. Answering as one person never changes another's answers, and everyone's reopen as they were
+    left.
 
 ## Other rules
-- A name is one line that isn't blank. Two criteria, or two designs, can't be given names that differ
-  only in case.
-- Removing a criterion removes its comparisons and scores. Nothing asks first, since undo goes back
-  as far as the start of the session.
+### The form
+- A name is one line that isn't blank. Two criteria, two designs or two people can't be given names
+  that differ only in case.
+- The title's prompt starts empty while the title is "Untitled decision".
+- Removing a criterion or a design removes everyone's answers about it. Nothing asks first, since
+  undo goes back as far as the start of the session.
 - On the Compare step, a digit keeps the side that's already favored, or else favors the left.
+
+### People
+- The first person added takes over the answers so far, and later ones start blank. Adding someone
+  selects them in the list, but only Enter answers as them. The last person can't be removed.
+- Once somebody is named, every step shows who is answering. Compare, Review and Score show and
+  change only that person's answers. Changing the person keeps the step, the pair and the cell.
+- Undoing an answer switches to the person who gave it. If the person who's answering is removed,
+  the next in the list takes over, or else the one before.
+- A record with several people opens on their list, with the first one answering. `u`, `t` and `q`
+  work in the list, and Tab leaves it.
+
+### The team's answers
+- The team's comparison of a pair is the geometric mean of the answers given for it. It isn't
+  rounded to the scale, and answers that cancel give exactly "as much as". Each answered pair counts
+  once toward the weights, and different people's answers can together connect the criteria.
+- The team's score runs from the mean of the low ends to the mean of the high ends, among those who
+  scored it.
+- A missing score isn't "unsure". A person may skip a criterion, but whoever scores one design on it
+  must score them all, and somebody must score each criterion. Until then there's no ranking.
+- Result names the first missing score in the order that the form asks, and whose it is if the
+  criterion is half scored. Enter goes there as that person, or otherwise as whoever is answering.
+- The team's comparisons and scores are shown with up to two decimals. A comparison has more if it
+  would otherwise look like "as much as".
+
+### Dissent
+- With two or more people, Result and the record give each person's own winner, tie or "incomplete",
+  every circle and whose it is, and the three pairs and three scores on which people differ most.
+  They do so even while the team has no ranking.
+- A pair's difference is its largest answer divided by its smallest, and a score's is its highest
+  middle minus its lowest. Those with no difference are left out, and equal ones go in the order
+  that the form asks them.
+- Once somebody is named, the record has the team's comparisons and scores, and under each name that
+  person's comparisons, scores and answers that disagree.
+
+### Weights and the ranking
 - An answer disagrees if it's at least 1.1 times off the ratio that all of the other answers imply.
   That ratio is shown beside the question only on a revisit, so it doesn't steer a first answer.
 - A circle may include answers of "as much as", if it has at least one of "more". Enough circles are
   listed to include every preference that's on one, and not every possible circle.
+- Circular judgments don't hold the ranking back. It carries a warning, on the screen and in the
+  record.
+- The review sends you back only to answers that disagree. A long circle whose answers all have
+  support can have none, and is then shown above "No answer disagrees with the others."
+- A range ranks by its middle. The lowest and highest totals are shown beside it, with the designs
+  that could win instead. There's no warning if the ranges could only break a tie for first.
 - Tied designs are marked as in "=1", and the next place is skipped. A run of totals, each within the
   margin of the next, is one tie, and each of its designs shows the highest total.
 - The designs that "could win instead" are those that could lead all of the present winners by more
   than the margin, with no design leading them by that much. So they may tie with each other.
+- When one weight changes, the others keep their proportions and share what's left of 100%. The
+  change is measured in percentage points, and not relative to the weight.
+- Drawing level doesn't alter the winner: a design has to overtake one. So a tie for first is altered
+  by any change that separates the tied designs, which a third design between them can put off.
 - The design that a change is said to favor is the one that then has the highest total.
 - Totals and their ranges have two decimals, or more if two totals that don't tie would look the
   same.
+
+### The file
+- Only the notes at the end of a record are kept, and not any above its data.
+- A record whose data was edited by hand to repeat a name opens, so that one can be renamed. Until
+  then the report can't tell the two apart.
 - No file is created until something is entered. An empty file is a new record, and any other file
   that isn't a record is refused and left alone. A record that's removed or emptied while the form
   is open is written again at the next edit.
 - If the form has saved anything, it checks as it ends that the file still has that decision, and
   otherwise saves again.
 - A failed save is shown and tried again. It also fails if somebody else has changed the decision in
-  the file. If it still fails when the form ends, the record is printed instead.
+  the file. If it still fails when the form ends, the record is printed instead. It never goes
+  to a second file, so it's lost if the terminal is closed while a save is failing.
 - The exit code is 0 after `q`, 130 after Ctrl-C, 2 for a wrong command line, and 1 if the record
   can't be opened or saved or there's no terminal.
