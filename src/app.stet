@@ -125,7 +125,7 @@ pub fn App.set_score(edit self, score: Score?) {
 
 pub fn App.ask_name(edit self, naming: Naming) {
   typed: Text = match naming {
-    :title => @decision().title
+    :title => if @decision().has_title() { @decision().title } else { "" }
     :new_criterion | :new_design => ""
     :criterion(at) => @decision().criteria[at].name
     :design(at) => @decision().designs[at].name

@@ -60,6 +60,8 @@ fn check_unused(name: Str, names: [Name], own: Size? = none) {
 
 pub fn Decision.new() -> Decision { Decision {} }
 
+pub fn Decision.has_title(self) -> Bool { @title != Decision.new().title }
+
 pub fn Decision.criterion_names(self) -> List<Name> { @criteria.map(criterion => criterion.name) }
 
 pub fn Decision.add_criterion(edit self, name: Name) {

@@ -69,6 +69,12 @@ test "the title can be changed" {
   expect screen_after("t{clear_line}Which editor?\r").starts_with(" Which editor?")
 }
 
+test "the title's prompt starts empty until a title has been set" {
+  expect decision_after("tSettings page\r").title == "Settings page"
+  expect decision_after("tSettings page\rts\r").title == "Settings pages"
+  expect decision_after("tSettings page\rutMenu\r").title == "Menu"
+}
+
 test "u undoes one edit at a time" {
   expect decision_after("{three_criteria}xxu").criterion_names() == ["Clarity", "Effort"]
   expect decision_after("{three_criteria}uuuu") == Decision.new()
