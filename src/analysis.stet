@@ -1,6 +1,7 @@
 // A decision, with all that follows from it. Only `Analysis.of` makes one, so the results that are
 // shown always belong to the answers that are shown.
 import ./circles { Circle }
+import ./comparisons { Comparisons }
 import ./decision { Cell, Decision, Design, Pair }
 import ./links
 import ./ranges
@@ -28,12 +29,13 @@ pub type Outcome = waiting(Obstacle) | ranked(Ranked)
 
 pub type Analysis {
   pub readonly decision: Decision,
+  pub readonly comparisons: Comparisons,
   pub readonly circles: List<Circle>,
   pub readonly weighing: Weighing,
   pub readonly outcome: Outcome,
 }
   // **Rule 2.** There's a ranking when the form is ready for one, and never before.
-  claim (@outcome is :ranked(_)) == is_ready(@decision)
+  claim (@outcome is :ranked(_)) == is_ready(@decision, @comparisons)
 
   // **Rule 3.**
   claim if @outcome is :ranked(ranked) { respects_scores(@decision.designs, ranked.standings) }
@@ -59,18 +61,19 @@ pub type Analysis {
     @weighing is :weighed(fit) and ranked.weights == fit.weights
   }
 
-  // Those are the fit to these comparisons, and the circles are the ones found in them.
+  // Those are the fit to the decision's comparisons, and the circles are the ones found in them.
+  claim identical(@comparisons, Comparisons.of(@decision))
   claim if @weighing is :weighed(fit) {
-    links.is_connected(@decision)
-      and identical(fit, weights.fit(@decision))
+    links.is_connected(@comparisons)
+      and identical(fit, weights.fit(@comparisons))
       and fit.weights.size == @decision.criteria.size
   }
 
-  claim @circles == circles.find(@decision)
+  claim @circles == circles.find(@comparisons)
 
-spec fn is_ready(decision: Decision) -> Bool {
+spec fn is_ready(decision: Decision, comparisons: Comparisons) -> Bool {
   decision.criteria.size > 0
-    and links.is_connected(decision)
+    and links.is_connected(comparisons)
     and decision.designs.size > 0
     and decision.is_scored()
 }
@@ -158,20 +161,21 @@ spec fn is_possible(upset: Upset, ranked: Ranked) -> Bool {
 pub fn Analysis.of(take decision: Decision) -> Analysis {
   claim identical(result.decision, old decision)
 
-  weighing = weigh(decision)
+  comparisons = Comparisons.of(decision)
+  weighing = weigh(comparisons)
   outcome: Outcome = match weighing {
     :no_criteria => :waiting(:no_criteria)
     :unconnected(gap) => :waiting(:unconnected(gap))
     :weighed(fit) => judge(decision, fit.weights)
   }
 
-  Analysis { circles: circles.find(decision), weighing, outcome, decision }
+  Analysis { circles: circles.find(comparisons), comparisons, weighing, outcome, decision }
 }
 
-fn weigh(decision: Decision) -> Weighing {
-  if decision.criteria.is_empty() { return :no_criteria }
-  if links.missing_link(decision) is some(gap) { return :unconnected(gap) }
-  :weighed(weights.fit(decision))
+fn weigh(comparisons: Comparisons) -> Weighing {
+  if comparisons.criterion_count() == 0 { return :no_criteria }
+  if links.missing_link(comparisons) is some(gap) { return :unconnected(gap) }
+  :weighed(weights.fit(comparisons))
 }
 
 fn judge(decision: Decision, shares: [Weight]) -> Outcome {

@@ -1,6 +1,7 @@
 // Finds circular judgments, which no order of the criteria could satisfy.
 import graph { Graph }
-import ./decision { Decision, Pair }
+import ./comparisons { Comparisons }
+import ./decision { Pair }
 
 // Each of these criteria was said to matter at least as much as the next, and the last at least as
 // much as the first. The first was said to matter more than the second.
@@ -12,20 +13,20 @@ pub fn Circle.links(self) -> List<Pair> {
   })
 }
 
-fn matters_more(decision: Decision, first: Size, second: Size) -> Bool {
-  decision.comparison(first, second) is some(ratio) and ratio.numerator > 1
+fn matters_more(comparisons: Comparisons, first: Size, second: Size) -> Bool {
+  comparisons.get(first, second) is some(ratio) and ratio.log > 0.0
 }
 
-fn matters_at_least_as_much(decision: Decision, first: Size, second: Size) -> Bool {
-  decision.comparison(first, second) is some(ratio) and ratio.denominator == 1
+fn matters_at_least_as_much(comparisons: Comparisons, first: Size, second: Size) -> Bool {
+  comparisons.get(first, second) is some(ratio) and ratio.log >= 0.0
 }
 
 // There can be exponentially many circles. So this lists just enough short ones to include every
 // preference that's on a circle, with the shortest first.
-pub fn find(decision: Decision) -> List<Circle> {
-  everyone = List<Int>.filled_by(decision.criteria.size, at => at)
+pub fn find(comparisons: Comparisons) -> List<Circle> {
+  everyone = List<Int>.filled_by(comparisons.criterion_count(), at => at)
   preferences = Graph.of_lists(everyone.map(first => {
-    everyone.filter(second => matters_at_least_as_much(decision, first, second))
+    everyone.filter(second => matters_at_least_as_much(comparisons, first, second))
   }))
 
   components = preferences.strongly_connected_components()
@@ -33,7 +34,7 @@ pub fn find(decision: Decision) -> List<Circle> {
   var circles = List<Circle>(), covered = Set<Pair>()
   for first in everyone {
     for second in everyone {
-      if not matters_more(decision, first, second) or covered.has(Pair { first, second }) {
+      if not matters_more(comparisons, first, second) or covered.has(Pair { first, second }) {
         continue
       }
 

@@ -1,7 +1,10 @@
+import ./decision { Decision }
 import ./ratio { times }
 import ./samples { Large, Sample, compared }
 
-fn members(decision: Decision) -> List<List<Size>> { find(decision).map(circle => circle.members) }
+fn members(decision: Decision) -> List<List<Size>> {
+  find(Comparisons.of(decision)).map(circle => circle.members)
+}
 
 test "a circle of three is listed once" {
   expect members(compared(3, [(0, 1, times(2)), (1, 2, times(2)), (2, 0, times(2))])) == [[0, 1, 2]]
@@ -53,7 +56,7 @@ test "one preference makes a circle of a long ring of equals" {
 }
 
 fn check_circles(decision: Decision) {
-  circles = find(decision)
+  circles = find(Comparisons.of(decision))
   for circle in circles {
     ratios = circle.links().filter_map(link => decision.comparison(link.first, link.second))
     expect ratios.size == circle.members.size and ratios[0].numerator > 1

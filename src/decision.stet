@@ -86,14 +86,16 @@ pub fn Decision.remove_criterion(edit self, at: Size) {
 }
 
 // Lists each pair once. A new criterion's pairs come last, so that the others keep their places.
-pub fn Decision.pairs(self) -> List<Pair> {
+pub fn pairs_among(criterion_count: Size) -> List<Pair> {
   var pairs = List<Pair>()
-  for second in 0..@criteria.size {
+  for second in 0..criterion_count {
     for first in 0..second { pairs.push(Pair { first, second }) }
   }
 
   pairs
 }
+
+pub fn Decision.pairs(self) -> List<Pair> { pairs_among(@criteria.size) }
 
 pub fn Decision.names_of(self, pair: Pair) -> (Str, Str) {
   (@criteria[pair.first].name, @criteria[pair.second].name)

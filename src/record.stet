@@ -48,14 +48,14 @@ pub fn render(analysis: Analysis, notes: Str) -> Text {
 
   blocks += section(
     "Circular judgments",
-    analysis.circles.map(circle => wording.circle(decision, circle)),
+    analysis.circles.map(circle => wording.circle(analysis, circle)),
   )
   if analysis.weighing is :weighed(fit) {
     lines = fit.disagreements.map(found => wording.disagreement(decision, found))
     blocks += section("Answers that disagree, the worst first", lines)
   }
 
-  blocks += section("Comparisons", judgments(decision))
+  blocks += section("Comparisons", judgments(analysis))
   if not decision.designs.is_empty() { blocks += scores(decision) }
   blocks += ["## Data", "{data_start}\n{json.encode(decision)}\n{data_end}"]
   "{blocks.join("\n\n")}\n{notes}"
@@ -84,10 +84,9 @@ fn results(analysis: Analysis, ranked: Ranked) -> List<Text> {
   ]
 }
 
-fn judgments(decision: Decision) -> List<Text> {
-  decision.pairs().filter_map(pair => {
-    wording.judgment(decision, pair, try decision.comparison(pair.first, pair.second))
-  })
+fn judgments(analysis: Analysis) -> List<Text> {
+  analysis.comparisons.judgments()
+    .map(given => { wording.judgment(analysis.decision, given.pair, given.ratio) })
 }
 
 fn scores(decision: Decision) -> List<Text> {

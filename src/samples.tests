@@ -1,5 +1,6 @@
 // Decisions for the tests of several modules.
 import random
+import ./comparisons { Comparisons }
 import ./decision { Cell, Decision }
 import ./links
 import ./ratio { Ratio, times }
@@ -41,7 +42,7 @@ pub fn Sample.decision(self) -> Decision {
 
 pub fn Sample.connected(self) -> Decision {
   var decision = @decision()
-  while links.missing_link(decision) is some(gap) {
+  while links.missing_link(Comparisons.of(decision)) is some(gap) {
     decision.compare(gap.first, gap.second, times(2))
   }
 

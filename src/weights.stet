@@ -1,9 +1,10 @@
 // Derives weights by logarithmic least squares: they're the weights whose ratios come closest to
 // the answers. Unlike the eigenvector method, that works when some pairs are unanswered. When all
 // are answered, a weight is the geometric mean of its criterion's ratios.
-import ./decision { Decision, Pair }
+import ./comparisons { Comparisons, Judgment }
+import ./decision { Pair }
 import ./links
-import ./ratio { Ratio }
+import ./mean_ratio { MeanRatio }
 
 // Weights are whole numbers, so that all that's worked out from them is exact. They add up to this,
 // give or take their rounding.
@@ -12,7 +13,7 @@ pub const scale = 100_000_000
 pub type Weight = Int where 0 <= it <= scale
 
 // An answer that differs from the ratio that all of the other answers imply, by this factor.
-pub data Disagreement { pair: Pair, answer: Ratio, implied: F64, factor: F64 }
+pub data Disagreement { pair: Pair, answer: MeanRatio, implied: F64, factor: F64 }
 
 // A scale of whole numbers can't express a smaller difference than about this.
 const least_disagreement = 1.1
@@ -22,20 +23,15 @@ pub type Fit { pub readonly weights: List<Weight>, pub readonly disagreements: L
 
 type Matrix = List<List<F64>>
 
-data Answer { pair: Pair, ratio: Ratio }
+pub fn fit(comparisons: Comparisons) -> Fit {
+  proved require links.is_connected(comparisons)
 
-pub fn fit(decision: Decision) -> Fit {
-  proved require links.is_connected(decision)
+  claim result.weights.size == comparisons.criterion_count()
 
-  claim result.weights.size == decision.criteria.size
-
-  answers = decision.pairs().filter_map(pair => {
-    Answer { pair, ratio: try decision.comparison(pair.first, pair.second) }
-  })
-
-  (coefficients, targets) = normal_equations(decision.criteria.size, answers)
+  answers = comparisons.judgments()
+  (coefficients, targets) = normal_equations(comparisons.criterion_count(), answers)
   inverse = inverted(coefficients)
-  logs = List.filled_by(decision.criteria.size, at => dot(inverse[at], targets))
+  logs = List.filled_by(comparisons.criterion_count(), at => dot(inverse[at], targets))
   var disagreements = answers.filter_map(answer => disagreement(answer, logs, inverse))
 
   // Rounding keeps equal disagreements in the order of their pairs.
@@ -45,25 +41,23 @@ pub fn fit(decision: Decision) -> Fit {
 
 // An answer pulls the weights toward itself, which hides some of its error. So it's measured
 // against the fit that leaves it out, which follows from its leverage without fitting again.
-fn disagreement(answer: Answer, logs: [F64], inverse: Matrix) -> Disagreement? {
+fn disagreement(answer: Judgment, logs: [F64], inverse: Matrix) -> Disagreement? {
   (first, second) = (answer.pair.first, answer.pair.second)
   leverage = inverse[first][first] + inverse[second][second] - 2.0 * inverse[first][second]
 
   // The leverage is 1 if nothing else connects the pair, and otherwise at most 1 - 1/n.
   if 1.0 - leverage < 0.5 / F64(logs.size) { return none }
 
-  error = (log_of(answer.ratio) - (logs[first] - logs[second])) / (1.0 - leverage)
+  error = (answer.ratio.log - (logs[first] - logs[second])) / (1.0 - leverage)
   factor = error.abs().exp()
   if factor < least_disagreement { return none }
-  implied = (log_of(answer.ratio) - error).exp()
+  implied = (answer.ratio.log - error).exp()
   Disagreement { pair: answer.pair, answer: answer.ratio, implied, factor }
 }
 
-fn log_of(ratio: Ratio) -> F64 { F64(ratio.numerator).ln() - F64(ratio.denominator).ln() }
-
 // Returns the equations that the weights' logarithms solve. Answers fix only their differences, so
 // every coefficient starts at 1, which picks the solution that adds up to 0.
-fn normal_equations(count: Size, answers: [Answer]) -> (Matrix, List<F64>) {
+fn normal_equations(count: Size, answers: [Judgment]) -> (Matrix, List<F64>) {
   var coefficients = List.filled(count, List.filled(count, 1.0)), targets = List.filled(count, 0.0)
   for answer in answers {
     (first, second) = (answer.pair.first, answer.pair.second)
@@ -71,8 +65,8 @@ fn normal_equations(count: Size, answers: [Answer]) -> (Matrix, List<F64>) {
     coefficients[second][second] += 1.0
     coefficients[first][second] -= 1.0
     coefficients[second][first] -= 1.0
-    targets[first] += log_of(answer.ratio)
-    targets[second] -= log_of(answer.ratio)
+    targets[first] += answer.ratio.log
+    targets[second] -= answer.ratio.log
   }
 
   (coefficients, targets)

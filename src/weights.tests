@@ -1,9 +1,11 @@
-import ./ratio { times }
+import ./decision { Decision }
+import ./ratio { Ratio, times }
 import ./samples { Large, Sample, Shape, compared, shaped }
 
 fn fit_of(decision: Decision) -> Fit {
-  if links.missing_link(decision) is not none { panic("the test's comparisons are connected") }
-  fit(decision)
+  comparisons = Comparisons.of(decision)
+  if links.missing_link(comparisons) is not none { panic("the test's comparisons are connected") }
+  fit(comparisons)
 }
 
 fn weights_of(decision: Decision) -> List<Weight> { fit_of(decision).weights }
@@ -150,7 +152,7 @@ test "a disagreement is what a fit without that answer gives" (sample: Sample) {
     found = listed.first_where(item => item.pair == pair)
     var others = copy decision
     others.compare(pair.first, pair.second, none)
-    if links.missing_link(others) is not none {
+    if links.missing_link(Comparisons.of(others)) is not none {
       expect found is none
       continue
     }

@@ -2,8 +2,8 @@
 import ./analysis { Analysis, Obstacle, Ranked }
 import ./circles { Circle }
 import ./decision { Decision, Pair }
+import ./mean_ratio { MeanRatio }
 import ./ranking { Standing }
-import ./ratio { Ratio, times }
 import ./sensitivity { Upset }
 import ./weights { Disagreement }
 
@@ -14,10 +14,23 @@ pub fn digit(number: Int) -> Char {
 }
 
 // Names the criterion that matters more first.
-pub fn judgment(decision: Decision, pair: Pair, ratio: Ratio) -> Text {
-  (more, less) = decision.names_of(if ratio.denominator > 1 { pair.reversed() } else { pair })
-  if ratio.strength() == 1 { return "{more} matters as much as {less}" }
-  "{more} matters {ratio.strength()}× as much as {less}"
+pub fn judgment(decision: Decision, pair: Pair, ratio: MeanRatio) -> Text {
+  (more, less) = decision.names_of(if ratio.log < 0.0 { pair.reversed() } else { pair })
+  if ratio.log == 0.0 { return "{more} matters as much as {less}" }
+  "{more} matters {strength(ratio)}× as much as {less}"
+}
+
+// A slight preference gets enough decimals that it doesn't look like none.
+fn strength(ratio: MeanRatio) -> Text {
+  var decimals = 2
+  while ratio.strength() > 1.0 and trimmed(ratio.strength(), decimals) == "1" { decimals += 1 }
+  trimmed(ratio.strength(), decimals)
+}
+
+fn trimmed(number: F64, decimals: Size) -> Text {
+  var text = number.to_fixed(decimals)
+  while text.ends_with("0") { _ = text.pop() }
+  text.trim_suffix(".")
 }
 
 pub fn disagreement(decision: Decision, found: Disagreement) -> Text {
@@ -26,20 +39,21 @@ pub fn disagreement(decision: Decision, found: Disagreement) -> Text {
 
 // Gives the implied ratio in the same direction as `judgment` gives the answer.
 pub fn implication(decision: Decision, found: Disagreement) -> Text {
-  is_reversed = found.answer.denominator > 1
+  is_reversed = found.answer.log < 0.0
   (_, less) = decision.names_of(if is_reversed { found.pair.reversed() } else { found.pair })
   implied = if is_reversed { 1.0 / found.implied } else { found.implied }
   if implied > 0.95 { return "the other answers imply {factor(implied)}" }
   "the other answers favor {less} by {factor(1.0 / implied)}"
 }
 
-pub fn factor(size: F64) -> Text { "{size.to_fixed(1).trim_suffix(".0")}×" }
+pub fn factor(size: F64) -> Text { "{trimmed(size, 1)}×" }
 
 // For example, "Clarity > Effort = Consistency > Clarity".
-pub fn circle(decision: Decision, found: Circle) -> Text {
+pub fn circle(analysis: Analysis, found: Circle) -> Text {
+  decision = analysis.decision
   var text: Text = decision.criteria[found.members[0]].name
   for link in found.links() {
-    sign = if decision.comparison(link.first, link.second) == times(1) { "=" } else { ">" }
+    sign = if analysis.comparisons.get(link.first, link.second)?.log == 0.0 { "=" } else { ">" }
     text.add(" {sign} {decision.criteria[link.second].name}")
   }
 

@@ -1,3 +1,5 @@
+import ./mean_ratio
+import ./ratio { Ratio, times }
 import ./samples { compared, scored }
 import ./score { Score, between, exactly }
 
@@ -82,4 +84,17 @@ test "rivals that tie with each other are still named" {
   decision = scored(compared(1, []), [[between(3, 9)], [exactly(5)], [exactly(5)]])
   expect cautions(Analysis.of(decision), ranked_of(decision))
     == ["Within the ranges of the scores, D1 and D2 could win instead."]
+}
+
+// Words the mean of these answers for C0 to C1.
+fn judgment_of(answers: [Str]) -> Text {
+  ratio = mean_ratio.mean(answers.map(answer => Ratio.read(answer))) else panic("there's an answer")
+  judgment(compared(2, []), Pair { first: 0, second: 1 }, ratio)
+}
+
+test judgment_of {
+  ["9", "1"]                                => "C0 matters 3× as much as C1"
+  ["1/2", "1"]                              => "C1 matters 1.41× as much as C0"
+  ["2", "3", "1/6"]                         => "C0 matters as much as C1"
+  ["9", "9", "1/8", "1/5", "1/2", "1", "1"] => "C0 matters 1.002× as much as C1"
 }

@@ -3,7 +3,6 @@ import extra/term_ui as ui
 import extra/tui { Run }
 import /src/app { App }
 import /src/decision { Decision, Pair }
-import /src/links
 import /src/ratio { Ratio, times }
 import /src/styles
 import /src/wording
@@ -30,7 +29,7 @@ pub fn show(edit app: App) {
 fn progress(edit app: App, pairs: [Pair]) {
   answered = pairs.count(pair => app.decision().comparison(pair.first, pair.second) is not none)
   count = "{answered} of {pairs.size} answered."
-  gap = links.missing_link(app.decision())
+  :unconnected(gap) = app.analysis().weighing
     else return ui.text("{count} Every criterion is connected.", style: styles.good)
 
   ui.text("{count} {wording.missing_link(app.decision(), gap)}", style: styles.warning)
@@ -50,7 +49,7 @@ fn question(app: App, pair: Pair) {
       ui.text(second, style: styles.accent, width: :fill)
     })
 
-    if answer is some(ratio) {
+    if app.analysis().comparisons.get(pair.first, pair.second) is some(ratio) {
       ui.text(wording.judgment(decision, pair, ratio), align: :center)
     } else {
       ui.label("Slide with ← and →, or press 1 to 9.", style: styles.muted, align: :center)

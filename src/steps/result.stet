@@ -77,7 +77,7 @@ fn circle_list(analysis: Analysis) {
   ui.column(
     style: styles.warning,
     () => for circle in analysis.circles {
-      ui.text("Circular: {wording.circle(analysis.decision, circle)}")
+      ui.text("Circular: {wording.circle(analysis, circle)}")
     },
   )
 }

@@ -39,7 +39,7 @@ fn circle_warnings(analysis: Analysis) {
   ui.column(height: :at_most(max_circle_rows), style: styles.warning, () => {
     ui.label(wording.circle_count(analysis), style: styles.strong)
     for circle in analysis.circles.first_items(max_circles_shown) {
-      ui.text(wording.circle(analysis.decision, circle))
+      ui.text(wording.circle(analysis, circle))
     }
 
     hidden = analysis.circles.size - max_circles_shown

@@ -1,0 +1,37 @@
+// The comparisons that the weights and the circles come from. Each is the mean of the answers that
+// were given for its pair.
+import ./decision { Decision, Pair }
+import ./mean_ratio { MeanRatio }
+
+// A criterion has a row, which compares it with each one before it.
+pub type Comparisons { pub readonly against: List<List<MeanRatio?>> }
+  claim every at, row in @against { row.size == at }
+
+pub fn Comparisons.of(decision: Decision) -> Comparisons {
+  claim result.criterion_count() == decision.criteria.size
+
+  Comparisons {
+    against: List.filled_by(decision.criteria.size, first => {
+      List.filled_by(first, second => mean_ratio.mean([decision.comparison(first, second)]))
+    }),
+  }
+}
+
+pub fn Comparisons.criterion_count(self) -> Size { @against.size }
+
+// Returns how many times as much `first` matters as `second`, if anybody has said.
+pub fn Comparisons.get(self, first: Size, second: Size) -> MeanRatio? {
+  require first < @against.size and second < @against.size
+
+  if first == second { return none }
+  if first > second { return @against[first][second] }
+  (try @against[second][first]).reciprocal()
+}
+
+pub data Judgment { pair: Pair, ratio: MeanRatio }
+
+// Lists the pairs that have been answered, in the order that the form asks them.
+pub fn Comparisons.judgments(self) -> List<Judgment> {
+  decision.pairs_among(@against.size)
+    .filter_map(pair => { Judgment { pair, ratio: try @get(pair.first, pair.second) } })
+}

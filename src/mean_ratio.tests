@@ -1,0 +1,50 @@
+import ./ratio { times }
+
+fn mean_of(answers: [Ratio]) -> MeanRatio {
+  mean(answers.map(answer => some(answer))) else panic("there's an answer")
+}
+
+// The scale runs from 1/9 at notch -8 to 9 at notch 8.
+fn at_notch(notch: Int) -> Ratio {
+  if notch < 0 { times(1 - notch).reciprocal() } else { times(1 + notch) }
+}
+
+test "people who haven't answered are left out of the mean" {
+  expect mean([none, none]) is none
+  expect mean([some(times(9)), none, some(times(1))]) is some(found)
+    and (found.strength() - 3.0).abs() < 1e-12
+}
+
+fn check_against_product(answers: [Ratio]) {
+  var above = 1, below = 1
+  for answer in answers {
+    above *= answer.numerator
+    below *= answer.denominator
+  }
+
+  log = mean_of(answers).log
+  expect (log == 0.0) == (above == below) and (log > 0.0) == (above > below)
+  expect (log.exp().powi(answers.size) * F64(below) / F64(above) - 1.0).abs() < 1e-12
+}
+
+test "the mean of any four answers is the root of their product, and is even just if they cancel" {
+  for picks in 0..17.pow(4) {
+    check_against_product(List.filled_by(4, at => at_notch(picks / 17.pow(at) % 17 - 8)))
+  }
+}
+
+test "the mean of more answers is the root of their product" (first: Ratio, rest: List<Ratio>) {
+  check_against_product([first] + rest.first_items(17))
+}
+
+test "reversing every answer gives the exact reciprocal" (first: Ratio, rest: List<Ratio>) {
+  answers = [first] + rest
+  expect mean_of(answers.map(answer => answer.reciprocal())) == mean_of(answers).reciprocal()
+}
+
+test "any number of equal answers have exactly the mean of one" {
+  answer = at_notch(each(-8..=8))
+  for count in 1..=100 {
+    expect mean_of(List.filled(count, answer)) == mean_of([answer])
+  }
+}
