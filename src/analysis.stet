@@ -4,9 +4,9 @@ import ./circles { Circle }
 import ./comparisons { Comparisons }
 import ./decision { Cell, Decision, Design, Pair }
 import ./links
+import ./mean_score { MeanScore }
 import ./ranges
 import ./ranking { Standing }
-import ./score { Score }
 import ./sensitivity { Upset }
 import ./weights { Fit, Weight }
 
@@ -20,7 +20,7 @@ pub data Ranked {
   weights: List<Weight>,
   upsets: List<Upset?>,
   // One for each design.
-  scores: List<List<Score>>,
+  scores: List<List<MeanScore>>,
   standings: List<Standing>,
   smallest_upset: Upset?,
 }
@@ -99,10 +99,10 @@ spec fn is_no_better(one: Design, other: Design) -> Bool {
   }
 }
 
-spec fn has_scores_of(designs: [Design], scores: [List<Score>]) -> Bool {
+spec fn has_scores_of(designs: [Design], scores: [List<MeanScore>]) -> Bool {
   scores.size == designs.size and every row, design in designs {
     scores[row].size == design.scores.size
-      and every at, score in design.scores { score == some(scores[row][at]) }
+      and every at, score in design.scores { mean_score.is_mean(scores[row][at], [score]) }
   }
 }
 
@@ -226,6 +226,6 @@ fn judge(decision: Decision, shares: [Weight]) -> Outcome {
   :ranked(Ranked { weights: shares, upsets, scores, standings, smallest_upset })
 }
 
-fn given_scores(design: Design) -> List<Score> {
-  design.scores.map(score => score else panic("every design has been scored"))
+fn given_scores(design: Design) -> List<MeanScore> {
+  design.scores.map(score => mean_score.mean([score]) else panic("every design has been scored"))
 }

@@ -1,6 +1,6 @@
 import ./ratio { times }
 import ./samples { Large, Sample, compared, scored, shaped }
-import ./score { between, exactly }
+import ./score { Score, between, exactly }
 
 fn places(decision: Decision) -> List<Size> {
   :ranked(ranked) = Analysis.of(decision).outcome else panic("it should have a ranking")

@@ -5,7 +5,8 @@
 // may keep them in one tie.
 import ./ranking
 
-pub data Runner { start: Int, pace: Int, is_winner: Bool }
+// A total is multiplied by a sum of weights here, which makes it too large for an Int.
+pub data Runner { start: i128, pace: Int, is_winner: Bool }
 
 pub data Pass { step: Size, winner: Size, rival: Size }
 
@@ -24,7 +25,9 @@ pub spec fn is_passed(runners: [Runner], margin: Int, pass: Pass) -> Bool {
 
 // Skips from one step at which the tie for first might break to the next. A lone winner is a tie of
 // one.
-pub fn first_pass(runners: [Runner], margin: Size, last_step: Size) -> Pass? {
+pub fn first_pass(runners: [Runner], margin: i128, last_step: Size) -> Pass? {
+  require margin >= 0
+
   claim if result is some(pass) { pass.step <= last_step and is_passed(runners, margin, pass) }
   claim every other: Pass {
     if other.step <= last_step and is_passed(runners, margin, other) {
@@ -41,7 +44,7 @@ pub fn first_pass(runners: [Runner], margin: Size, last_step: Size) -> Pass? {
       if is_passed(runners, margin, other) { step <= other.step }
     }
 
-    totals = runners.map(runner => runner.start + runner.pace * step)
+    totals = runners.map(runner => runner.start + i128(runner.pace) * step)
     prove totals == totals_at(runners, step)
     winner = try lowest_winner(runners, totals)
     front = leaders(totals, totals[winner])
@@ -66,7 +69,7 @@ pub fn first_pass(runners: [Runner], margin: Size, last_step: Size) -> Pass? {
   none
 }
 
-fn lowest_winner(runners: [Runner], totals: [Int]) -> Size? {
+fn lowest_winner(runners: [Runner], totals: [i128]) -> Size? {
   require totals.size == runners.size
 
   claim if result is some(lowest) { lowest < runners.size and runners[lowest].is_winner }
@@ -84,7 +87,7 @@ fn lowest_winner(runners: [Runner], totals: [Int]) -> Size? {
 }
 
 // Lists the runners whose totals are at least `floor`, with the highest first.
-fn leaders(totals: [Int], floor: Int) -> List<Size> {
+fn leaders(totals: [i128], floor: i128) -> List<Size> {
   claim are_leaders(result, totals, floor)
 
   var front = List<Size>()
@@ -112,7 +115,7 @@ spec fn holds_together(front: [Size], totals: [Int], margin: Int) -> Bool {
 }
 
 // Returns the first step after `step` at which `front` doesn't hold together, or else `end`.
-fn next_parting(runners: [Runner], front: [Size], margin: Size, step: Size, end: Size) -> Size {
+fn next_parting(runners: [Runner], front: [Size], margin: i128, step: Size, end: Size) -> Size {
   proved require step < end and holds_together(front, totals_at(runners, step), margin)
 
   claim step < result <= end
@@ -144,13 +147,13 @@ spec fn stays_close(one: Runner, other: Runner, margin: Int, step: Int, end: Int
 
 // Returns the first step after `step` at which this leads `other` by more than the margin, or else
 // `end`.
-fn Runner.gets_clear(self, other: Runner, margin: Size, step: Size, end: Size) -> Size {
+fn Runner.gets_clear(self, other: Runner, margin: i128, step: Size, end: Size) -> Size {
   proved require step < end and total_at(self, step) <= total_at(other, step) + margin
 
   claim step < result <= end and stays_close(self, other, margin, step, result)
 
   if @pace <= other.pace { return end }
-  min((other.start + margin - @start) / (@pace - other.pace) + 1, end)
+  Size(min((other.start + margin - @start) / (@pace - other.pace) + 1, i128(end)))
 }
 
 proof fn nobody_is_ahead(front: [Size], totals: [Int], margin: Int, at: Int) {

@@ -1,30 +1,30 @@
 // What the ranges in the scores leave open: how low or high a total could be, and who could win.
+import ./mean_score { MeanScore }
 import ./ranking { allowed_gap, exact_total }
-import ./score { Score }
 import ./weights { Weight }
 
-pub spec fn at_bottom(ranges: [Score]) -> [Score] {
-  ranges.map(range => Score { low: range.low, high: range.low })
+pub spec fn at_bottom(ranges: [MeanScore]) -> [MeanScore] {
+  ranges.map(range => MeanScore { low: range.low, middle: range.low, high: range.low })
 }
 
-pub spec fn at_top(ranges: [Score]) -> [Score] {
-  ranges.map(range => Score { low: range.high, high: range.high })
+pub spec fn at_top(ranges: [MeanScore]) -> [MeanScore] {
+  ranges.map(range => MeanScore { low: range.high, middle: range.high, high: range.high })
 }
 
-fn lowest(shares: [Weight], ranges: [Score]) -> Int {
+fn lowest(shares: [Weight], ranges: [MeanScore]) -> Int {
   claim result == exact_total(shares, at_bottom(ranges))
 
-  ranking.total(shares, ranges.map(range => score.exactly(range.low)))
+  ranking.total(shares, ranges.map(range => mean_score.sure(range.low)))
 }
 
-fn highest(shares: [Weight], ranges: [Score]) -> Int {
+fn highest(shares: [Weight], ranges: [MeanScore]) -> Int {
   claim result == exact_total(shares, at_top(ranges))
 
-  ranking.total(shares, ranges.map(range => score.exactly(range.high)))
+  ranking.total(shares, ranges.map(range => mean_score.sure(range.high)))
 }
 
 // One score has been picked from each range.
-spec fn is_choice(picked: [Score], ranges: [Score]) -> Bool {
+spec fn is_choice(picked: [MeanScore], ranges: [MeanScore]) -> Bool {
   picked.size == ranges.size and every at, range in ranges {
     picked[at].low == picked[at].high and range.low <= picked[at].low <= range.high
   }
@@ -36,10 +36,10 @@ spec fn is_enough(own: Int, theirs: Int, their_place: Int, margin: Int) -> Bool 
 }
 
 spec fn wins_with(
-  picked: [List<Score>],
+  picked: [List<MeanScore>],
   design: Int,
   shares: [Weight],
-  designs: [List<Score>],
+  designs: [List<MeanScore>],
   places: [Size],
 ) -> Bool {
   0 <= design < picked.size == designs.size
@@ -53,25 +53,30 @@ spec fn wins_with(
 
 // Some choice of scores within everyone's ranges would put the design first, and clear of any
 // others that are in first place now.
-pub spec fn can_win(design: Int, shares: [Weight], designs: [List<Score>], places: [Size]) -> Bool {
+pub spec fn can_win(
+  design: Int,
+  shares: [Weight],
+  designs: [List<MeanScore>],
+  places: [Size],
+) -> Bool {
   opaque
-  any picked: List<List<Score>> { wins_with(picked, design, shares, designs, places) }
+  any picked: List<List<MeanScore>> { wins_with(picked, design, shares, designs, places) }
 }
 
 // Some choice of scores within everyone's ranges puts a design clear of all that are in first
 // place.
-pub spec fn winners_can_lose(shares: [Weight], designs: [List<Score>], places: [Size]) -> Bool {
+pub spec fn winners_can_lose(shares: [Weight], designs: [List<MeanScore>], places: [Size]) -> Bool {
   opaque
-  any picked: List<List<Score>> {
+  any picked: List<List<MeanScore>> {
     any design in 0..designs.size { beats_winners(picked, design, shares, designs, places) }
   }
 }
 
 spec fn beats_winners(
-  picked: [List<Score>],
+  picked: [List<MeanScore>],
   design: Int,
   shares: [Weight],
-  designs: [List<Score>],
+  designs: [List<MeanScore>],
   places: [Size],
 ) -> Bool {
   0 <= design < picked.size == designs.size
@@ -86,7 +91,7 @@ spec fn beats_winners(
 
 pub data Outlook { lowest: Int, highest: Int, could_win: Bool }
 
-pub fn outlooks(shares: [Weight], designs: [List<Score>], places: [Size]) -> List<Outlook> {
+pub fn outlooks(shares: [Weight], designs: [List<MeanScore>], places: [Size]) -> List<Outlook> {
   require places.size == designs.size and designs.all(scores => scores.size == shares.size)
 
   claim result.size == designs.size
@@ -125,7 +130,7 @@ fn takes_first(design: Size, own: Int, totals: [Int], places: [Size], margin: Si
 spec fn wins_at_best(
   design: Int,
   shares: [Weight],
-  designs: [List<Score>],
+  designs: [List<MeanScore>],
   places: [Size],
 ) -> Bool {
   0 <= design < designs.size == places.size and every other in 0..designs.size {
@@ -138,7 +143,7 @@ spec fn wins_at_best(
 proof fn the_extremes_are_a_choice(
   design: Size,
   shares: [Weight],
-  designs: [List<Score>],
+  designs: [List<MeanScore>],
   places: [Size],
 ) {
   require designs.size <= 1 << 48 and every scores in designs { scores.size <= 1 << 48 }
@@ -156,7 +161,7 @@ proof fn the_extremes_are_a_choice(
 proof fn no_choice_does_better(
   design: Size,
   shares: [Weight],
-  designs: [List<Score>],
+  designs: [List<MeanScore>],
   places: [Size],
 ) {
   require every scores in designs { scores.size == shares.size }
@@ -165,7 +170,7 @@ proof fn no_choice_does_better(
     wins_at_best(design, shares, designs, places)
   }
 
-  prove every picked: List<List<Score>> {
+  prove every picked: List<List<MeanScore>> {
     if wins_with(picked, design, shares, designs, places) {
       wins_at_best(design, shares, designs, places)
     }
@@ -180,14 +185,14 @@ proof fn no_choice_does_better(
 }
 
 // Under a choice that beats the winners, the design with the highest total wins.
-pub proof fn a_rival_can_win(shares: [Weight], designs: [List<Score>], places: [Size]) {
+pub proof fn a_rival_can_win(shares: [Weight], designs: [List<MeanScore>], places: [Size]) {
   claim if winners_can_lose(shares, designs, places) {
     any rival in 0..places.size {
       places[rival] != 1 and can_win(rival, shares, designs, places)
     }
   }
 
-  prove every picked: List<List<Score>> {
+  prove every picked: List<List<MeanScore>> {
     if any design in 0..designs.size { beats_winners(picked, design, shares, designs, places) } {
       any rival in 0..places.size {
         places[rival] != 1 and can_win(rival, shares, designs, places)
@@ -201,7 +206,7 @@ pub proof fn a_rival_can_win(shares: [Weight], designs: [List<Score>], places: [
 }
 
 // The design with the highest total, among the first `count`.
-spec fn leader(shares: [Weight], picked: [List<Score>], count: Int) -> Int {
+spec fn leader(shares: [Weight], picked: [List<MeanScore>], count: Int) -> Int {
   claim if 0 < count <= picked.size {
     0 <= result < count and every other in 0..count {
       exact_total(shares, picked[other]) <= exact_total(shares, picked[result])

@@ -1,12 +1,12 @@
 // Ranks designs by the weighted middles of their scores.
 part rounding
 
+import ./mean_score { MeanScore }
 import ./ranges
-import ./score { Score }
 import ./weights { Weight }
 
-// A total counts halves of a point, since the middle of a range may be one, times units of weight.
-pub const point = 2 * weights.scale
+// A total counts units of score times units of weight.
+pub const point = mean_score.unit * weights.scale
 
 pub data Standing {
   // 1 more than the number of designs that are ahead.
@@ -27,31 +27,26 @@ pub data Standing {
 pub fn tie_margin(criterion_count: Size) -> Size { criterion_count * (point / 1_000_000) }
 
 // The same margin, stated apart for the claims.
-pub spec fn allowed_gap(criterion_count: Int) -> Int { 200 * criterion_count }
+pub spec fn allowed_gap(criterion_count: Int) -> Int { 100 * mean_score.unit * criterion_count }
 
-pub fn halves(score: Score) -> Int { score.low + score.high }
-
-pub spec fn exact_total(shares: [Weight], scores: [Score]) -> Int {
-  range_list(0, min(shares.size, scores.size))
-    .sum(at => shares[at] * (scores[at].low + scores[at].high))
+pub spec fn exact_total(shares: [Weight], scores: [MeanScore]) -> Int {
+  range_list(0, min(shares.size, scores.size)).sum(at => shares[at] * scores[at].middle)
 }
 
-pub fn total(shares: [Weight], scores: [Score]) -> Int {
+pub fn total(shares: [Weight], scores: [MeanScore]) -> Int {
   require scores.size == shares.size
 
   claim result == exact_total(shares, scores)
 
   var sum = 0
-  for at, share in shares { sum += share * halves(scores[at]) }
+  for at, share in shares { sum += share * scores[at].middle }
 
   sum
 }
 
-pub proof fn lower_scores_total_less(shares: [Weight], lower: [Score], higher: [Score]) {
+pub proof fn lower_scores_total_less(shares: [Weight], lower: [MeanScore], higher: [MeanScore]) {
   require lower.size == shares.size and higher.size == shares.size
-  require every at in 0..shares.size {
-    lower[at].low + lower[at].high <= higher[at].low + higher[at].high
-  }
+  require every at in 0..shares.size { lower[at].middle <= higher[at].middle }
 
   claim exact_total(shares, lower) <= exact_total(shares, higher)
 }
@@ -187,7 +182,11 @@ pub proof fn gaps_decide_the_order(
   prove is_top(standings[other].total, totals, margin)
 }
 
-pub spec fn shows_ranges(standings: [Standing], shares: [Weight], designs: [List<Score>]) -> Bool {
+pub spec fn shows_ranges(
+  standings: [Standing],
+  shares: [Weight],
+  designs: [List<MeanScore>],
+) -> Bool {
   places = standings.map(standing => standing.place)
   standings.size == designs.size and every at, scores in designs {
     standings[at].lowest == exact_total(shares, ranges.at_bottom(scores))
@@ -197,7 +196,7 @@ pub spec fn shows_ranges(standings: [Standing], shares: [Weight], designs: [List
 }
 
 // Returns a standing for each design, in the order that they were given.
-pub fn rank(shares: [Weight], designs: [List<Score>]) -> List<Standing> {
+pub fn rank(shares: [Weight], designs: [List<MeanScore>]) -> List<Standing> {
   require designs.all(scores => scores.size == shares.size)
 
   claim counts_places(result)

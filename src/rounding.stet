@@ -2,9 +2,9 @@
 part of ranking
 
 // How far `one` leads `other` under weights that aren't rounded.
-spec fn true_lead(sizes: [Int], one: [Score], other: [Score], count: Int) -> Int {
+spec fn true_lead(sizes: [Int], one: [MeanScore], other: [MeanScore], count: Int) -> Int {
   range_list(0, min(min(count, sizes.size), min(one.size, other.size)))
-    .sum(at => sizes[at] * (one[at].low + one[at].high - other[at].low - other[at].high))
+    .sum(at => sizes[at] * (one[at].middle - other[at].middle))
 }
 
 // **Rule 4.** The true weights are `sizes` divided by `unit`. If each is rounded by at most 1, two
@@ -13,8 +13,8 @@ pub proof fn rounding_keeps_a_tie(
   shares: [Weight],
   sizes: [Int],
   unit: Int,
-  one: [Score],
-  other: [Score],
+  one: [MeanScore],
+  other: [MeanScore],
 ) {
   require sizes.size == shares.size and one.size == shares.size and other.size == shares.size
   require unit > 0 and every at, share in shares { (share * unit - sizes[at]).abs() <= unit }
@@ -25,39 +25,40 @@ pub proof fn rounding_keeps_a_tie(
   rounding_adds_up(shares, sizes, unit, one, other, shares.size)
 }
 
-// Two scores differ by at most 16 halves, so that's the most that each rounded weight adds to a
+// Two scores differ by at most 8 points, so that's the most that each rounded weight adds to a
 // lead.
 proof fn rounding_adds_up(
   shares: [Weight],
   sizes: [Int],
   unit: Int,
-  one: [Score],
-  other: [Score],
+  one: [MeanScore],
+  other: [MeanScore],
   count: Int,
 ) {
   require sizes.size == shares.size and one.size == shares.size and other.size == shares.size
   require unit > 0 and every at, share in shares { (share * unit - sizes[at]).abs() <= unit }
   require 0 <= count <= shares.size
 
-  spec lead = range_list(0, count).sum(at => shares[at] * (one[at].low + one[at].high))
-    - range_list(0, count).sum(at => shares[at] * (other[at].low + other[at].high))
-  claim (lead * unit - true_lead(sizes, one, other, count)).abs() <= 16 * count * unit
+  spec lead = range_list(0, count).sum(at => shares[at] * one[at].middle)
+    - range_list(0, count).sum(at => shares[at] * other[at].middle)
+  claim (lead * unit - true_lead(sizes, one, other, count)).abs()
+    <= 8 * mean_score.unit * count * unit
 
   if count == 0 { return }
   last = count - 1
   rounding_adds_up(shares, sizes, unit, one, other, last)
-  gap = one[last].low + one[last].high - other[last].low - other[last].high
+  gap = one[last].middle - other[last].middle
   product_is_small(shares[last] * unit - sizes[last], unit, gap)
   prove true_lead(sizes, one, other, count)
     == true_lead(sizes, one, other, last) + sizes[last] * gap
   prove lead
-    == range_list(0, last).sum(at => shares[at] * (one[at].low + one[at].high))
-      - range_list(0, last).sum(at => shares[at] * (other[at].low + other[at].high))
+    == range_list(0, last).sum(at => shares[at] * one[at].middle)
+      - range_list(0, last).sum(at => shares[at] * other[at].middle)
       + shares[last] * gap
 }
 
 proof fn product_is_small(error: Int, unit: Int, gap: Int) {
-  require error.abs() <= unit and gap.abs() <= 16
+  require error.abs() <= unit and gap.abs() <= 8 * mean_score.unit
 
-  claim (error * gap).abs() <= 16 * unit
+  claim (error * gap).abs() <= 8 * mean_score.unit * unit
 }

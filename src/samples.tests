@@ -3,6 +3,7 @@ import random
 import ./comparisons { Comparisons }
 import ./decision { Cell, Decision }
 import ./links
+import ./mean_score { MeanScore }
 import ./ratio { Ratio, times }
 import ./score { Score, between }
 
@@ -27,6 +28,11 @@ pub fn scored(take decision: Decision, rows: [List<Score>]) -> Decision {
   }
 
   decision
+}
+
+// The mean of one person's score.
+pub fn alone(given: Score) -> MeanScore {
+  mean_score.mean([some(given)]) else panic("there's a score")
 }
 
 pub type CriterionCount = Int where 1 <= it <= 6

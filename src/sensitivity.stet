@@ -1,17 +1,17 @@
 // Finds how far one weight has to move before a winner is overtaken. The other weights keep their
 // proportions, and share what's left.
+import ./mean_score { MeanScore }
 import ./race { Runner }
 import ./ranking { Standing, exact_total }
-import ./score { Score }
 import ./weights { Weight }
 
 // With this much added to the criterion's weight, the design `rival` is ahead of `winner`.
 pub data Upset { criterion: Size, change: Int, winner: Size, rival: Size }
 
 // Returns the total after a change, times the other weights' old sum, which keeps it whole.
-spec fn total_after(shares: [Weight], criterion: Int, change: Int, scores: [Score]) -> Int {
+spec fn total_after(shares: [Weight], criterion: Int, change: Int, scores: [MeanScore]) -> Int {
   if not 0 <= criterion < min(shares.size, scores.size) { return 0 }
-  own = scores[criterion].low + scores[criterion].high
+  own = scores[criterion].middle
   rest = shares.sum() - shares[criterion]
   from_others = exact_total(shares, scores) - shares[criterion] * own
   (shares[criterion] + change) * own * rest + from_others * (rest - change)
@@ -21,7 +21,7 @@ spec fn totals_after(
   shares: [Weight],
   criterion: Int,
   change: Int,
-  designs: [List<Score>],
+  designs: [List<MeanScore>],
 ) -> [Int] {
   designs.map(scores => total_after(shares, criterion, change, scores))
 }
@@ -31,7 +31,7 @@ spec fn totals_after(
 pub spec fn is_real(
   upset: Upset,
   shares: [Weight],
-  designs: [List<Score>],
+  designs: [List<MeanScore>],
   standings: [Standing],
 ) -> Bool {
   upset.criterion < shares.size
@@ -50,7 +50,7 @@ pub spec fn is_real(
 pub proof fn an_upset_takes_a_change(
   upset: Upset,
   shares: [Weight],
-  designs: [List<Score>],
+  designs: [List<MeanScore>],
   standings: [Standing],
 ) {
   spec totals = designs.map(scores => exact_total(shares, scores))
@@ -86,7 +86,7 @@ proof fn scaling_opens_no_gap(
 }
 
 // The weights and scores, with the sums that every search needs.
-type Contest { shares: [Weight], designs: [List<Score>], whole: Int, totals: List<Int> }
+type Contest { shares: [Weight], designs: [List<MeanScore>], whole: Int, totals: List<Int> }
   claim @whole == @shares.sum() and @totals.size == @designs.size
   claim every at, scores in @designs {
     scores.size == @shares.size and @totals[at] == exact_total(@shares, scores)
@@ -110,12 +110,12 @@ fn Contest.first_upset(self, criterion: Size, direction: Int, standings: [Standi
 
   rest = @whole - @shares[criterion]
   runners = List.filled_by(@designs.size, at => Runner {
-    start: @totals[at] * rest,
-    pace: direction * (ranking.halves(@designs[at][criterion]) * @whole - @totals[at]),
+    start: i128(@totals[at]) * rest,
+    pace: direction * (@designs[at][criterion].middle * @whole - @totals[at]),
     is_winner: standings[at].place == 1,
   })
 
-  margin = ranking.tie_margin(@shares.size) * rest
+  margin = i128(ranking.tie_margin(@shares.size)) * rest
   room = if direction > 0 { rest } else { @shares[criterion] }
   prove every step in 0..=room {
     race.totals_at(runners, step) == totals_after(@shares, criterion, direction * step, @designs)
@@ -163,7 +163,7 @@ pub spec fn is_within(found: Upset?, other: Upset) -> Bool {
 }
 
 // Returns the least upset for each criterion that has one.
-pub fn upsets(shares: [Weight], designs: [List<Score>], standings: [Standing]) -> List<Upset?> {
+pub fn upsets(shares: [Weight], designs: [List<MeanScore>], standings: [Standing]) -> List<Upset?> {
   require standings.size == designs.size and designs.all(scores => scores.size == shares.size)
 
   claim result.size == shares.size

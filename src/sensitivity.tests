@@ -1,14 +1,15 @@
-import ./score { exactly }
+import ./samples { alone }
+import ./score { Score, exactly }
 
 const percent = weights.scale / 100
 
-fn upsets_for(shares: [Weight], designs: [List<Score>]) -> List<Upset?> {
+fn upsets_for(shares: [Weight], designs: [List<MeanScore>]) -> List<Upset?> {
   upsets(shares, designs, ranking.rank(shares, designs))
 }
 
 // Describes each criterion's upset, with its change in percentage points.
 fn described(shares: [Weight], rows: [List<Int>]) -> List<Text> {
-  upsets_for(shares, rows.map(row => row.map(points => exactly(points)))).map(found => {
+  upsets_for(shares, rows.map(row => row.map(points => alone(exactly(points))))).map(found => {
     upset = found else return "never"
     "{(F64(upset.change) / F64(percent)).to_fixed(1)} for {upset.rival}"
   })
@@ -39,13 +40,13 @@ test "one criterion, or one design, has no upset" {
 }
 
 test "the least change breaks a tie for first" {
-  found =
-    upsets_for([50 * percent, 50 * percent], [[exactly(9), exactly(1)], [exactly(1), exactly(9)]])
+  (high, low) = (alone(exactly(9)), alone(exactly(1)))
+  found = upsets_for([50 * percent, 50 * percent], [[high, low], [low, high]])
   expect smallest(found) is some(upset) and upset.change.abs() < percent / 1000
 }
 
 // Sets one weight, scales the others, and says whether a design that was first has been passed.
-fn is_upset_at(shares: [Weight], designs: [List<Score>], criterion: Size, weight: Int) -> Bool {
+fn is_upset_at(shares: [Weight], designs: [List<MeanScore>], criterion: Size, weight: Int) -> Bool {
   before = ranking.rank(shares, designs)
   rest = weights.scale - shares[criterion]
   changed = List<Weight>.filled_by(shares.size, at => {
@@ -61,7 +62,7 @@ test "ranking again at each whole percent agrees" (
   rows: [[Score; 3]; 3],
 ) {
   shares: List<Weight> = sizes.map(size => size * weights.scale / sizes.sum())
-  designs = rows.map(row => row.map(given => given))
+  designs = rows.map(row => row.map(given => alone(given)))
   slack = percent / 100
   for criterion, found in upsets_for(shares, designs) {
     for weight in 0..=weights.scale by percent {

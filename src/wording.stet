@@ -3,6 +3,7 @@ import ./analysis { Analysis, Obstacle, Ranked }
 import ./circles { Circle }
 import ./decision { Decision, Pair }
 import ./mean_ratio { MeanRatio }
+import ./mean_score
 import ./ranking { Standing }
 import ./sensitivity { Upset }
 import ./weights { Disagreement }
@@ -209,5 +210,8 @@ fn decimals_to_tell_apart(standings: [Standing]) -> Size {
 }
 
 fn points(total: Int, decimals: Size) -> Text {
-  (F64(total) / F64(ranking.point)).to_fixed(decimals)
+  (F64(coarse(total)) / F64(coarse(ranking.point))).to_fixed(decimals)
 }
+
+// Drops the digits of a total that an F64 or a bar can't hold. One person's totals lose nothing.
+pub fn coarse(total: Int) -> Int { total / (mean_score.unit / 2) }

@@ -36,13 +36,14 @@ fn verdict(analysis: Analysis, ranked: Ranked) {
 fn ranking_table(analysis: Analysis, ranked: Ranked) {
   rows = wording.ranking_rows(analysis.decision, ranked)
   range_width = styles.widest(rows.map(row => row.range)) + 1  // A scroll bar may come next.
+  full_marks = wording.coarse(score.best * ranking.point)
   ui.column(
     () => for row in rows {
       ui.row(gap: 1, () => {
         ui.label(row.place, align: :right, width: :fixed(4))
         ui.text(row.name, width: :percent(30))
         ui.label(row.total, style: styles.strong, width: :fit)
-        ui.progress_bar(row.standing.total, score.best * ranking.point, style: styles.accent)
+        ui.progress_bar(wording.coarse(row.standing.total), full_marks, style: styles.accent)
         ui.label(row.range, width: :fixed(range_width))
       })
     }
