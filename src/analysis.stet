@@ -2,11 +2,12 @@
 // shown always belong to the answers that are shown.
 import ./circles { Circle }
 import ./comparisons { Comparisons }
-import ./decision { Cell, Decision, Design, Pair }
+import ./decision { Cell, Decision, Pair }
 import ./links
 import ./mean_score { MeanScore }
 import ./ranges
 import ./ranking { Standing }
+import ./score { Score }
 import ./sensitivity { Upset }
 import ./weights { Fit, Weight }
 
@@ -38,11 +39,13 @@ pub type Analysis {
   claim (@outcome is :ranked(_)) == is_ready(@decision, @comparisons)
 
   // **Rule 3.**
-  claim if @outcome is :ranked(ranked) { respects_scores(@decision.designs, ranked.standings) }
+  claim if @outcome is :ranked(ranked) {
+    respects_scores(@decision.answers[0].scores, ranked.standings)
+  }
 
   // **Rules 4 and 5,** for the scores that the team gave.
   claim if @outcome is :ranked(ranked) {
-    has_scores_of(@decision.designs, ranked.scores)
+    has_scores_of(@decision.answers[0].scores, ranked.scores)
       and shows_ties(ranked)
       and has_smallest_upset(ranked)
   }
@@ -75,12 +78,16 @@ spec fn is_ready(decision: Decision, comparisons: Comparisons) -> Bool {
   decision.criteria.size > 0
     and links.is_connected(comparisons)
     and decision.designs.size > 0
-    and decision.is_scored()
+    and is_scored(decision)
+}
+
+spec fn is_scored(decision: Decision) -> Bool {
+  every row in decision.answers[0].scores { not row.has(none) }
 }
 
 // No design is ahead of one that's at least as good on every criterion. So two with the same scores
 // share a place.
-spec fn respects_scores(designs: [Design], standings: [Standing]) -> Bool {
+spec fn respects_scores(designs: [List<Score?>], standings: [Standing]) -> Bool {
   standings.size == designs.size and every one in 0..designs.size {
     every other in 0..designs.size {
       if is_no_better(designs[one], designs[other]) {
@@ -91,18 +98,18 @@ spec fn respects_scores(designs: [Design], standings: [Standing]) -> Bool {
 }
 
 // Ranges are compared by their middles.
-spec fn is_no_better(one: Design, other: Design) -> Bool {
-  one.scores.size == other.scores.size and every at in 0..one.scores.size {
-    one.scores[at] is some(own)
-      and other.scores[at] is some(theirs)
+spec fn is_no_better(one: [Score?], other: [Score?]) -> Bool {
+  one.size == other.size and every at in 0..one.size {
+    one[at] is some(own)
+      and other[at] is some(theirs)
       and own.low + own.high <= theirs.low + theirs.high
   }
 }
 
-spec fn has_scores_of(designs: [Design], scores: [List<MeanScore>]) -> Bool {
+spec fn has_scores_of(designs: [List<Score?>], scores: [List<MeanScore>]) -> Bool {
   scores.size == designs.size and every row, design in designs {
-    scores[row].size == design.scores.size
-      and every at, score in design.scores { mean_score.is_mean(scores[row][at], [score]) }
+    scores[row].size == design.size
+      and every at, score in design { mean_score.is_mean(scores[row][at], [score]) }
   }
 }
 
@@ -179,10 +186,13 @@ fn weigh(comparisons: Comparisons) -> Weighing {
 }
 
 fn judge(decision: Decision, shares: [Weight]) -> Outcome {
-  claim (result is :ranked(_)) == (decision.designs.size > 0 and decision.is_scored())
-  claim if result is :ranked(ranked) { respects_scores(decision.designs, ranked.standings) }
+  claim (result is :ranked(_)) == (decision.designs.size > 0 and is_scored(decision))
   claim if result is :ranked(ranked) {
-    has_scores_of(decision.designs, ranked.scores)
+    respects_scores(decision.answers[0].scores, ranked.standings)
+  }
+
+  claim if result is :ranked(ranked) {
+    has_scores_of(decision.answers[0].scores, ranked.scores)
       and shows_ties(ranked)
       and has_smallest_upset(ranked)
   }
@@ -195,18 +205,18 @@ fn judge(decision: Decision, shares: [Weight]) -> Outcome {
   claim if result is :ranked(ranked) { has_rival_if_at_risk(ranked) }
 
   if decision.designs.is_empty() { return :waiting(:no_designs) }
-  if decision.first_unscored() is some(cell) { return :waiting(:unscored(cell)) }
+  if decision.answers[0].first_unscored() is some(cell) { return :waiting(:unscored(cell)) }
 
-  scores = decision.designs.map(design => given_scores(design))
+  scores = decision.answers[0].scores.map(design => given_scores(design))
   standings = ranking.rank(shares, scores)
   prove every one in 0..scores.size {
     every other in 0..scores.size {
-      if is_no_better(decision.designs[one], decision.designs[other]) {
+      if is_no_better(decision.answers[0].scores[one], decision.answers[0].scores[other]) {
         standings[one].place >= standings[other].place
       }
     }
   } by {
-    if is_no_better(decision.designs[one], decision.designs[other]) {
+    if is_no_better(decision.answers[0].scores[one], decision.answers[0].scores[other]) {
       ranking.lower_scores_total_less(shares, scores[one], scores[other])
     }
   }
@@ -226,6 +236,6 @@ fn judge(decision: Decision, shares: [Weight]) -> Outcome {
   :ranked(Ranked { weights: shares, upsets, scores, standings, smallest_upset })
 }
 
-fn given_scores(design: Design) -> List<MeanScore> {
-  design.scores.map(score => mean_score.mean([score]) else panic("every design has been scored"))
+fn given_scores(design: [Score?]) -> List<MeanScore> {
+  design.map(score => mean_score.mean([score]) else panic("every design has been scored"))
 }

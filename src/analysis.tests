@@ -16,7 +16,7 @@ test "the ranking waits for criteria, connections, designs and scores, in that o
   var decision = compared(2, [(0, 1, times(2))])
   expect Analysis.of(decision).outcome is :waiting(:no_designs)
   decision.add_design("Tabs")
-  decision.set_score(Cell { design: 0, criterion: 0 }, exactly(5))
+  decision.set_score(0, Cell { design: 0, criterion: 0 }, exactly(5))
   expect Analysis.of(decision).outcome == :waiting(:unscored(Cell { design: 0, criterion: 1 }))
 }
 
@@ -53,8 +53,8 @@ test "swapping scores between criteria that matter equally is a tie" (one: Score
 // matters k times as much as another, a point on the first is worth k points on the second.
 test "trading points at the rate that the team gave is a tie" (large: Large, pick: u8) {
   decision = shaped(large.count + 1, each(:steep, :tree), large.seed)
-  answered =
-    decision.pairs().filter_map(pair => (pair, try decision.comparison(pair.first, pair.second)))
+  answered = decision.pairs()
+    .filter_map(pair => (pair, try decision.answers[0].comparison(pair.first, pair.second)))
   (pair, ratio) = answered[pick % answered.size]
   rows = [(pair.first, ratio.denominator), (pair.second, ratio.numerator)].map(((at, halves)) => {
     var row = List.filled(decision.criteria.size, exactly(1))

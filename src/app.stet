@@ -1,5 +1,6 @@
 // The state of the form: the decision, its earlier versions, and where the user is in it.
 import ./analysis { Analysis, Obstacle }
+import ./answers { Answers }
 import ./decision { Cell, Decision, Pair, parse_name }
 import ./ratio { Ratio }
 import ./score { Points, Score }
@@ -38,6 +39,8 @@ pub fn App.new(decision: Decision) -> App { App { current: Frozen.of(Analysis.of
 pub fn App.analysis(self) -> read Analysis { @current.value }
 
 pub fn App.decision(self) -> read Decision { @current.decision }
+
+pub fn App.answers(self) -> read Answers { @current.decision.answers[0] }
 
 // Every edit goes through here, so that it can be undone. One that fails changes nothing.
 pub fn App.change<E>(edit self, apply: fn(edit Decision) fails E) fails E {
@@ -81,7 +84,7 @@ pub fn App.go_to_obstacle(edit self, obstacle: Obstacle) {
 }
 
 pub fn App.answer(edit self, pair: Pair, answer: Ratio?) {
-  @change((edit decision) => decision.compare(pair.first, pair.second, answer))
+  @change((edit decision) => decision.compare(0, pair.first, pair.second, answer))
 }
 
 pub fn App.open_pair(edit self, pair: Pair) {
@@ -120,15 +123,15 @@ pub fn App.next_cell(edit self) {
 
 pub fn App.set_score(edit self, score: Score?) {
   cell = @cell
-  @change((edit decision) => decision.set_score(cell, score))
+  @change((edit decision) => decision.set_score(0, cell, score))
 }
 
 pub fn App.ask_name(edit self, naming: Naming) {
   typed: Text = match naming {
     :title => if @decision().has_title() { @decision().title } else { "" }
     :new_criterion | :new_design => ""
-    :criterion(at) => @decision().criteria[at].name
-    :design(at) => @decision().designs[at].name
+    :criterion(at) => @decision().criteria[at]
+    :design(at) => @decision().designs[at]
   }
 
   @prompt = Prompt { naming, typed }
@@ -159,7 +162,7 @@ fn App.apply_name(edit self, naming: Naming, typed: Str) {
     :design(at) => @change((edit decision) => decision.rename_design(at, name))
     :new_design => {
       @change((edit decision) => decision.add_design(name))
-      @cell = @decision().first_unscored() else panic("a new design has no scores")
+      @cell = @answers().first_unscored() else panic("a new design has no scores")
     }
   }
 }

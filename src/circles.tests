@@ -28,7 +28,8 @@ test "answers that only disagree in strength aren't circular" {
 fn closure(decision: Decision) -> List<List<Bool>> {
   count = decision.criteria.size
   var reaches = List.filled_by(count, row => List.filled_by(count, column => {
-    decision.comparison(row, column) is some(ratio) and ratio.numerator >= ratio.denominator
+    decision.answers[0].comparison(row, column) is some(ratio)
+      and ratio.numerator >= ratio.denominator
   }))
 
   for via in 0..count {
@@ -58,7 +59,8 @@ test "one preference makes a circle of a long ring of equals" {
 fn check_circles(decision: Decision) {
   circles = find(Comparisons.of(decision))
   for circle in circles {
-    ratios = circle.links().filter_map(link => decision.comparison(link.first, link.second))
+    ratios =
+      circle.links().filter_map(link => decision.answers[0].comparison(link.first, link.second))
     expect ratios.size == circle.members.size and ratios[0].numerator > 1
     expect ratios.all(ratio => ratio.numerator >= ratio.denominator)
   }
@@ -66,7 +68,7 @@ fn check_circles(decision: Decision) {
   reaches = closure(decision)
   listed_links = Set.of(circles.flat_map(circle => circle.links()))
   for pair in decision.pairs().flat_map(listed => [listed, listed.reversed()]) {
-    ratio = decision.comparison(pair.first, pair.second) else continue
+    ratio = decision.answers[0].comparison(pair.first, pair.second) else continue
     if ratio.numerator > ratio.denominator {
       expect listed_links.has(pair) == reaches[pair.second][pair.first]
     }

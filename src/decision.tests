@@ -15,15 +15,16 @@ test "no two criteria share a name, whatever its case" {
   expect decision.rename_criterion(1, "clarity") fails :taken
 
   decision.rename_criterion(0, "clarity")
-  expect decision.criterion_names() == ["clarity", "Effort"]
+  expect decision.criteria == ["clarity", "Effort"]
 }
 
 test "a comparison reads as its reciprocal the other way round" (ratio: Ratio, is_flipped: Bool) {
   (first, second) = if is_flipped { (2, 0) } else { (0, 2) }
   decision = compared(3, [(first, second, ratio)])
-  expect decision.comparison(first, second) == ratio
-  expect decision.comparison(second, first) == ratio.reciprocal()
-  expect decision.comparison(0, 1) is none and decision.comparison(2, 1) is none
+  expect decision.answers[0].comparison(first, second) == ratio
+  expect decision.answers[0].comparison(second, first) == ratio.reciprocal()
+  expect decision.answers[0].comparison(0, 1) is none
+    and decision.answers[0].comparison(2, 1) is none
 }
 
 test "removing a criterion leaves the other comparisons as they were" (sample: Sample, pick: u8) {
@@ -33,8 +34,8 @@ test "removing a criterion leaves the other comparisons as they were" (sample: S
   after.remove_criterion(removed)
   kept = List.filled_by(after.criteria.size, at => if at < removed { at } else { at + 1 })
   for pair in after.pairs() {
-    expect after.comparison(pair.first, pair.second)
-      == before.comparison(kept[pair.first], kept[pair.second])
+    expect after.answers[0].comparison(pair.first, pair.second)
+      == before.answers[0].comparison(kept[pair.first], kept[pair.second])
   }
 }
 
@@ -43,10 +44,10 @@ test "scores stay with their criteria as others come and go" {
   decision.add_design("Tabs")
   expect decision.add_design("tabs") fails :taken
   for at in 0..3 {
-    decision.set_score(Cell { design: 0, criterion: at }, exactly(at + 1))
+    decision.set_score(0, Cell { design: 0, criterion: at }, exactly(at + 1))
   }
 
   decision.remove_criterion(1)
   decision.add_criterion("Cost")
-  expect decision.designs[0].scores == [some(exactly(1)), some(exactly(3)), none]
+  expect decision.answers[0].scores[0] == [some(exactly(1)), some(exactly(3)), none]
 }

@@ -20,7 +20,7 @@ test "answering each missing link connects everything, with none to spare" (samp
   groups = Set.of(group_labels(Comparisons.of(decision))).size
   for _ in 1..groups {
     pair = gap_in(decision) else panic("a group is still apart")
-    decision.compare(pair.first, pair.second, times(1))
+    decision.compare(0, pair.first, pair.second, times(1))
   }
 
   expect gap_in(decision) is none

@@ -57,7 +57,7 @@ pub fn render(analysis: Analysis, notes: Str) -> Text {
 
   blocks += section("Comparisons", judgments(analysis))
   if not decision.designs.is_empty() { blocks += scores(decision) }
-  blocks += ["## Data", "{data_start}\n{json.encode(decision)}\n{data_end}"]
+  blocks += ["## Data", "{data_start}\n{decision.encode()}\n{data_end}"]
   "{blocks.join("\n\n")}\n{notes}"
 }
 
@@ -91,10 +91,14 @@ fn judgments(analysis: Analysis) -> List<Text> {
 
 fn scores(decision: Decision) -> List<Text> {
   var headings: List<Text> = ["Design"]
-  headings.extend(decision.criterion_names())
-  rows = decision.designs.map(design => {
-    var row: List<Text> = [design.name]
-    row + design.scores.map(given => if given is some(range) { "{range}" } else { "" })
+  headings.extend(decision.criteria)
+  rows = List.filled_by(decision.designs.size, at => {
+    var row: List<Text> = [decision.designs[at]]
+    row + decision.answers[0].scores[at].map(given => if given is some(range) {
+      "{range}"
+    } else {
+      ""
+    })
   })
 
   [

@@ -127,6 +127,15 @@ test "no name begins a block of Markdown, and each reads as it was typed" {
   expect items.count(item => item.replace(`\`, "").starts_with("{mark}{rest} ")) == 3
 }
 
+test "with nobody named, the data is written and read as it was before there were people" {
+  encoded = `{"title":"Which layout?",`
+    + `"criteria":[{"name":"C0","against":[]},{"name":"C1","against":["1/3"]}],`
+    + `"designs":[{"name":"D0","scores":[{"low":4,"high":4},{"low":7,"high":9}]},`
+    + `{"name":"D1","scores":[{"low":7,"high":7},{"low":5,"high":5}]}]}`
+  expect written(example()).ends_with("\n```scorecard\n{encoded}\n```\n")
+  expect parse("\n```scorecard\n{encoded}\n```\n") == Record { decision: example() }
+}
+
 test "a record with Windows line ends reopens" {
   expect parse(written(example()).replace("\n", "\r\n")) == Record { decision: example() }
 }
@@ -168,7 +177,7 @@ fn check_report(decision: Decision) {
   :ranked(ranked) = analysis.outcome else panic("it should have a ranking")
   model = Model {
     weights: fit.weights.map(weight => Int(weight)),
-    scores: decision.designs.map(design => design.scores.filter_map(given => given)),
+    scores: decision.answers[0].scores.map(row => row.filter_map(given => given)),
   }
 
   text = render(analysis, notes: "")

@@ -14,7 +14,7 @@ pub fn compared(count: Size, answers: [(Int, Int, Ratio)]) -> Decision {
     decision.add_criterion("C{at}") catch _ { panic("the names differ") }
   }
 
-  for (first, second, ratio) in answers { decision.compare(first, second, ratio) }
+  for (first, second, ratio) in answers { decision.compare(0, first, second, ratio) }
   decision
 }
 
@@ -23,7 +23,7 @@ pub fn scored(take decision: Decision, rows: [List<Score>]) -> Decision {
   for design, row in rows {
     decision.add_design("D{design}") catch _ { panic("the names differ") }
     for criterion in 0..decision.criteria.size {
-      decision.set_score(Cell { design, criterion }, row[criterion % row.size])
+      decision.set_score(0, Cell { design, criterion }, row[criterion % row.size])
     }
   }
 
@@ -49,7 +49,7 @@ pub fn Sample.decision(self) -> Decision {
 pub fn Sample.connected(self) -> Decision {
   var decision = @decision()
   while links.missing_link(Comparisons.of(decision)) is some(gap) {
-    decision.compare(gap.first, gap.second, times(2))
+    decision.compare(0, gap.first, gap.second, times(2))
   }
 
   decision

@@ -49,10 +49,13 @@ fn edited(take decision: Decision, kind: Edit, is_back: Bool = false) -> Decisio
   match kind {
     :title => decision.title = if is_back { original().title } else { "Layout" }
     :criterion => decision.rename_criterion(0, if is_back { "C0" } else { "Cost" })
-    :answer => decision.compare(0, 1, times(if is_back { 2 } else { 3 }))
+    :answer => decision.compare(0, 0, 1, times(if is_back { 2 } else { 3 }))
     :design => decision.rename_design(0, if is_back { "D0" } else { "Tabs" })
-    :range =>
-      decision.set_score(Cell { design: 0, criterion: 1 }, between(5, if is_back { 5 } else { 6 }))
+    :range => decision.set_score(
+      0,
+      Cell { design: 0, criterion: 1 },
+      between(5, if is_back { 5 } else { 6 }),
+    )
   }
 
   decision

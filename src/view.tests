@@ -50,19 +50,19 @@ fn decision_after(keys: Str) -> Decision {
 
 test "criteria are added one after another, renamed and removed" {
   expect screen_after("").contains("Press a to list your criteria")
-  expect decision_after(three_criteria).criterion_names() == ["Clarity", "Effort", "Consistency"]
-  expect decision_after("{three_criteria}{up}e{clear_line}Cost\r{up}x").criterion_names()
+  expect decision_after(three_criteria).criteria == ["Clarity", "Effort", "Consistency"]
+  expect decision_after("{three_criteria}{up}e{clear_line}Cost\r{up}x").criteria
     == ["Cost", "Consistency"]
 }
 
 test "a refused name stays in the prompt, with the reason" {
   expect screen_after("aEffort\reffort\r").contains("That name is already in the list.")
-  expect decision_after("aEffort\reffort\rs\r").criterion_names() == ["Effort", "efforts"]
+  expect decision_after("aEffort\reffort\rs\r").criteria == ["Effort", "efforts"]
   expect screen_after("t{clear_line}\r").contains("Type a name first.")
 }
 
 test "Esc drops what was typed, and shortcuts are plain letters in a name" {
-  expect decision_after("aqux\rhalf{escape}").criterion_names() == ["qux"]
+  expect decision_after("aqux\rhalf{escape}").criteria == ["qux"]
 }
 
 test "the title can be changed" {
@@ -76,7 +76,7 @@ test "the title's prompt starts empty until a title has been set" {
 }
 
 test "u undoes one edit at a time" {
-  expect decision_after("{three_criteria}xxu").criterion_names() == ["Clarity", "Effort"]
+  expect decision_after("{three_criteria}xxu").criteria == ["Clarity", "Effort"]
   expect decision_after("{three_criteria}uuuu") == Decision.new()
 }
 
@@ -154,8 +154,8 @@ test "a circular judgment is spelled out, until it's mended" {
 }
 
 fn scores_after(keys: Str) -> Text {
-  rows = decision_after("{two_designs}{keys}").designs.map(design => {
-    design.scores.map(score => if score is some(given) { "{given}" } else { "." }).join(" ")
+  rows = decision_after("{two_designs}{keys}").answers[0].scores.map(row => {
+    row.map(score => if score is some(given) { "{given}" } else { "." }).join(" ")
   })
 
   rows.join(", ")
@@ -164,7 +164,7 @@ fn scores_after(keys: Str) -> Text {
 test "designs are added, renamed and removed, once there are criteria" {
   expect screen_after("\t\t\t").contains("List your criteria first.")
   expect screen_after(two_designs).contains("How well does Tabs do on Clarity?")
-  expect decision_after("{two_designs}{down}es\r{up}x").design_names() == ["Wizards"]
+  expect decision_after("{two_designs}{down}es\r{up}x").designs == ["Wizards"]
   expect screen_after("{two_designs}{down}xx").contains("Press a to list the designs")
 }
 
@@ -346,7 +346,9 @@ test "each pair's row shows its own answer, and the reciprocal of that" (sample:
   lines = plain_lines(form.press("\t"))
   for pair in decision.pairs() {
     (one, other) = ("C{pair.first}", "C{pair.second}")
-    (forward, backward): (Text, Text) = match decision.comparison(pair.first, pair.second) {
+    (forward, backward): (Text, Text) = match decision.answers[0].comparison(
+      pair.first, pair.second,
+    ) {
       some(given) if given.numerator > 1 => ("{given.numerator}", "1/{given.numerator}")
       some(given) if given.denominator > 1 => ("1/{given.denominator}", "{given.denominator}")
       some(_) => ("1", "1")
@@ -362,7 +364,7 @@ test "r gives the exact reciprocal of any answer, and the mark moves across" {
   var form = Form.showing(compared(2, [(0, 1, times(strength))]))
   expect form.press("\t").contains("[{strength}] {strength - 1}")
   expect form.press("r").contains("{strength - 1}[{strength}]")
-  expect form.app.decision().comparison(1, 0) == times(strength)
+  expect form.app.decision().answers[0].comparison(1, 0) == times(strength)
 }
 
 test "the review tells of every circle, even before there are weights" {

@@ -31,15 +31,15 @@ test "a long chain of the strongest answers doesn't overflow" {
 test "with every pair answered, the weights are the geometric means" (sample: Sample) {
   var decision = sample.decision()
   for pair in decision.pairs() {
-    if decision.comparison(pair.first, pair.second) is none {
-      decision.compare(pair.first, pair.second, times(2))
+    if decision.answers[0].comparison(pair.first, pair.second) is none {
+      decision.compare(0, pair.first, pair.second, times(2))
     }
   }
 
   means = List.filled_by(sample.count, row => {
     var product = 1.0
     for column in 0..sample.count {
-      ratio = decision.comparison(row, column) else continue
+      ratio = decision.answers[0].comparison(row, column) else continue
       product *= F64(ratio.numerator) / F64(ratio.denominator)
     }
 
@@ -58,7 +58,7 @@ test "with pairs missing, each criterion's errors cancel" (sample: Sample) {
   for row in 0..sample.count {
     var product = 1.0
     for column in 0..sample.count {
-      ratio = decision.comparison(row, column) else continue
+      ratio = decision.answers[0].comparison(row, column) else continue
       product *= F64(ratio.numerator * weights[column]) / F64(ratio.denominator * weights[row])
     }
 
@@ -73,7 +73,7 @@ fn unrounded_weights(decision: Decision) -> List<F64> {
   var rows = List.filled(count, List.filled(count + 1, 0.0))
   for row in 1..count {
     for column in 0..count {
-      ratio = decision.comparison(row, column) else continue
+      ratio = decision.answers[0].comparison(row, column) else continue
       rows[row][row] += 1.0
       rows[row][column] -= 1.0
       rows[row][count] += (F64(ratio.numerator) / F64(ratio.denominator)).ln()
@@ -124,7 +124,7 @@ fn consistent() -> Decision {
   sizes = [8, 4, 2, 2, 1]
   var decision = compared(sizes.size, [])
   for pair in decision.pairs() {
-    decision.compare(pair.first, pair.second, times(sizes[pair.first] / sizes[pair.second]))
+    decision.compare(0, pair.first, pair.second, times(sizes[pair.first] / sizes[pair.second]))
   }
 
   decision
@@ -138,7 +138,7 @@ test "consistent answers, and answers that nothing checks, don't disagree" {
 test "a single slip is the first disagreement" {
   var decision = consistent()
   slip = decision.pairs()[each(0..10)]
-  decision.compare(slip.first, slip.second, times(3).reciprocal())
+  decision.compare(0, slip.first, slip.second, times(3).reciprocal())
   expect fit_of(decision).disagreements[0].pair == slip
 }
 
@@ -148,10 +148,10 @@ test "a disagreement is what a fit without that answer gives" (sample: Sample) {
   expect every at in 1..listed.size { listed[at].factor <= listed[at - 1].factor * 1.00001 }
 
   for pair in decision.pairs() {
-    answer = decision.comparison(pair.first, pair.second) else continue
+    answer = decision.answers[0].comparison(pair.first, pair.second) else continue
     found = listed.first_where(item => item.pair == pair)
     var others = copy decision
-    others.compare(pair.first, pair.second, none)
+    others.compare(0, pair.first, pair.second, none)
     if links.missing_link(Comparisons.of(others)) is not none {
       expect found is none
       continue

@@ -52,10 +52,10 @@ pub fn factor(size: F64) -> Text { "{trimmed(size, 1)}×" }
 // For example, "Clarity > Effort = Consistency > Clarity".
 pub fn circle(analysis: Analysis, found: Circle) -> Text {
   decision = analysis.decision
-  var text: Text = decision.criteria[found.members[0]].name
+  var text: Text = decision.criteria[found.members[0]]
   for link in found.links() {
     sign = if analysis.comparisons.get(link.first, link.second)?.log == 0.0 { "=" } else { ">" }
-    text.add(" {sign} {decision.criteria[link.second].name}")
+    text.add(" {sign} {decision.criteria[link.second]}")
   }
 
   text
@@ -82,8 +82,8 @@ pub fn no_ranking(decision: Decision, obstacle: Obstacle) -> Text {
     :unconnected(gap) => missing_link(decision, gap)
     :no_designs => "There are no designs."
     :unscored(cell) => {
-      design = decision.designs[cell.design].name
-      "{design} has no score for {decision.criteria[cell.criterion].name}."
+      design = decision.designs[cell.design]
+      "{design} has no score for {decision.criteria[cell.criterion]}."
     }
   }
 
@@ -94,7 +94,7 @@ pub fn no_ranking(decision: Decision, obstacle: Obstacle) -> Text {
 fn designs_where(decision: Decision, ranked: Ranked, passes: fn(Standing) -> Bool) -> Text? {
   var names = List<Text>()
   for at, standing in ranked.standings {
-    if passes(standing) { names.push(decision.designs[at].name) }
+    if passes(standing) { names.push(decision.designs[at]) }
   }
 
   last = try names.pop()
@@ -128,8 +128,9 @@ pub fn smallest_change(decision: Decision, ranked: Ranked) -> Text {
     "from {percent(weight)} {how_far(weight + upset.change)} ({change(upset)} percentage points)"
   }
 
-  move = "{if upset.change < 0 { "lowering" } else { "raising" }} {decision.criteria[upset.criterion].name}"
-  effect = "{decision.designs[upset.rival].name} ahead of {decision.designs[upset.winner].name}"
+  move =
+    "{if upset.change < 0 { "lowering" } else { "raising" }} {decision.criteria[upset.criterion]}"
+  effect = "{decision.designs[upset.rival]} ahead of {decision.designs[upset.winner]}"
   "The smallest change that alters the winner: {move} {amount} puts {effect}."
 }
 
@@ -152,9 +153,9 @@ pub const weight_headings: List<Text> = ["Criterion", "Weight", "Tips at", "Chan
 // Returns the cells below `weight_headings`, for each criterion.
 pub fn weight_rows(decision: Decision, ranked: Ranked) -> List<List<Text>> {
   List.filled_by(decision.criteria.size, at => {
-    (name, weight) = (decision.criteria[at].name, ranked.weights[at])
+    (name, weight) = (decision.criteria[at], ranked.weights[at])
     upset = ranked.upsets[at] else return [name, percent(weight), "never", "", ""]
-    rival = decision.designs[upset.rival].name
+    rival = decision.designs[upset.rival]
     [name, percent(weight), percent(weight + upset.change), change(upset), rival]
   })
 }
@@ -187,7 +188,7 @@ pub fn ranking_rows(decision: Decision, ranked: Ranked) -> List<RankingRow> {
     is_sure = standing.lowest == standing.highest
     rows.push(RankingRow {
       place: "{if standing.is_tied(ranked.standings) { "=" } else { "" }}{standing.place}",
-      name: decision.designs[at].name,
+      name: decision.designs[at],
       total: points(standing.total, decimals),
       range: if is_sure {
         ""

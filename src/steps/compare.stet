@@ -2,7 +2,7 @@
 import extra/term_ui as ui
 import extra/tui { Run }
 import /src/app { App }
-import /src/decision { Decision, Pair }
+import /src/decision { Pair }
 import /src/ratio { Ratio, times }
 import /src/styles
 import /src/wording
@@ -17,7 +17,7 @@ pub fn show(edit app: App) {
   if app.pair >= pairs.size { app.pair = 0 }
   pair = pairs[app.pair]
   question(app, pair)
-  app.pair = ui.list("pairs", pairs.size, app.pair, row => pair_row(app.decision(), pairs[row]))
+  app.pair = ui.list("pairs", pairs.size, app.pair, row => pair_row(app, pairs[row]))
   answer_keys(edit app, pair)
   if ui.is_pressed(:enter, help: if app.is_revisiting { "back to review" } else { "next" }) {
     app.next_pair()
@@ -27,7 +27,7 @@ pub fn show(edit app: App) {
 }
 
 fn progress(edit app: App, pairs: [Pair]) {
-  answered = pairs.count(pair => app.decision().comparison(pair.first, pair.second) is not none)
+  answered = pairs.count(pair => app.answers().comparison(pair.first, pair.second) is not none)
   count = "{answered} of {pairs.size} answered."
   :unconnected(gap) = app.analysis().weighing
     else return ui.text("{count} Every criterion is connected.", style: styles.good)
@@ -39,7 +39,7 @@ fn progress(edit app: App, pairs: [Pair]) {
 fn question(app: App, pair: Pair) {
   decision = app.decision()
   (first, second) = decision.names_of(pair)
-  answer = decision.comparison(pair.first, pair.second)
+  answer = app.answers().comparison(pair.first, pair.second)
   ui.column(() => {
     ui.label("Which matters more, and how many times as much?", style: styles.strong)
     ui.label("")
@@ -85,11 +85,11 @@ fn slider(answer: Ratio?) -> List<Run> {
 }
 
 // Shows the comparison in both directions.
-fn pair_row(decision: Decision, pair: Pair) {
+fn pair_row(app: App, pair: Pair) {
   ui.row(gap: 1, () => {
     for side in [pair, pair.reversed()] {
-      (first, second) = decision.names_of(side)
-      answer = decision.comparison(side.first, side.second)
+      (first, second) = app.decision().names_of(side)
+      answer = app.answers().comparison(side.first, side.second)
       ui.label(if answer is some(ratio) { "{ratio}" } else { "?" }, align: :right, width: :fixed(4))
       ui.label(" {first} to {second}", width: :fill)
     }
@@ -97,7 +97,7 @@ fn pair_row(decision: Decision, pair: Pair) {
 }
 
 fn answer_keys(edit app: App, pair: Pair) {
-  answer = app.decision().comparison(pair.first, pair.second)
+  answer = app.answers().comparison(pair.first, pair.second)
   start = answer else times(1)
   if ui.is_pressed(:left) and start.raised() is some(ratio) { app.answer(pair, ratio) }
   if ui.is_pressed(:right) and start.lowered() is some(ratio) { app.answer(pair, ratio) }

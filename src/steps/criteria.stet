@@ -4,7 +4,7 @@ import /src/app { App }
 import /src/styles
 
 pub fn show(edit app: App) {
-  names = app.decision().criterion_names()
+  names = app.decision().criteria
   ui.label("What matters in this decision?", style: styles.strong)
   if ui.is_pressed(:char('a'), help: "add") { app.ask_name(:new_criterion) }
   if names.is_empty() {

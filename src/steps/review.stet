@@ -48,13 +48,13 @@ fn circle_warnings(analysis: Analysis) {
 }
 
 fn weight_bars(decision: Decision, weights: [Weight], columns: Size, max_weight_rows: Size) {
-  name_width = min(styles.widest(decision.criterion_names()), columns * 3 / 4)
+  name_width = min(styles.widest(decision.criteria), columns * 3 / 4)
   ui.column(() => {
     ui.label("Weights", style: styles.strong)
     height: ui.Length = :fixed(min(weights.size, max_weight_rows))
     ui.scroll_list("weights", weights.size, takes_focus: false, height: height, at => {
       ui.row(gap: 1, () => {
-        ui.label(decision.criteria[at].name, width: :fixed(name_width))
+        ui.label(decision.criteria[at], width: :fixed(name_width))
         ui.label(wording.percent(weights[at]), align: :right, width: :fixed(6))
         ui.progress_bar(weights[at], scale, style: styles.accent)
       })

@@ -30,8 +30,8 @@ pub fn show(edit app: App) {
 }
 
 fn question(app: App) {
-  design = app.decision().designs[app.cell.design].name
-  criterion = app.decision().criteria[app.cell.criterion].name
+  design = app.decision().designs[app.cell.design]
+  criterion = app.decision().criteria[app.cell.criterion]
   ui.column(() => {
     ui.text("How well does {design} do on {criterion}?", style: styles.strong)
     if app.range_start is some(start) {
@@ -48,21 +48,17 @@ fn question(app: App) {
 // Shows the page of criteria that has the selected cell. The first column is for the designs'
 // names.
 fn grid(edit app: App, width: Size) {
-  decision = copy app.decision()
+  decision = app.decision()
   cell = app.cell
-  name_width = min(styles.widest(decision.design_names()) + 1, max_name_width)
-  cell_width = styles.widest(decision.criterion_names()).clamp(min_cell_width, max_cell_width)
+  name_width = min(styles.widest(decision.designs) + 1, max_name_width)
+  cell_width = styles.widest(decision.criteria).clamp(min_cell_width, max_cell_width)
   per_page = max((width - name_width - 2) / (cell_width + 2), 1)
   first = cell.criterion / per_page * per_page
   end = min(first + per_page, decision.criteria.size)
 
   var columns: List<ui.TableColumn> = [ui.TableColumn { title: "", width: :fixed(name_width) }]
   for criterion in decision.criteria[first..end] {
-    columns.push(ui.TableColumn {
-      title: criterion.name,
-      width: :fixed(cell_width),
-      align: :center,
-    })
+    columns.push(ui.TableColumn { title: criterion, width: :fixed(cell_width), align: :center })
   }
 
   selected = ui.table_list(
@@ -71,17 +67,18 @@ fn grid(edit app: App, width: Size) {
     decision.designs.size,
     cell.design,
     (row, column) => {
-      if column == 0 { return ui.label(" {decision.designs[row].name}") }
+      if column == 0 { return ui.label(" {decision.designs[row]}") }
       here = Cell { design: row, criterion: first + column - 1 }
-      text = if decision.score(here) is some(score) { "{score}" } else { "·" }
+      text = if app.answers().score(here) is some(score) { "{score}" } else { "·" }
       ui.label(if here == cell { "[{text}]" } else { text }, align: :center)
     },
   )
 
-  app.move_cell(selected - cell.design, 0)
   if end - first < decision.criteria.size {
     ui.label("Criteria {first + 1} to {end} of {decision.criteria.size}", style: styles.muted)
   }
+
+  app.move_cell(selected - cell.design, 0)
 }
 
 fn score_keys(edit app: App) {
@@ -95,7 +92,7 @@ fn score_keys(edit app: App) {
   }
 
   if ui.is_pressed(:char('?'), help: "no idea") { app.set_score(between(worst, best)) }
-  given = app.decision().score(app.cell) else return
+  given = app.answers().score(app.cell) else return
   if ui.is_pressed(:char('-')) { app.range_start = given.low }
   if ui.is_pressed(:escape) { app.range_start = none }
   if ui.is_pressed(:backspace) { app.set_score(none) }
