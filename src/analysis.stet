@@ -2,19 +2,19 @@
 // shown always belong to the answers that are shown.
 import ./circles { Circle }
 import ./comparisons { Comparisons }
-import ./decision { Cell, Decision, Pair }
+import ./decision { Decision, Pair }
 import ./links
 import ./mean_score { MeanScore }
 import ./ranges
 import ./ranking { Standing }
-import ./score { Score }
+import ./scoring { MissingScore }
 import ./sensitivity { Upset }
 import ./weights { Fit, Weight }
 
 pub type Weighing = no_criteria | unconnected(Pair) | weighed(Fit)
 
 // The first thing that has to be done before there can be a ranking.
-pub type Obstacle = no_criteria | unconnected(Pair) | no_designs | unscored(Cell)
+pub type Obstacle = no_criteria | unconnected(Pair) | no_designs | unscored(MissingScore)
 
 pub data Ranked {
   // One for each criterion.
@@ -38,16 +38,12 @@ pub type Analysis {
   // **Rule 2.** There's a ranking when the form is ready for one, and never before.
   claim (@outcome is :ranked(_)) == is_ready(@decision, @comparisons)
 
-  // **Rule 3.**
-  claim if @outcome is :ranked(ranked) {
-    respects_scores(@decision.answers[0].scores, ranked.standings)
-  }
+  // **Rules 3 and 9.**
+  claim if @outcome is :ranked(ranked) { respects_scores(@decision, ranked.standings) }
 
   // **Rules 4 and 5,** for the scores that the team gave.
   claim if @outcome is :ranked(ranked) {
-    has_scores_of(@decision.answers[0].scores, ranked.scores)
-      and shows_ties(ranked)
-      and has_smallest_upset(ranked)
+    has_scores_of(@decision, ranked.scores) and shows_ties(ranked) and has_smallest_upset(ranked)
   }
 
   // The numbers beside the ranking belong to those scores too.
@@ -78,38 +74,37 @@ spec fn is_ready(decision: Decision, comparisons: Comparisons) -> Bool {
   decision.criteria.size > 0
     and links.is_connected(comparisons)
     and decision.designs.size > 0
-    and is_scored(decision)
+    and scoring.is_complete(decision)
 }
 
-spec fn is_scored(decision: Decision) -> Bool {
-  every row in decision.answers[0].scores { not row.has(none) }
-}
-
-// No design is ahead of one that's at least as good on every criterion. So two with the same scores
-// share a place.
-spec fn respects_scores(designs: [List<Score?>], standings: [Standing]) -> Bool {
-  standings.size == designs.size and every one in 0..designs.size {
-    every other in 0..designs.size {
-      if is_no_better(designs[one], designs[other]) {
-        standings[one].place >= standings[other].place
-      }
+// No design is ahead of one that everyone scores at least as well on every criterion. So two with
+// the same scores share a place.
+spec fn respects_scores(decision: Decision, standings: [Standing]) -> Bool {
+  standings.size == decision.designs.size and every one in 0..standings.size {
+    every other in 0..standings.size {
+      if is_no_better(decision, one, other) { standings[one].place >= standings[other].place }
     }
   }
 }
 
-// Ranges are compared by their middles.
-spec fn is_no_better(one: [Score?], other: [Score?]) -> Bool {
-  one.size == other.size and every at in 0..one.size {
-    one[at] is some(own)
-      and other[at] is some(theirs)
-      and own.low + own.high <= theirs.low + theirs.high
-  }
+// Ranges are compared by their middles, and a criterion that a person skipped doesn't count.
+spec fn is_no_better(decision: Decision, one: Int, other: Int) -> Bool {
+  0 <= one < decision.designs.size
+    and 0 <= other < decision.designs.size
+    and every own in decision.answers {
+      every at in 0..decision.criteria.size {
+        if own.scores[one][at] is some(lower) and own.scores[other][at] is some(higher) {
+          lower.low + lower.high <= higher.low + higher.high
+        }
+      }
+    }
 }
 
-spec fn has_scores_of(designs: [List<Score?>], scores: [List<MeanScore>]) -> Bool {
-  scores.size == designs.size and every row, design in designs {
-    scores[row].size == design.size
-      and every at, score in design { mean_score.is_mean(scores[row][at], [score]) }
+spec fn has_scores_of(decision: Decision, scores: [List<MeanScore>]) -> Bool {
+  scores.size == decision.designs.size and every design, row in scores {
+    row.size == decision.criteria.size and every at, mean in row {
+      mean_score.is_mean(mean, decision.answers.map(own => own.scores[design][at]))
+    }
   }
 }
 
@@ -186,15 +181,11 @@ fn weigh(comparisons: Comparisons) -> Weighing {
 }
 
 fn judge(decision: Decision, shares: [Weight]) -> Outcome {
-  claim (result is :ranked(_)) == (decision.designs.size > 0 and is_scored(decision))
-  claim if result is :ranked(ranked) {
-    respects_scores(decision.answers[0].scores, ranked.standings)
-  }
+  claim (result is :ranked(_)) == (decision.designs.size > 0 and scoring.is_complete(decision))
+  claim if result is :ranked(ranked) { respects_scores(decision, ranked.standings) }
 
   claim if result is :ranked(ranked) {
-    has_scores_of(decision.answers[0].scores, ranked.scores)
-      and shows_ties(ranked)
-      and has_smallest_upset(ranked)
+    has_scores_of(decision, ranked.scores) and shows_ties(ranked) and has_smallest_upset(ranked)
   }
 
   claim if result is :ranked(ranked) {
@@ -205,18 +196,16 @@ fn judge(decision: Decision, shares: [Weight]) -> Outcome {
   claim if result is :ranked(ranked) { has_rival_if_at_risk(ranked) }
 
   if decision.designs.is_empty() { return :waiting(:no_designs) }
-  if decision.answers[0].first_unscored() is some(cell) { return :waiting(:unscored(cell)) }
+  if scoring.first_missing(decision) is some(missing) { return :waiting(:unscored(missing)) }
 
-  scores = decision.answers[0].scores.map(design => given_scores(design))
+  scores = scoring.means(decision)
   standings = ranking.rank(shares, scores)
   prove every one in 0..scores.size {
     every other in 0..scores.size {
-      if is_no_better(decision.answers[0].scores[one], decision.answers[0].scores[other]) {
-        standings[one].place >= standings[other].place
-      }
+      if is_no_better(decision, one, other) { standings[one].place >= standings[other].place }
     }
   } by {
-    if is_no_better(decision.answers[0].scores[one], decision.answers[0].scores[other]) {
+    if is_no_better(decision, one, other) {
       ranking.lower_scores_total_less(shares, scores[one], scores[other])
     }
   }
@@ -234,8 +223,4 @@ fn judge(decision: Decision, shares: [Weight]) -> Outcome {
 
   smallest_upset = sensitivity.smallest(upsets)
   :ranked(Ranked { weights: shares, upsets, scores, standings, smallest_upset })
-}
-
-fn given_scores(design: [Score?]) -> List<MeanScore> {
-  design.map(score => mean_score.mean([score]) else panic("every design has been scored"))
 }

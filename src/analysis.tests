@@ -1,3 +1,4 @@
+import ./decision { Cell }
 import ./ratio { times }
 import ./samples { Large, Sample, compared, scored, shaped }
 import ./score { Score, between, exactly }
@@ -17,7 +18,8 @@ test "the ranking waits for criteria, connections, designs and scores, in that o
   expect Analysis.of(decision).outcome is :waiting(:no_designs)
   decision.add_design("Tabs")
   decision.set_score(0, Cell { design: 0, criterion: 0 }, exactly(5))
-  expect Analysis.of(decision).outcome == :waiting(:unscored(Cell { design: 0, criterion: 1 }))
+  expect Analysis.of(decision).outcome
+    == :waiting(:unscored(MissingScore { cell: Cell { design: 0, criterion: 1 }, person: none }))
 }
 
 test "a design that's worse on every criterion is strictly behind" (

@@ -76,8 +76,8 @@ pub fn App.go_to_obstacle(edit self, obstacle: Obstacle) {
     :no_criteria => @go_to(:criteria)
     :unconnected(gap) => @open_pair(gap)
     :no_designs => @go_to(:scores)
-    :unscored(cell) => {
-      @cell = cell
+    :unscored(missing) => {
+      @cell = missing.cell
       @go_to(:scores)
     }
   }

@@ -12,9 +12,7 @@ pub fn Comparisons.of(decision: Decision) -> Comparisons {
 
   Comparisons {
     against: List.filled_by(decision.criteria.size, first => {
-      List.filled_by(first, second => mean_ratio.mean([
-        decision.answers[0].comparison(first, second),
-      ]))
+      List.filled_by(first, second => mean_ratio.mean(decision.ratios_for(Pair { first, second })))
     }),
   }
 }

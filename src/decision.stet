@@ -142,6 +142,43 @@ pub fn Decision.set_score(edit self, person: Size, cell: Cell, score: Score?) {
   @answers[person].set_score(cell, score)
 }
 
+// Returns each person's answer for the pair, all read the same way round.
+pub fn Decision.ratios_for(self, pair: Pair) -> List<Ratio?> {
+  @answers.map(own => own.comparison(pair.first, pair.second))
+}
+
+pub fn Decision.scores_for(self, cell: Cell) -> List<Score?> {
+  @answers.map(own => own.score(cell))
+}
+
+// The first person takes over the answers so far.
+pub fn Decision.add_person(edit self, name: Name) {
+  check_unused(name, @people)
+  if not @people.is_empty() { @answers.push(Answers.blank(@criteria.size, @designs.size)) }
+  @people.push(name)
+}
+
+pub fn Decision.rename_person(edit self, at: Size, name: Name) {
+  require at < @people.size
+
+  check_unused(name, @people, own: at)
+  @people[at] = name
+}
+
+pub fn Decision.remove_person(edit self, at: Size) {
+  require at < @people.size and @people.size > 1
+
+  _ = @people.remove(at)
+  _ = @answers.remove(at)
+}
+
+// The decision as it would be with nobody named, and only this person's answers.
+pub fn Decision.only(self, person: Size) -> Decision {
+  require person < @answers.size
+
+  Decision { title: @title, criteria: @criteria, designs: @designs, answers: [@answers[person]] }
+}
+
 // **Rule 10.**
 spec fn leaves_others_alone(before: Decision, after: Decision, person: Int) -> Bool {
   after.people == before.people

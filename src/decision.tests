@@ -1,4 +1,4 @@
-import ./samples { Sample, compared }
+import ./samples { Sample, ann_and_bo, compared }
 import ./score { exactly }
 
 test "a name is trimmed, and has to be one line that isn't blank" {
@@ -50,4 +50,31 @@ test "scores stay with their criteria as others come and go" {
   decision.remove_criterion(1)
   decision.add_criterion("Cost")
   expect decision.answers[0].scores[0] == [some(exactly(1)), some(exactly(3)), none]
+}
+
+test "the first person takes over the answers so far, and later ones start blank" (sample: Sample) {
+  before = sample.decision()
+  var decision = copy before
+  decision.add_person("Ann")
+  decision.add_person("Bo")
+  expect decision.only(0) == before and decision.only(1) == compared(sample.count, [])
+}
+
+test "no two people share a name, and each keeps their answers as others come and go" {
+  var decision = ann_and_bo()
+  expect decision.add_person("ann") fails :taken
+  expect decision.rename_person(1, "ANN") fails :taken
+
+  decision.rename_person(1, "Bob")
+  decision.remove_person(0)
+  expect decision.people == ["Bob"] and decision.answers == [ann_and_bo().answers[1]]
+}
+
+test "criteria and designs come and go for everyone" {
+  var decision = ann_and_bo()
+  decision.remove_criterion(0)
+  decision.remove_design(1)
+  decision.add_criterion("Cost")
+  decision.add_design("Menu")
+  expect decision == samples.team("Effort Cost", "Tabs Menu", [("Ann", "| 3"), ("Bo", "| 5")])
 }

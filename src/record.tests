@@ -2,7 +2,7 @@ import random
 import ./decision { Name }
 import ./model { Model }
 import ./ratio { times }
-import ./samples { Large, Sample, compared, scored, shaped }
+import ./samples { Large, Sample, ann_and_bo, compared, scored, shaped }
 import ./score { Score, between, exactly }
 import ./sensitivity { Upset }
 
@@ -158,6 +158,22 @@ test "data that breaks a rule is refused" {
   )
 
   expect parse(written(example()).replace(good, bad)) fails :damaged(_)
+}
+
+test "people's data that breaks a rule is refused" {
+  (good, bad) = each(
+    (`"people":["Ann","Bo"]`, `"people":["Ann"]`),
+    (`"people":["Ann","Bo"]`, `"people":["Ann","Bo","Cy"]`),
+    (`"people":["Ann","Bo"]`, `"people":["Ann"," "]`),
+    (`"criteria":["Clarity",`, `"criteria":[`),
+    (`"designs":["Tabs",`, `"designs":[`),
+    (`"against":[[],`, `"against":[[null],`),
+    (`"scores":[[`, `"scores":[[null,`),
+    (`"stet_version":2`, `"stet_version":3`),
+  )
+
+  expect parse(written(ann_and_bo())) == Record { decision: ann_and_bo() }
+  expect parse(written(ann_and_bo()).replace(good, bad)) fails :damaged(_)
 }
 
 // Returns the cells of the table in that section, without its headings.

@@ -106,3 +106,49 @@ pub fn Large.contest(self) -> Decision {
 
   scored(@decision(), rows)
 }
+
+// A person's comparisons in the order that the form asks them, and then their scores for each
+// design, as in "9 . 1/2 | 8 4-6 . | 5 5 .". A dot is unanswered, and so is anything that's left
+// off.
+pub fn answer_as(edit decision: Decision, person: Size, written: Str) {
+  parts = written.split('|').map(part => part.words().list())
+  for at, word in parts[0] {
+    pair = decision.pairs()[at]
+    decision.compare(person, pair.first, pair.second, Ratio.read(word))
+  }
+
+  for design, row in parts[1..] {
+    for criterion, word in row {
+      ends = word.split('-').filter_map(end => score.Points.of(try end.to_int()))
+      given = ends.first().map(low => between(low, ends[ends.size - 1]))
+      decision.set_score(person, Cell { design, criterion }, given)
+    }
+  }
+}
+
+// Each person has a name, and answers that are written for `answer_as`.
+pub fn team(criteria: Str, designs: Str, people: [(Str, Str)]) -> Decision {
+  var decision = Decision.new()
+  {
+    for name in criteria.words() { decision.add_criterion(name) }
+    for name in designs.words() { decision.add_design(name) }
+    for (name, _) in people { decision.add_person(name) }
+  } catch _ {
+    panic("the names differ")
+  }
+
+  for person, (_, written) in people { answer_as(edit decision, person, written) }
+  decision
+}
+
+pub fn ann_and_bo() -> Decision {
+  team("Clarity Effort", "Tabs Wizard", [("Ann", "9 | 9 3 | 5 5-7"), ("Bo", "1 | 7 5 | 5 7-9")])
+}
+
+// Neither has enough answers for a ranking, but together they do.
+pub fn shared_out() -> Decision {
+  team("Clarity Effort Cost", "Tabs Wizard", [
+    ("Ann", "2 | 8 | 4"),
+    ("Bo", ". . 2 | . 3 2 | . 6 9"),
+  ])
+}

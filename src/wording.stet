@@ -5,6 +5,7 @@ import ./decision { Decision, Pair }
 import ./mean_ratio { MeanRatio }
 import ./mean_score
 import ./ranking { Standing }
+import ./scoring { MissingScore }
 import ./sensitivity { Upset }
 import ./weights { Disagreement }
 
@@ -81,13 +82,18 @@ pub fn no_ranking(decision: Decision, obstacle: Obstacle) -> Text {
     :no_criteria => "There are no criteria."
     :unconnected(gap) => missing_link(decision, gap)
     :no_designs => "There are no designs."
-    :unscored(cell) => {
-      design = decision.designs[cell.design]
-      "{design} has no score for {decision.criteria[cell.criterion]}."
-    }
+    :unscored(missing) => missing_score(decision, missing)
   }
 
   "No ranking yet. {reason}"
+}
+
+fn missing_score(decision: Decision, missing: MissingScore) -> Text {
+  design = decision.designs[missing.cell.design]
+  criterion = decision.criteria[missing.cell.criterion]
+  if decision.people.is_empty() { return "{design} has no score for {criterion}." }
+  person = missing.person else return "Nobody has scored the designs on {criterion}."
+  "{decision.people[person]} hasn't scored {design} on {criterion}."
 }
 
 // Names the designs whose standings pass the test, as in "A, B and C".

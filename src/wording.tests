@@ -1,6 +1,6 @@
 import ./mean_ratio
 import ./ratio { Ratio, times }
-import ./samples { compared, scored }
+import ./samples { ann_and_bo, answer_as, compared, scored, shared_out }
 import ./score { Score, between, exactly }
 
 test "totals get more decimals when two would otherwise look tied" {
@@ -97,4 +97,40 @@ test judgment_of {
   ["1/2", "1"]                              => "C1 matters 1.41× as much as C0"
   ["2", "3", "1/6"]                         => "C0 matters as much as C1"
   ["9", "9", "1/8", "1/5", "1/2", "1", "1"] => "C0 matters 1.002× as much as C1"
+}
+
+// The weights and then the ranking, or else what's missing.
+fn summary(decision: Decision) -> Text {
+  match Analysis.of(decision).outcome {
+    :waiting(obstacle) => no_ranking(decision, obstacle)
+    :ranked(ranked) => {
+      rows =
+        ranking_rows(decision, ranked).map(row => "{row.place} {row.name} {row.total} {row.range}")
+      "{ranked.weights.map(weight => percent(weight)).join(" ")}: {rows.map(row => "{row.trim()}").join(", ")}"
+    }
+  }
+}
+
+test "the team is ranked by the means of its answers" {
+  var decision = ann_and_bo()
+  expect summary(decision) == "75.0% 25.0%: 1 Tabs 7.00, 2 Wizard 5.50 5.25–5.75"
+  decision.remove_person(1)
+  expect summary(decision) == "90.0% 10.0%: 1 Tabs 8.40, 2 Wizard 5.10 5.00–5.20"
+}
+
+test "different people's answers can together connect and score the criteria" {
+  var decision = shared_out()
+  expect summary(decision) == "57.1% 28.6% 14.3%: 1 Tabs 5.71, 2 Wizard 5.29"
+  answer_as(edit decision, 1, ". . .")
+  expect summary(decision) == "No ranking yet. No comparisons connect Clarity with Cost yet."
+}
+
+test "a criterion that's half scored, or that nobody has scored, holds the ranking back" {
+  var decision = shared_out()
+  answer_as(edit decision, 1, "| 6")
+  expect summary(decision) == "No ranking yet. Bo hasn't scored Wizard on Clarity."
+  answer_as(edit decision, 1, "| 6 | 8")
+  expect summary(decision) == "57.1% 28.6% 14.3%: 1 Wizard 6.43, 2 Tabs 5.14"
+  answer_as(edit decision, 1, "| 6 . | 8 .")
+  expect summary(decision) == "No ranking yet. Nobody has scored the designs on Effort."
 }
