@@ -1,6 +1,7 @@
+import random
 import ./decision { Cell }
 import ./ratio { times }
-import ./samples { Large, Sample, compared, scored, shaped }
+import ./samples { Crowd, Large, Sample, compared, copying, scored, shaped, team }
 import ./score { Score, between, exactly }
 
 fn places(decision: Decision) -> List<Size> {
@@ -97,4 +98,82 @@ test "drawing level isn't an upset, though the rounding has been scaled up" {
   rows[1][at + 1] = between(5, 6)
   rows[each(0, 1)][0] = exactly(9)
   expect Analysis.of(scored(chain, rows)).outcome is :ranked(ranked) and ranked.upsets[0] is none
+}
+
+fn check_same_result(one: Decision, other: Decision) {
+  (first, second) = (Analysis.of(one), Analysis.of(other))
+  expect first.outcome is :ranked(_) and first.outcome == second.outcome
+  expect first.weighing == second.weighing and first.circles == second.circles
+}
+
+test "the order of the people, and people who answer nothing, change nothing" (
+  crowd: Crowd,
+  silent: u8,
+) {
+  var order = List<Size?>.filled_by(crowd.people, at => some(at)), rng = random.new(crowd.seed)
+  order.grow_by(silent % 30, none)
+  rng.shuffle(edit order)
+  check_same_result(crowd.complete(), copying(crowd.complete(), order))
+}
+
+test "people who all give the same answers get the result of one" (large: Large, others: u8) {
+  decision = large.contest()
+  check_same_result(decision, copying(decision, List<Size?>.filled(2 + others % 30, some(0))))
+}
+
+// Each person's two scores have the same middle, but the team's ends are rounded differently.
+test "designs that everyone scores alike tie, in a team of any size" (crowd: Crowd, size: u8) {
+  var decision = copying(
+    crowd.complete(),
+    List<Size?>.filled_by(crowd.people + size % 40, at => some(at % crowd.people)),
+  )
+  twin = decision.designs.size
+  decision.add_design("Twin")
+  for person in 0..decision.answers.size {
+    for criterion in 0..crowd.count {
+      given = decision.answers[person].scores[0][criterion] else continue
+      narrower = if given.low < given.high { between(given.low + 1, given.high - 1) } else { given }
+      decision.set_score(person, Cell { design: twin, criterion }, narrower)
+    }
+  }
+
+  expect places(decision)[twin] == places(decision)[0]
+}
+
+// A and B matter equally. Twice as many people score B, so one person's extra point on A is worth
+// two on B.
+test "a tie survives the rounding of the means of many people" {
+  scorers = each(1..=40)
+  var people = List<(Text, Text)>.filled_by(2 * scorers, at => {
+    ("P{at}", if at < scorers { "| 1 1 | 1 1" } else { "| . 1 | . 1" })
+  })
+
+  people[0].1 = "1 | 2 1 | 1 3"
+  expect places(team("A B", "Tabs Wizard", people)) == [1, 1]
+}
+
+test "there's a ranking just when no criterion is unscored or half scored" (
+  crowd: Crowd,
+  cleared: List<(u8, u8, u8)>,
+) {
+  var decision = crowd.complete()
+  for (person, design, criterion) in cleared.first_items(4) {
+    cell = Cell { design: design % decision.designs.size, criterion: criterion % crowd.count }
+    decision.set_score(person % crowd.people, cell, none)
+  }
+
+  // For each criterion, how many designs each person has scored.
+  counts = List.filled_by(crowd.count, at => {
+    decision.answers.map(own => own.scores.count(row => row[at] is not none))
+  })
+
+  all = decision.designs.size
+  match Analysis.of(decision).outcome {
+    :ranked(_) =>
+      expect counts.all(row => row.has(all) and row.all(count => count == 0 or count == all))
+    :waiting(:unscored(MissingScore { cell, person: some(person) })) =>
+      expect counts[cell.criterion][person] > 0 and decision.answers[person].score(cell) is none
+    :waiting(:unscored(missing)) => expect counts[missing.cell.criterion].sum() == 0
+    :waiting(_) => panic("only scores were cleared")
+  }
 }

@@ -1,19 +1,38 @@
 // A slow, plain reading of NOTES.md, to compare reports with. It's given the weights, and shares no
 // other code with the ranking, the search for upsets or the wording.
-import ./score { Score }
+import ./decision { Decision }
 
-pub data Model { weights: List<Int>, scores: List<List<Score>> }
+// The ends of the team's score, in parts of a point.
+data Range { low: Int, high: Int }
 
-fn Model.margin(self) -> Int { 200 * @weights.size }
+// A point has `parts` parts, which are enough for every mean to be exact.
+pub type Model { pub weights: List<Int>, scores: List<List<Range>>, parts: Int }
 
-fn Model.totals_by(self, halves: fn(Score) -> Int) -> List<Int> {
-  @scores.map(row => List.filled_by(row.size, at => @weights[at] * halves(row[at])).sum())
+pub fn Model.of(weights: [Int], decision: Decision) -> Model {
+  var parts = 1
+  for count in 1..=decision.answers.size { parts *= count / parts.gcd(count) }
+  scores = List.filled_by(decision.designs.size, design => List.filled_by(weights.size, at => {
+    given = decision.answers.filter_map(own => own.scores[design][at])
+    each_person = parts / given.size
+    Range {
+      low: given.sum(range => range.low * each_person),
+      high: given.sum(range => range.high * each_person),
+    }
+  }))
+
+  Model { weights, scores, parts }
 }
 
-fn Model.totals(self) -> List<Int> { @totals_by(range => range.low + range.high) }
+fn Model.margin(self) -> i128 { 200 * @weights.size * @parts }
+
+fn Model.totals_by(self, halves: fn(Range) -> Int) -> List<i128> {
+  @scores.map(row => List.filled_by(row.size, at => i128(@weights[at]) * halves(row[at])).sum())
+}
+
+fn Model.totals(self) -> List<i128> { @totals_by(range => range.low + range.high) }
 
 // Goes down the totals, and starts a new place at each gap that's wider than the margin.
-fn places_by(totals: [Int], margin: Int) -> List<Int> {
+fn places_by(totals: [i128], margin: i128) -> List<Int> {
   order = List.filled_by(totals.size, at => at).sorted_by(at => -totals[at])
   var places = List.filled(totals.size, 1)
   for at in 1..order.size {
@@ -32,7 +51,7 @@ pub fn Model.places_after(self, criterion: Size, change: Int) -> List<Int> {
   if rest == 0 { return @places() }
   var weights = @weights.map(weight => weight * (rest - change))
   weights[criterion] = (@weights[criterion] + change) * rest
-  places_by(Model { weights, scores: @scores }.totals(), @margin() * rest)
+  places_by(Model { ..self, weights }.totals(), @margin() * rest)
 }
 
 pub fn Model.is_upset_by(self, criterion: Size, change: Int) -> Bool {
@@ -76,7 +95,9 @@ pub fn Model.caution(self) -> Text? {
   "Within the ranges of the scores, {listed(hopefuls)} could win instead."
 }
 
-fn in_points(total: Int, decimals: Size) -> Text { (F64(total) / 2e8).to_fixed(decimals) }
+fn Model.in_points(self, total: i128, decimals: Size) -> Text {
+  (F64(Int(total / @parts)) / 2e8).to_fixed(decimals)
+}
 
 // A row has a place, a name, a total and a range.
 pub fn Model.ranking(self, decimals: Size) -> List<List<Text>> {
@@ -88,11 +109,11 @@ pub fn Model.ranking(self, decimals: Size) -> List<List<Text>> {
     row: List<Text> = [
       if tied == [at] { "{places[at]}" } else { "={places[at]}" },
       "D{at}",
-      in_points(total, decimals),
+      @in_points(total, decimals),
       if lows[at] == highs[at] {
         ""
       } else {
-        "{in_points(lows[at], decimals)}–{in_points(highs[at], decimals)}"
+        "{@in_points(lows[at], decimals)}–{@in_points(highs[at], decimals)}"
       },
     ]
 

@@ -2,7 +2,7 @@ import random
 import ./decision { Name }
 import ./model { Model }
 import ./ratio { times }
-import ./samples { Large, Sample, ann_and_bo, compared, scored, shaped }
+import ./samples { Crowd, Large, Sample, ann_and_bo, compared, scored, shaped }
 import ./score { Score, between, exactly }
 import ./sensitivity { Upset }
 
@@ -93,6 +93,12 @@ test "a record reopens as it was saved" (
   var decision = scored(sample.decision(), rows.map(row => row.map(given => given)))
   decision.title = name
   _ = decision.rename_design(0, name) catch :taken {}
+  expect parse(written(decision, notes)) == Record { decision, notes }
+}
+
+test "everyone's answers reopen as they were saved" (crowd: Crowd, name: Name, notes: Text) {
+  var decision = crowd.decision()
+  _ = decision.rename_person(0, name) catch :taken {}
   expect parse(written(decision, notes)) == Record { decision, notes }
 }
 
@@ -191,11 +197,7 @@ fn check_report(decision: Decision) {
   analysis = Analysis.of(decision)
   :weighed(fit) = analysis.weighing else panic("it should have weights")
   :ranked(ranked) = analysis.outcome else panic("it should have a ranking")
-  model = Model {
-    weights: fit.weights.map(weight => Int(weight)),
-    scores: decision.answers[0].scores.map(row => row.filter_map(given => given)),
-  }
-
+  model = Model.of(fit.weights.map(weight => Int(weight)), decision)
   text = render(analysis, notes: "")
   expect text.lines().has("**{model.verdict()}**")
   expect text.lines().first_where(line => line.starts_with("Within")).map(line => "{line}")
@@ -287,6 +289,10 @@ fn smallest_change_from(least: Upset?, weight_rows: [List<Text>]) -> Text {
 }
 
 test "the report agrees with a plain model" (large: Large) { check_report(large.contest()) }
+
+test "the report agrees with a plain model for a team" (crowd: Crowd) {
+  check_report(crowd.complete())
+}
 
 // From about the seventh criterion on, a point is worth less than the margin.
 test "the report agrees with a plain model where totals form runs" {

@@ -127,7 +127,7 @@ pub fn answer_as(edit decision: Decision, person: Size, written: Str) {
 }
 
 // Each person has a name, and answers that are written for `answer_as`.
-pub fn team(criteria: Str, designs: Str, people: [(Str, Str)]) -> Decision {
+pub fn team(criteria: Str, designs: Str, people: [(Text, Text)]) -> Decision {
   var decision = Decision.new()
   {
     for name in criteria.words() { decision.add_criterion(name) }
@@ -151,4 +151,79 @@ pub fn shared_out() -> Decision {
     ("Ann", "2 | 8 | 4"),
     ("Bo", ". . 2 | . 3 2 | . 6 9"),
   ])
+}
+
+pub type Headcount = Int where 1 <= it <= 12
+
+// A decision with people named P0, P1 and so on.
+pub data Crowd { count: CriterionCount, people: Headcount, seed: u32 }
+
+// Each person answers some pairs, and scores all of the designs on some criteria. Answers are drawn
+// from the low end of each scale half of the time, so that they often cancel or tie.
+pub fn Crowd.decision(self) -> Decision {
+  var rng = random.new(@seed), decision = compared(@count, [])
+  (top, keenness) = (if rng.chance(0.5) { 3 } else { 9 }, rng.float())
+  {
+    for design in 0..rng.between(1, 4) { decision.add_design("D{design}") }
+    for person in 0..@people { decision.add_person("P{person}") }
+  } catch _ {
+    panic("the names differ")
+  }
+
+  for person in 0..@people {
+    for pair in decision.pairs() {
+      if not rng.chance(keenness) { continue }
+      asked = if rng.chance(0.5) { pair } else { pair.reversed() }
+      decision.compare(person, asked.first, asked.second, times(rng.between(1, top)))
+    }
+
+    for criterion in 0..@count {
+      if not rng.chance(keenness) { continue }
+      for design in 0..decision.designs.size {
+        end = rng.between(1, top)
+        given = between(end, if rng.chance(0.5) { end } else { rng.between(1, top) })
+        decision.set_score(person, Cell { design, criterion }, given)
+      }
+    }
+  }
+
+  decision
+}
+
+// The last person fills in whatever the team needs for a ranking.
+pub fn Crowd.complete(self) -> Decision {
+  var decision = @decision()
+  while links.missing_link(Comparisons.of(decision)) is some(gap) {
+    decision.compare(@people - 1, gap.first, gap.second, times(2))
+  }
+
+  for criterion in 0..@count {
+    if decision.answers.any(own => own.scores[0][criterion] is not none) { continue }
+    for design in 0..decision.designs.size {
+      decision.set_score(@people - 1, Cell { design, criterion }, between(design + 1, 4))
+    }
+  }
+
+  decision
+}
+
+// Makes a decision with the same criteria and designs, in which each person copies the answers of
+// one of `source`'s people, or else answers nothing.
+pub fn copying(source: Decision, originals: [Size?]) -> Decision {
+  var decision = team(source.criteria.join(" "), source.designs.join(" "), [])
+  for person, original in originals {
+    decision.add_person("P{person}") catch _ { panic("the names differ") }
+    own = source.answers[original else continue]
+    for pair in decision.pairs() {
+      decision.compare(person, pair.first, pair.second, own.comparison(pair.first, pair.second))
+    }
+
+    for design, row in own.scores {
+      for criterion, given in row {
+        decision.set_score(person, Cell { design, criterion }, given)
+      }
+    }
+  }
+
+  decision
 }

@@ -1,6 +1,6 @@
 import ./decision { Decision }
 import ./ratio { Ratio, times }
-import ./samples { Large, Sample, Shape, compared, shaped }
+import ./samples { Crowd, Large, Sample, Shape, compared, shaped }
 
 fn fit_of(decision: Decision) -> Fit {
   comparisons = Comparisons.of(decision)
@@ -73,10 +73,13 @@ fn unrounded_weights(decision: Decision) -> List<F64> {
   var rows = List.filled(count, List.filled(count + 1, 0.0))
   for row in 1..count {
     for column in 0..count {
-      ratio = decision.answers[0].comparison(row, column) else continue
+      given = decision.answers.filter_map(own => own.comparison(row, column))
+      if given.is_empty() { continue }
+      var product = 1.0
+      for ratio in given { product *= F64(ratio.numerator) / F64(ratio.denominator) }
       rows[row][row] += 1.0
       rows[row][column] -= 1.0
-      rows[row][count] += (F64(ratio.numerator) / F64(ratio.denominator)).ln()
+      rows[row][count] += product.pow(1.0 / F64(given.size)).ln()
     }
   }
 
@@ -107,6 +110,12 @@ fn worst_rounding(decision: Decision) -> F64 {
 
 test "each weight is the nearest whole number, however uneven they are" (large: Large) {
   expect worst_rounding(large.decision()) < 0.501
+}
+
+test "a team's weights fit its geometric means, with each answered pair counted once" (
+  crowd: Crowd,
+) {
+  expect worst_rounding(crowd.complete()) < 0.501
 }
 
 test "each weight is the nearest whole number, with 150 criteria" {
