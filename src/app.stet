@@ -2,6 +2,7 @@
 import ./analysis { Analysis, Obstacle }
 import ./answers { Answers }
 import ./decision { Cell, Decision, Pair, parse_name }
+import ./findings { Findings }
 import ./ratio { Ratio }
 import ./score { Points, Score }
 
@@ -14,17 +15,38 @@ pub table Step | title: Str {
 }
 
 // What a name is being typed for.
-pub type Naming = title | new_criterion | criterion(Size) | new_design | design(Size)
+pub type Naming =
+  | title
+  | new_criterion
+  | criterion(Size)
+  | new_design
+  | design(Size)
+  | new_person
+  | person(Size)
 
 pub data Prompt { naming: Naming, typed: Text = "", problem: Text = "" }
 
+// What an edit changed, which decides who is answering once it's undone.
+pub type Scope =
+  | own            // an answer of the person who was answering
+  | removal(Size)  // the person at this position was removed
+  | other
+
+// The decision before an edit, and who was answering.
+data Earlier { decision: Frozen<Decision>, answering: Size, scope: Scope }
+
 pub type App {
-  current: Frozen<Analysis>,
-  past: List<Frozen<Decision>> = [],
+  current: Frozen<Findings>,
+  past: List<Earlier> = [],
+  // Whose answers the steps show and change.
+  pub readonly answering: Size = 0,
   pub readonly step: Step = :criteria,
+  // The list of people is shown in place of the step.
+  pub readonly is_listing_people: Bool,
   // The selected rows. A step brings its own back into range when it's drawn.
   pub criterion: Size = 0,
   pub pair: Size = 0,
+  pub person: Size = 0,
   pub disagreement: Size = 0,
   pub readonly cell: Cell = Cell { design: 0, criterion: 0 },
   // One end of a range has been typed in the selected cell, and the next digit is the other.
@@ -34,35 +56,83 @@ pub type App {
   pub prompt: Prompt? = none,
 }
 
-pub fn App.new(decision: Decision) -> App { App { current: Frozen.of(Analysis.of(decision)) } }
+pub fn App.new(decision: Decision) -> App {
+  App {
+    current: Frozen.of(Findings.of(decision)),
+    is_listing_people: decision.has_several_people(),
+  }
+}
 
-pub fn App.analysis(self) -> read Analysis { @current.value }
+// The team's analysis. Only the result may show it, so that nobody is steered by the others.
+pub fn App.analysis(self) -> read Analysis { @current.team }
 
-pub fn App.decision(self) -> read Decision { @current.decision }
+pub fn App.own_analysis(self) -> read Analysis { @current.own(@answering) }
 
-pub fn App.answers(self) -> read Answers { @current.decision.answers[0] }
+pub fn App.decision(self) -> read Decision { @current.team.decision }
+
+pub fn App.answers(self) -> read Answers { @current.team.decision.answers[@answering] }
 
 // Every edit goes through here, so that it can be undone. One that fails changes nothing.
-pub fn App.change<E>(edit self, apply: fn(edit Decision) fails E) fails E {
+pub fn App.change<E>(edit self, scope: Scope = :other, apply: fn(edit Decision) fails E) fails E {
   @range_start = none
   var changed = copy @decision()
   apply(edit changed)
   if changed == @decision() { return }
-  @past.push(Frozen.of(@decision()))
-  @current = Frozen.of(Analysis.of(changed))
+  @past.push(Earlier { decision: Frozen.of(@decision()), answering: @answering, scope })
+  @current = Frozen.of(Findings.of(changed))
 }
 
 pub fn App.can_undo(self) -> Bool { not @past.is_empty() }
 
 pub fn App.undo(edit self) {
   @range_start = none
-  if @past.pop() is some(earlier) { @current = Frozen.of(Analysis.of(earlier.into_owned())) }
+  earlier = @past.pop() else return
+  @current = Frozen.of(Findings.of(earlier.decision.value))
+  match earlier.scope {
+    :own => @answer_as(earlier.answering)
+    :removal(at) => {
+      if at <= @answering { @answering += 1 }
+      if at == earlier.answering { @answer_as(at) }
+    }
+    // If the person who's answering is gone, it was their addition that was undone.
+    :other => if @answering >= @decision().answers.size { @answer_as(earlier.answering) }
+  }
+}
+
+fn App.answer_as(edit self, person: Size) {
+  if person != @answering { @leave_review() }
+  @answering = person
+  @person = person
+}
+
+fn App.leave_review(edit self) {
+  @is_revisiting = false
+  @disagreement = 0
+}
+
+pub fn App.open_people(edit self) {
+  @is_listing_people = true
+  @person = @answering
+  @range_start = none
+}
+
+pub fn App.close_people(edit self) { @is_listing_people = false }
+
+pub fn App.choose_person(edit self, person: Size) {
+  @answer_as(person)
+  @close_people()
+}
+
+pub fn App.remove_person(edit self, at: Size) {
+  @change(:removal(at), (edit decision) => decision.remove_person(at))
+  if at == @answering { @leave_review() }
+  if at < @answering or @answering == @decision().people.size { @answering -= 1 }
 }
 
 pub fn App.go_to(edit self, step: Step) {
   @step = step
-  @is_revisiting = false
-  @disagreement = 0
+  @close_people()
+  @leave_review()
   @range_start = none
 }
 
@@ -77,6 +147,7 @@ pub fn App.go_to_obstacle(edit self, obstacle: Obstacle) {
     :unconnected(gap) => @open_pair(gap)
     :no_designs => @go_to(:scores)
     :unscored(missing) => {
+      if missing.person is some(person) { @answer_as(person) }
       @cell = missing.cell
       @go_to(:scores)
     }
@@ -84,7 +155,8 @@ pub fn App.go_to_obstacle(edit self, obstacle: Obstacle) {
 }
 
 pub fn App.answer(edit self, pair: Pair, answer: Ratio?) {
-  @change((edit decision) => decision.compare(0, pair.first, pair.second, answer))
+  person = @answering
+  @change(:own, (edit decision) => decision.compare(person, pair.first, pair.second, answer))
 }
 
 pub fn App.open_pair(edit self, pair: Pair) {
@@ -122,16 +194,17 @@ pub fn App.next_cell(edit self) {
 }
 
 pub fn App.set_score(edit self, score: Score?) {
-  cell = @cell
-  @change((edit decision) => decision.set_score(0, cell, score))
+  (person, cell) = (@answering, @cell)
+  @change(:own, (edit decision) => decision.set_score(person, cell, score))
 }
 
 pub fn App.ask_name(edit self, naming: Naming) {
   typed: Text = match naming {
     :title => if @decision().has_title() { @decision().title } else { "" }
-    :new_criterion | :new_design => ""
+    :new_criterion | :new_design | :new_person => ""
     :criterion(at) => @decision().criteria[at]
     :design(at) => @decision().designs[at]
+    :person(at) => @decision().people[at]
   }
 
   @prompt = Prompt { naming, typed }
@@ -140,7 +213,7 @@ pub fn App.ask_name(edit self, naming: Naming) {
 // After adding a name, the prompt stays open for the next one, until it's left blank.
 pub fn App.submit_name(edit self) {
   prompt = @prompt else return
-  is_adding = prompt.naming is :new_criterion | :new_design
+  is_adding = prompt.naming is :new_criterion | :new_design | :new_person
   @apply_name(prompt.naming, prompt.typed) catch problem {
     is_done = is_adding and problem is :blank
     @prompt = if is_done { none } else { Prompt { ..prompt, problem: problem.message } }
@@ -163,6 +236,11 @@ fn App.apply_name(edit self, naming: Naming, typed: Str) {
     :new_design => {
       @change((edit decision) => decision.add_design(name))
       @cell = @answers().first_unscored() else panic("a new design has no scores")
+    }
+    :person(at) => @change((edit decision) => decision.rename_person(at, name))
+    :new_person => {
+      @change((edit decision) => decision.add_person(name))
+      @person = @decision().people.size - 1
     }
   }
 }

@@ -151,6 +151,8 @@ pub fn Decision.scores_for(self, cell: Cell) -> List<Score?> {
   @answers.map(own => own.score(cell))
 }
 
+pub fn Decision.has_several_people(self) -> Bool { @people.size > 1 }
+
 // The first person takes over the answers so far.
 pub fn Decision.add_person(edit self, name: Name) {
   check_unused(name, @people)

@@ -4,6 +4,7 @@ import extra/tui { Run }
 import ./app { App, Naming, Prompt, Step }
 import ./steps/compare
 import ./steps/criteria
+import ./steps/people
 import ./steps/result
 import ./steps/review
 import ./steps/scores
@@ -17,21 +18,30 @@ pub fn show(edit app: App, file_name: Str, save_problem: Text?) {
 
   if save_problem is some(problem) { ui.text(" Not saved: {problem}", style: styles.error) }
   step_bar(edit app)
-  ui.separator()
-  ui.column(height: :fill, gap: 1, padding: (1, 0), () => match app.step {
-    :criteria => criteria.show(edit app)
-    :compare => compare.show(edit app)
-    :review => review.show(edit app)
-    :scores => scores.show(edit app)
-    :result => result.show(edit app)
-  })
+  if app.decision().people.get(app.answering) is some(name) {
+    ui.column(padding: (1, 0), () => ui.text("Answering as {name}", style: styles.accent))
+  }
 
   ui.separator()
+  ui.column(height: :fill, gap: 1, padding: (1, 0), () => body(edit app))
+  ui.separator()
+  if not app.is_listing_people and ui.is_pressed(:char('p'), help: "people") { app.open_people() }
   if app.can_undo() and ui.is_pressed(:char('u'), help: "undo") { app.undo() }
   if ui.is_pressed(:char('t'), help: "title") { app.ask_name(:title) }
   if ui.is_pressed(:char('q'), help: "quit") { ui.quit() }
   ui.key_help()
   name_dialog(edit app)
+}
+
+fn body(edit app: App) {
+  if app.is_listing_people { return people.show(edit app) }
+  match app.step {
+    :criteria => criteria.show(edit app)
+    :compare => compare.show(edit app)
+    :review => review.show(edit app)
+    :scores => scores.show(edit app)
+    :result => result.show(edit app)
+  }
 }
 
 fn step_bar(edit app: App) {
@@ -68,6 +78,8 @@ table prompt_wording(naming: Naming) -> (Str, Str) {
   :criterion(_)  => ("Rename the criterion", "Enter keeps it. Esc cancels.")
   :new_design    => ("Add a design", "Enter adds it. Enter again when you're done.")
   :design(_)     => ("Rename the design", "Enter keeps it. Esc cancels.")
+  :new_person    => ("Add a person", "Enter adds them. Enter again when you're done.")
+  :person(_)     => ("Rename the person", "Enter keeps it. Esc cancels.")
 }
 
 fn name_dialog(edit app: App) {

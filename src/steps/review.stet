@@ -20,8 +20,8 @@ pub fn show(edit app: App) {
 }
 
 fn sections(edit app: App, columns: Size, max_weight_rows: Size) {
-  circle_warnings(app.analysis())
-  match app.analysis().weighing {
+  circle_warnings(app.own_analysis())
+  match app.own_analysis().weighing {
     :no_criteria => ui.text("List your criteria first.")
     :unconnected(gap) => {
       ui.text("No weights yet. {wording.missing_link(app.decision(), gap)}", style: styles.warning)

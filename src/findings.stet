@@ -1,0 +1,29 @@
+// What follows from the team's answers, and from each person's alone.
+import ./analysis { Analysis }
+import ./decision { Decision }
+
+pub type Findings {
+  pub readonly team: Analysis,
+  // One for each person, if there are two or more. One person's is the team's.
+  separate: List<Analysis>,
+}
+  claim @separate.size
+    == if @team.decision.answers.size > 1 { @team.decision.answers.size } else { 0 }
+  claim every person, own in @separate { own.decision.answers == [@team.decision.answers[person]] }
+
+pub fn Findings.of(take decision: Decision) -> Findings {
+  claim identical(result.team.decision, old decision)
+
+  count = if decision.has_several_people() { decision.people.size } else { 0 }
+  separate = List.filled_by(count, person => Analysis.of(decision.only(person)))
+  Findings { team: Analysis.of(decision), separate }
+}
+
+pub fn Findings.own(self, person: Size) -> read Analysis {
+  require person < @team.decision.answers.size
+
+  // Nobody else's answers have gone into it.
+  claim result.decision.answers == [@team.decision.answers[person]]
+
+  if @separate.is_empty() { @team } else { @separate[person] }
+}
