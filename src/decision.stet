@@ -133,6 +133,16 @@ pub fn Decision.remove_design(edit self, at: Size) {
   for edit own in @answers { own.remove_design(at) }
 }
 
+// Lists the cells in the order that the form asks them.
+pub fn Decision.cells(self) -> List<Cell> {
+  var cells = List<Cell>()
+  for design in 0..@designs.size {
+    for criterion in 0..@criteria.size { cells.push(Cell { design, criterion }) }
+  }
+
+  cells
+}
+
 pub fn Decision.set_score(edit self, person: Size, cell: Cell, score: Score?) {
   require person < @answers.size and cell.design < @designs.size and cell.criterion < @criteria.size
 
