@@ -63,7 +63,9 @@ pub fn App.new(decision: Decision) -> App {
   }
 }
 
-// The team's analysis. Only the result may show it, so that nobody is steered by the others.
+// Of the steps, only the result may show these, so that nobody is steered by the others.
+pub fn App.findings(self) -> read Findings { @current.value }
+
 pub fn App.analysis(self) -> read Analysis { @current.team }
 
 pub fn App.own_analysis(self) -> read Analysis { @current.own(@answering) }

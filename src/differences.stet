@@ -9,6 +9,8 @@ const max_listed = 3
 pub data Differences { pairs: List<Pair>, cells: List<Cell> }
 
 pub fn find(decision: Decision) -> Differences {
+  if not decision.has_several_people() { return Differences { pairs: [], cells: [] } }
+
   Differences {
     pairs: largest(decision.pairs(), pair => ratio_spread(decision.ratios_for(pair))),
     cells: largest(decision.cells(), cell => score_spread(decision.scores_for(cell))),

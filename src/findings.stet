@@ -1,11 +1,13 @@
 // What follows from the team's answers, and from each person's alone.
 import ./analysis { Analysis }
 import ./decision { Decision }
+import ./differences { Differences }
 
 pub type Findings {
   pub readonly team: Analysis,
   // One for each person, if there are two or more. One person's is the team's.
-  separate: List<Analysis>,
+  pub readonly separate: List<Analysis>,
+  pub readonly differences: Differences,
 }
   claim @separate.size
     == if @team.decision.answers.size > 1 { @team.decision.answers.size } else { 0 }
@@ -16,7 +18,7 @@ pub fn Findings.of(take decision: Decision) -> Findings {
 
   count = if decision.has_several_people() { decision.people.size } else { 0 }
   separate = List.filled_by(count, person => Analysis.of(decision.only(person)))
-  Findings { team: Analysis.of(decision), separate }
+  Findings { separate, differences: differences.find(decision), team: Analysis.of(decision) }
 }
 
 pub fn Findings.own(self, person: Size) -> read Analysis {

@@ -145,6 +145,16 @@ pub fn ann_and_bo() -> Decision {
   team("Clarity Effort", "Tabs Wizard", [("Ann", "9 | 9 3 | 5 5-7"), ("Bo", "1 | 7 5 | 5 7-9")])
 }
 
+// Nobody's own answers go round in a circle, but the team's do.
+pub fn circular_together() -> Decision {
+  team("A B C", "Tabs", [("Ann", "2 2 2 | 5 5 5"), ("Bo", "1/2 1/2 2"), ("Cy", "2 1/2 1/2")])
+}
+
+// Ann's answers go round in a circle, but the team's don't.
+pub fn circular_alone() -> Decision {
+  team("A B C", "Tabs", [("Ann", "2 1/2 2 | 5 5 5"), ("Bo", "2 8 2")])
+}
+
 // Neither has enough answers for a ranking, but together they do.
 pub fn shared_out() -> Decision {
   team("Clarity Effort Cost", "Tabs Wizard", [

@@ -2,7 +2,10 @@
 import extra/tui
 import ./decision { Decision }
 import ./ratio { times }
-import ./samples { Crowd, Large, Sample, ann_and_bo, compared, scored, shared_out, team }
+import ./samples {
+  Crowd, Large, Sample, ann_and_bo, circular_alone, circular_together, compared, scored, shared_out,
+  team,
+}
 import ./score { exactly }
 import ./wording
 
@@ -612,5 +615,106 @@ test "a key changes only the answers of the person who is then shown as answerin
     for person, own in form.app.decision().answers {
       expect own == before.answers[person] or plain_lines(screen).has("Answering as P{person}")
     }
+  }
+}
+
+// Returns the lines of the result that aren't blank, on a screen that's large enough for them all.
+fn result_of(decision: Decision) -> List<Text> {
+  var form = Form.showing(decision)
+  lines = plain_lines(form.press(back_tab)).filter(line => not line.is_empty())
+  lines[3..lines.size - 1]
+}
+
+test "the result gives each person's winner, and who said what where they differ" {
+  expect result_of(ann_and_bo()).join("\n") == """
+    Tabs wins.
+    The smallest change that alters the winner: lowering Clarity from 75.0% past 50.0% (-25.0 percentage points) puts Wizard ahead of Tabs.
+    1 Tabs 7.00
+    2 Wizard 5.50 5.25–5.75
+    Criterion Weight Tips at Change In favor of
+    Clarity 75.0% 50.0% -25.0 Wizard
+    Effort 25.0% 50.0% +25.0 Wizard
+    Each person's own winner
+    - Ann: Tabs wins.
+    - Bo: Wizard wins.
+    Pairs on which people differ most
+    - Clarity to Effort: Ann says 9, Bo says 1
+    Scores on which people differ most
+    - Tabs on Clarity: Ann says 9, Bo says 7
+    - Tabs on Effort: Ann says 3, Bo says 5
+    - Wizard on Effort: Ann says 5–7, Bo says 7–9
+    """
+}
+
+test "answers that cancel make a tie for the team, whatever each person's winner" {
+  lines = result_of(team("Clarity Effort", "Tabs Wizard", [
+    ("Ann", "2 | 1 2 | 2 2"),
+    ("Bo", "3 | 2 2 | 2 2"),
+    ("Cy", "1/6 | 2 3 | 2 2"),
+  ]))
+  expect lines[0] == "Tabs and Wizard tie for first."
+    and lines[2..4] == ["=1 Tabs 2.00", "=1 Wizard 2.00"]
+  expect lines[8..11]
+    == ["- Ann: Wizard wins.", "- Bo: Tabs and Wizard tie for first.", "- Cy: Tabs wins."]
+}
+
+test "people who share out the questions are incomplete, and don't differ" {
+  expect result_of(shared_out()).last_items(3)
+    == ["Each person's own winner", "- Ann: incomplete", "- Bo: incomplete"]
+}
+
+test "the result warns of a circle that only the team has" {
+  lines = result_of(circular_together())
+  expect lines.filter(line => line.lower_ascii().contains("circular")) == [
+    "The weights rest on 1 circular judgment in the team's comparisons.",
+    "Circular: A > B > C > A, in the team's comparisons",
+  ]
+
+  expect ["A", "B", "C"].all(name => lines.has("{name} 33.3% never"))
+}
+
+test "one person's circle is in the result and in their review, but not in another's" {
+  lines = result_of(circular_alone())
+  expect lines.filter(line => line.lower_ascii().contains("circular"))
+    == ["Circular: A > B > C > A, in Ann's own answers"]
+  expect lines[4..7] == ["A 49.3% never", "B 31.1% never", "C 19.6% never"]
+  expect lines.last_items(2)
+    == ["Pairs on which people differ most", "- A to C: Ann says 1/2, Bo says 8"]
+
+  var form = Form.opening(circular_alone())
+  expect form.press("\t\t").contains("A > B > C > A")
+  expect not form.press(as_person(1)).contains("circular")
+}
+
+test "dissent is shown before there's a ranking, but not for one person" {
+  var decision = team("A B C", "", [("Ann", "2 1/2 2"), ("Bo", "2 8")])
+  expect result_of(decision).first_items(3) == [
+    "No ranking yet. There are no designs.",
+    "Circular: A > B > C > A, in Ann's own answers",
+    "Each person's own winner",
+  ]
+
+  decision.remove_person(1)
+  expect result_of(decision) == ["No ranking yet. There are no designs."]
+}
+
+test "all of eight people's dissent can be read at 80 by 24" {
+  name = "Alexandra Featherstonehaugh-Cholmondeley"
+  people = List<(Text, Text)>.filled_by(8, at => {
+    ("{name} {at}", "{at + 2} 1/{at + 2} {at + 2} | {at + 1}-9 {at + 1} {at + 1} | 5 5 5")
+  })
+
+  decision = team("Clarity Effort Consistency", "Tabs Wizard", people)
+  var form = Form.opening(decision)
+  for at in 0..8 { expect form.press("").contains("{name} {at}") }
+
+  // Each line has to be whole on some screen, once its rows are joined.
+  var screens: List<Text> = [plain_lines(form.press(back_tab)).join(" ")]
+  for _ in 0..90 { screens.push(plain_lines(form.press(down)).join(" ")) }
+  lines = wording.all_circles(form.app.findings())
+    + wording.dissent(form.app.findings()).flat_map(section => section.lines)
+  expect lines.size == 9 + 8 + 3 + 3
+  for line in lines {
+    expect screens.any(screen => screen.replace(" ", "").contains(line.replace(" ", "")))
   }
 }

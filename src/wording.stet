@@ -1,7 +1,8 @@
 // The sentences and numbers that the form shows.
 import ./analysis { Analysis, Obstacle, Ranked }
 import ./circles { Circle }
-import ./decision { Decision, Pair }
+import ./decision { Cell, Decision, Pair }
+import ./findings { Findings }
 import ./mean_ratio { MeanRatio }
 import ./mean_score
 import ./ranking { Standing }
@@ -60,6 +61,19 @@ pub fn circle(analysis: Analysis, found: Circle) -> Text {
   }
 
   text
+}
+
+// With two or more people, each circle says whose it is.
+pub fn all_circles(findings: Findings) -> List<Text> {
+  team = findings.team
+  whose = if team.decision.has_several_people() { ", in the team's comparisons" } else { "" }
+  var lines = team.circles.map(found => "{circle(team, found)}{whose}")
+  for person, own in findings.separate {
+    name = team.decision.people[person]
+    lines += own.circles.map(found => "{circle(own, found)}, in {name}'s own answers")
+  }
+
+  lines
 }
 
 pub fn missing_link(decision: Decision, gap: Pair) -> Text {
@@ -175,7 +189,11 @@ pub fn cautions(analysis: Analysis, ranked: Ranked) -> List<Text> {
     found.push("Within the ranges of the scores, {names} could win instead.")
   }
 
-  if not analysis.circles.is_empty() { found.push("The weights rest on {circle_count(analysis)}.") }
+  if not analysis.circles.is_empty() {
+    whose = if analysis.decision.has_several_people() { " in the team's comparisons" } else { "" }
+    found.push("The weights rest on {circle_count(analysis)}{whose}.")
+  }
+
   found
 }
 
@@ -222,3 +240,51 @@ fn points(total: Int, decimals: Size) -> Text {
 
 // Drops the digits of a total that an F64 or a bar can't hold. One person's totals lose nothing.
 pub fn coarse(total: Int) -> Int { total / (mean_score.unit / 2) }
+
+pub data Section { heading: Text, lines: List<Text> }
+
+// Says where people differ. A section with nothing to say is left out, as all are for one person.
+pub fn dissent(findings: Findings) -> List<Section> {
+  decision = findings.team.decision
+  sections = [
+    Section {
+      heading: "Each person's own winner",
+      lines: List.filled_by(findings.separate.size, person => {
+        "{decision.people[person]}: {own_verdict(findings.separate[person])}"
+      }),
+    },
+    Section {
+      heading: "Pairs on which people differ most",
+      lines: findings.differences.pairs.map(pair => pair_difference(decision, pair)),
+    },
+    Section {
+      heading: "Scores on which people differ most",
+      lines: findings.differences.cells.map(cell => score_difference(decision, cell)),
+    },
+  ]
+
+  sections.filter(section => not section.lines.is_empty())
+}
+
+fn own_verdict(own: Analysis) -> Text {
+  if own.outcome is :ranked(ranked) { verdict(own.decision, ranked) } else { "incomplete" }
+}
+
+fn pair_difference(decision: Decision, pair: Pair) -> Text {
+  (first, second) = decision.names_of(pair)
+  "{first} to {second}: {who_said_what(decision, decision.ratios_for(pair))}"
+}
+
+fn score_difference(decision: Decision, cell: Cell) -> Text {
+  question = "{decision.designs[cell.design]} on {decision.criteria[cell.criterion]}"
+  "{question}: {who_said_what(decision, decision.scores_for(cell))}"
+}
+
+fn who_said_what<T: Shown>(decision: Decision, answers: [T?]) -> Text {
+  var said = List<Text>()
+  for person, answer in answers {
+    if answer is some(given) { said.push("{decision.people[person]} says {given}") }
+  }
+
+  said.join(", ")
+}

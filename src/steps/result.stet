@@ -1,28 +1,36 @@
 // The last step: the ranking, and how far it can be trusted.
 import extra/term_ui as ui
 import extra/tui { Style }
-import /src/analysis { Analysis, Obstacle, Ranked }
+import /src/analysis { Analysis, Ranked }
 import /src/app { App }
+import /src/findings { Findings }
 import /src/ranking
 import /src/score
 import /src/styles
 import /src/wording
 
 pub fn show(edit app: App) {
-  match app.analysis().outcome {
-    :waiting(obstacle) => waiting(edit app, obstacle)
-    :ranked(ranked) => ui.scroll("result", () => ui.column(gap: 1, () => {
-      verdict(app.analysis(), ranked)
-      ranking_table(app.analysis(), ranked)
-      weight_table(app.analysis(), ranked)
-      circle_list(app.analysis())
-    }))
+  if app.analysis().outcome is :waiting(obstacle) and ui.is_pressed(:enter, help: "go there") {
+    app.go_to_obstacle(obstacle)
   }
+
+  ui.scroll("result", () => ui.column(gap: 1, () => report(app.findings())))
 }
 
-fn waiting(edit app: App, obstacle: Obstacle) {
-  ui.text(wording.no_ranking(app.decision(), obstacle), style: styles.warning)
-  if ui.is_pressed(:enter, help: "go there") { app.go_to_obstacle(obstacle) }
+fn report(findings: Findings) {
+  team = findings.team
+  match team.outcome {
+    :waiting(obstacle) =>
+      ui.text(wording.no_ranking(team.decision, obstacle), style: styles.warning)
+    :ranked(ranked) => {
+      verdict(team, ranked)
+      ranking_table(team, ranked)
+      weight_table(team, ranked)
+    }
+  }
+
+  if team.outcome is :ranked(_) or team.decision.has_several_people() { circle_list(findings) }
+  for section in wording.dissent(findings) { dissent_section(section) }
 }
 
 fn verdict(analysis: Analysis, ranked: Ranked) {
@@ -74,11 +82,22 @@ fn weight_row(cells: [Text], style: Style) {
   )
 }
 
-fn circle_list(analysis: Analysis) {
-  ui.column(
-    style: styles.warning,
-    () => for circle in analysis.circles {
-      ui.text("Circular: {wording.circle(analysis, circle)}")
-    },
-  )
+fn circle_list(findings: Findings) {
+  circles = wording.all_circles(findings)
+  if circles.is_empty() { return }
+  ui.column(style: styles.warning, () => for circle in circles { ui.text("Circular: {circle}") })
+}
+
+fn dissent_section(section: wording.Section) {
+  ui.column(() => {
+    ui.label(section.heading, style: styles.strong)
+
+    // The mark shows where each starts, since a line may wrap.
+    for line in section.lines {
+      ui.row(() => {
+        ui.label("- ", width: :fit)
+        ui.text(line, width: :fill)
+      })
+    }
+  })
 }
