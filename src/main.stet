@@ -30,7 +30,7 @@ type State { app: App, storage: Storage }
 
 fn State.is_unsaved(self) -> Bool { @storage.is_behind(@app.decision()) }
 
-fn State.save(edit self, path: Path) { @storage.save(path, @app.analysis()) }
+fn State.save(edit self, path: Path) { @storage.save(path, @app.findings()) }
 
 // Takes over the terminal, runs the form until it ends, and then puts the terminal back.
 fn run_on_screen(edit state: State, path: Path) -> ui.Ending {
@@ -68,7 +68,7 @@ fn main() -> u8 {
   // The work is saved however the form ended, and whatever has happened to the file.
   if state.is_unsaved() or state.storage.has_lost_work(path) { state.save(path) }
   problem = state.storage.problem else return exit_code
-  Console.print(record.render(state.app.analysis(), notes: ""))
+  Console.print(record.render(state.app.findings(), notes: ""))
   io.report(
     1,
     "scorecard: the record is printed above, since it can't be saved: {system.unquoted_line(problem)}",

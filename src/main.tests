@@ -4,6 +4,7 @@ import system { FakeDisk, FakeEnv, FakeStdin, FakeStdout }
 import unix { FakeTerminal }
 import extra/tui
 import server/scenarios { HostProcess, becomes_true, read_file, start_command, write_file }
+import ./samples
 
 const whole_form = "aClarity\rEffort\r\r\r3\r\raTabs\rWizard\r\r8\r4\r5\r7\r"
 
@@ -41,6 +42,50 @@ test "a decision is saved on quitting, and reopens" with scenarios {
     expect quit(first) == 0
     expect read_file("layout.md") is some(saved) and saved.contains("**Tabs wins.**")
     press(start("layout.md"), "\t\t\t\t", "Tabs wins.")
+  })
+}
+
+test "everyone's answers reopen, on the list of people" with scenarios {
+  scenarios.run(main, autostart: false, () => {
+    first = start()
+    first.type_text("aClarity\rEffort\r\r\r9\r\raTabs\rWizard\r\r9\r3\r5\r5-7\r")
+    press(first, "paAnn\rBo\r\r\r\t\t1\r\r\x1b[A\x1b[D7\r5\r5\r7-9\r", "Bo: Wizard wins.")
+    expect quit(first) == 0
+    expect record.parse(read_file("decision.md") else "")?.decision == samples.ann_and_bo()
+
+    second = start_command("", has_terminal: true)
+    press(second, "", "Who is answering?")
+    press(second, "\r\x1b[Z", "5.25–5.75")
+  })
+}
+
+const record_without_people = """
+  # Untitled decision
+
+  ## Data
+
+  ```scorecard
+  \{"title":"Untitled decision",
+  "criteria":[\{"name":"Clarity","against":[]},\{"name":"Effort","against":["1/3"]}],
+  "designs":[\{"name":"Tabs","scores":[\{"low":8,"high":8},\{"low":4,"high":4}]},
+  \{"name":"Wizard","scores":[\{"low":5,"high":5},\{"low":6,"high":8}]}]}
+  ```
+  Agreed on Tuesday.
+  """
+
+test "people are added to an earlier record, which keeps its answers and notes" with scenarios {
+  scenarios.run(main, autostart: false, () => {
+    write_file("decision.md", record_without_people)
+    program = start()
+    press(program, "paAnn\rann\r", "That name is already in the list.")
+    press(program, "\x15Bo\r\r\r\t", "0 of 1 answered")
+    program.type_text("tSettings page\r")
+    expect quit(program) == 0
+
+    saved = read_file("decision.md") else ""
+    expect saved.starts_with("# Settings page\n") and saved.ends_with("```\nAgreed on Tuesday.")
+    expect saved.contains("| Tabs   | 7.00 ") and saved.contains("| Wizard | 5.50 ")
+    expect saved.contains("- Ann: Tabs wins.\n- Bo: incomplete\n")
   })
 }
 

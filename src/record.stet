@@ -4,8 +4,10 @@
 import json
 import extra/tui
 import ./analysis { Analysis, Ranked }
-import ./decision { Decision }
+import ./decision { Cell, Decision }
+import ./findings { Findings }
 import ./score
+import ./scoring
 import ./wording
 
 const data_start = "```scorecard"
@@ -38,27 +40,50 @@ pub fn parse(contents: [u8]) -> Record? {
   Record { decision, notes: notes.trim_prefix("\r").trim_prefix("\n") }
 }
 
-pub fn render(analysis: Analysis, notes: Str) -> Text {
-  decision = analysis.decision
+pub fn render(findings: Findings, notes: Str) -> Text {
+  decision = findings.team.decision
   var blocks: List<Text> = ["# {escaped(decision.title)}", preface]
-  match analysis.outcome {
+  match findings.team.outcome {
     :waiting(obstacle) => blocks.push(escaped(wording.no_ranking(decision, obstacle)))
-    :ranked(ranked) => blocks += results(analysis, ranked)
+    :ranked(ranked) => blocks += results(findings.team, ranked)
   }
 
-  blocks += section(
-    "Circular judgments",
-    analysis.circles.map(circle => wording.circle(analysis, circle)),
-  )
-  if analysis.weighing is :weighed(fit) {
-    lines = fit.disagreements.map(found => wording.disagreement(decision, found))
-    blocks += section("Answers that disagree, the worst first", lines)
+  blocks += section("## Circular judgments", wording.all_circles(findings))
+  for dissent in wording.dissent(findings) {
+    blocks += section("## {dissent.heading}", dissent.lines)
   }
 
-  blocks += section("Comparisons", judgments(analysis))
-  if not decision.designs.is_empty() { blocks += scores(decision) }
+  blocks += if decision.people.is_empty() {
+    own_answers(findings.team, "##")
+  } else {
+    everyones_answers(findings)
+  }
+
   blocks += ["## Data", "{data_start}\n{decision.encode()}\n{data_end}"]
   "{blocks.join("\n\n")}\n{notes}"
+}
+
+fn everyones_answers(findings: Findings) -> List<Text> {
+  decision = findings.team.decision
+  var blocks = section("## The team's comparisons", judgments(findings.team))
+  blocks += scores("## The team's scores", decision)
+  for person, name in decision.people {
+    blocks.push("## Answers from {escaped(name)}")
+    blocks += own_answers(findings.own(person), "###")
+  }
+
+  blocks
+}
+
+// `level` is the mark that begins each heading.
+fn own_answers(own: Analysis, level: Str) -> List<Text> {
+  var blocks = List<Text>()
+  if own.weighing is :weighed(fit) {
+    lines = fit.disagreements.map(found => wording.disagreement(own.decision, found))
+    blocks += section("{level} Answers that disagree, the worst first", lines)
+  }
+
+  blocks + section("{level} Comparisons", judgments(own)) + scores("{level} Scores", own.decision)
 }
 
 fn results(analysis: Analysis, ranked: Ranked) -> List<Text> {
@@ -89,20 +114,23 @@ fn judgments(analysis: Analysis) -> List<Text> {
     .map(given => { wording.judgment(analysis.decision, given.pair, given.ratio) })
 }
 
-fn scores(decision: Decision) -> List<Text> {
+fn scores(heading: Str, decision: Decision) -> List<Text> {
+  if decision.designs.is_empty() { return [] }
+
   var headings: List<Text> = ["Design"]
   headings.extend(decision.criteria)
-  rows = List.filled_by(decision.designs.size, at => {
-    var row: List<Text> = [decision.designs[at]]
-    row + decision.answers[0].scores[at].map(given => if given is some(range) {
-      "{range}"
-    } else {
-      ""
-    })
+  rows = List.filled_by(decision.designs.size, design => {
+    var row: List<Text> = [decision.designs[design]]
+    for criterion in 0..decision.criteria.size {
+      mean = scoring.mean_for(decision, Cell { design, criterion })
+      row.push(if mean is some(range) { wording.score_range(range) } else { "" })
+    }
+
+    row
   })
 
   [
-    "## Scores",
+    heading,
     "{score.worst} is worst and {score.best} is best. A range counts as its middle.",
     markdown_table(headings, rows),
   ]
@@ -111,7 +139,7 @@ fn scores(decision: Decision) -> List<Text> {
 // A section with no items is left out.
 fn section(heading: Str, items: [Text]) -> List<Text> {
   if items.is_empty() { return [] }
-  ["## {heading}", items.map(item => list_item(item)).join("\n")]
+  [heading, items.map(item => list_item(item)).join("\n")]
 }
 
 const digits = ascii_set("0123456789")

@@ -2,7 +2,10 @@ import random
 import ./decision { Name }
 import ./model { Model }
 import ./ratio { times }
-import ./samples { Crowd, Large, Sample, ann_and_bo, compared, scored, shaped }
+import ./samples {
+  Crowd, Large, Sample, ann_and_bo, circular_alone, circular_together, compared, scored, shaped,
+  team,
+}
 import ./score { Score, between, exactly }
 import ./sensitivity { Upset }
 
@@ -13,7 +16,7 @@ fn example() -> Decision {
   decision
 }
 
-fn written(decision: Decision, notes: Str = "") -> Text { render(Analysis.of(decision), notes) }
+fn written(decision: Decision, notes: Str = "") -> Text { render(Findings.of(decision), notes) }
 
 test "the record gives the ranking and the smallest change that alters the winner" {
   (report, _) = written(example()).cut_text("\n\n## Data")
@@ -74,7 +77,7 @@ test "a record shows ties, circles and disagreements" {
 test "a record lists every circle, with or without a ranking" (sample: Sample) {
   decision = scored(sample.decision(), List.filled(each(0, 2), [exactly(5)]))
   analysis = Analysis.of(decision)
-  text = render(analysis, notes: "")
+  text = written(decision)
   listed = text.lines().filter(line => line.starts_with("- ") and line.contains(" > "))
   expect listed.map(line => line.replace(" = ", " > ")) == analysis.circles.map(circle => {
     "- {circle.members.map(at => "C{at}").join(" > ")} > C{circle.members[0]}"
@@ -198,7 +201,7 @@ fn check_report(decision: Decision) {
   :weighed(fit) = analysis.weighing else panic("it should have weights")
   :ranked(ranked) = analysis.outcome else panic("it should have a ranking")
   model = Model.of(fit.weights.map(weight => Int(weight)), decision)
-  text = render(analysis, notes: "")
+  text = written(decision)
   expect text.lines().has("**{model.verdict()}**")
   expect text.lines().first_where(line => line.starts_with("Within")).map(line => "{line}")
     == model.caution()
@@ -318,4 +321,125 @@ test "the report agrees with a plain model when 100 designs are in one run" {
   decision = scored(compared(40, List.filled_by(39, at => (at, at + 1, times(9)))), rows)
   expect table_in(written(decision), "Ranking").all(row => row[0] == "=1")
   check_report(decision)
+}
+
+test "a team's record has its dissent, its means and each person's answers" {
+  (_, some(rest)) =
+    written(ann_and_bo()).cut_text("| +25.0  | Wizard      |\n\n") else panic("it has weights")
+  expect rest.cut_text("\n\n## Data").0 == """
+    ## Each person's own winner
+
+    - Ann: Tabs wins.
+    - Bo: Wizard wins.
+
+    ## Pairs on which people differ most
+
+    - Clarity to Effort: Ann says 9, Bo says 1
+
+    ## Scores on which people differ most
+
+    - Tabs on Clarity: Ann says 9, Bo says 7
+    - Tabs on Effort: Ann says 3, Bo says 5
+    - Wizard on Effort: Ann says 5–7, Bo says 7–9
+
+    ## The team's comparisons
+
+    - Clarity matters 3× as much as Effort
+
+    ## The team's scores
+
+    1 is worst and 9 is best. A range counts as its middle.
+
+    | Design | Clarity | Effort |
+    | ------ | ------- | ------ |
+    | Tabs   | 8       | 4      |
+    | Wizard | 5       | 6–8    |
+
+    ## Answers from Ann
+
+    ### Comparisons
+
+    - Clarity matters 9× as much as Effort
+
+    ### Scores
+
+    1 is worst and 9 is best. A range counts as its middle.
+
+    | Design | Clarity | Effort |
+    | ------ | ------- | ------ |
+    | Tabs   | 9       | 3      |
+    | Wizard | 5       | 5–7    |
+
+    ## Answers from Bo
+
+    ### Comparisons
+
+    - Clarity matters as much as Effort
+
+    ### Scores
+
+    1 is worst and 9 is best. A range counts as its middle.
+
+    | Design | Clarity | Effort |
+    | ------ | ------- | ------ |
+    | Tabs   | 7       | 5      |
+    | Wizard | 5       | 7–9    |
+    """
+}
+
+test "the team's answers aren't rounded to the scale, and cancel exactly" {
+  text =
+    written(team("A B C", "Tabs", [("Ann", "2 2 | 1 2-3"), ("Bo", "3 1 | 2 3"), ("Cy", "1/6 | 2")]))
+  expect text.contains(
+    "## The team's comparisons\n\n- A matters as much as B\n- A matters 1.41× as much as C\n"
+  )
+  expect table_in(text, "The team's scores") == [["Tabs", "1.67", "2.5–3", ""]]
+}
+
+test "a team's record says whose each circle is" {
+  expect written(circular_together())
+    .contains("## Circular judgments\n\n- A > B > C > A, in the team's comparisons\n\n")
+  expect written(circular_alone())
+    .contains("## Circular judgments\n\n- A > B > C > A, in Ann's own answers\n\n")
+  expect written(circular_alone()).contains("""
+    ## The team's comparisons
+
+    - A matters 2× as much as B
+    - A matters 2× as much as C
+    - B matters 2× as much as C
+    """)
+}
+
+test "under each name is what that person's record would say alone" (crowd: Crowd) {
+  decision = crowd.decision()
+  text = written(decision)
+  for person, name in decision.people {
+    alone = written(decision.only(person))
+    sections = alone.split_text("\n## ")
+      .filter(part => ["Answers", "Comparisons", "Scores"].any(start => part.starts_with(start)))
+    expect text.contains("\n## Answers from {name}\n\n### {sections.join("\n### ")}\n## ")
+
+    circles = alone.lines().filter(line => line.contains(" > "))
+    verdict = alone.lines()
+      .first_where(line => line.starts_with("**"))
+      .map(line => "{line.trim_chars("*")}")
+    if crowd.people > 1 {
+      expect text.lines().has("- {name}: {verdict else "incomplete"}")
+      expect text.lines().filter_map(
+        line => line.strip_suffix(", in {name}'s own answers").map(start => "{start}")
+      ) == circles.map(line => "{line}")
+    } else {
+      expect not text.contains("own winner") and not text.contains("differ most")
+    }
+  }
+}
+
+test "a person's name can't be read as Markdown or pass for the data" {
+  var decision = ann_and_bo()
+  decision.rename_person(0, "```scorecard")
+  decision.rename_person(1, "1. *Bo*")
+  text = written(decision)
+  expect text.lines().has(`- 1\. \*Bo\*: Wizard wins.`)
+    and text.lines().has(`## Answers from 1. \*Bo\*`)
+  expect parse(text) == Record { decision }
 }

@@ -1,7 +1,7 @@
 // Keeps the record's file up to date, without overwriting what somebody else has put there.
 import io
-import ./analysis { Analysis }
 import ./decision { Decision }
+import ./findings { Findings }
 import ./record
 
 pub type Storage {
@@ -38,18 +38,19 @@ pub fn Storage.has_lost_work(self, path: Path) -> Bool {
 }
 
 // The notes are taken from the file as it is now, so they can be edited while the form is open.
-pub fn Storage.save(edit self, path: Path, analysis: Analysis) {
-  if not @holds(analysis.decision) { @ours.push(Frozen.of(analysis.decision)) }
+pub fn Storage.save(edit self, path: Path, findings: Findings) {
+  decision = findings.team.decision
+  if not @holds(decision) { @ours.push(Frozen.of(decision)) }
   io.update(path, wait: 1s, contents => {
     found = record.parse(contents else "".bytes)
     if found is some(theirs) and not @holds(theirs.decision) { fail ChangedElsewhere {} }
-    record.render(analysis, found?.notes else "").into_bytes()
+    record.render(findings, found?.notes else "").into_bytes()
   }) catch e {
     @problem = "{e}"
     return
   }
 
-  self = Storage { ours: [Frozen.of(analysis.decision)], has_saved: true }
+  self = Storage { ours: [Frozen.of(decision)], has_saved: true }
 }
 
 fn Storage.holds(self, decision: Decision) -> Bool { @ours.any(own => own.value == decision) }

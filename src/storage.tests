@@ -2,12 +2,12 @@ import sim
 import system { FakeDisk }
 import ./decision { Cell }
 import ./ratio { times }
-import ./samples { compared, scored }
+import ./samples { ann_and_bo, compared, scored }
 import ./score { between, exactly }
 
 with Fs, Disk, FileInfo, FileControl = FakeDisk.new()
 
-fn version(number: Size) -> Analysis { Analysis.of(compared(number, [])) }
+fn version(number: Size) -> Findings { Findings.of(compared(number, [])) }
 
 fn saved_version() -> Size { open("decision.md").1.criteria.size }
 
@@ -63,12 +63,12 @@ fn edited(take decision: Decision, kind: Edit, is_back: Bool = false) -> Decisio
 
 test "any one change has to be saved, and isn't overwritten by another copy" {
   var ours = open("decision.md").0
-  ours.save("decision.md", Analysis.of(original()))
+  ours.save("decision.md", Findings.of(original()))
   var theirs = open("decision.md").0
   changed = edited(original(), each(Edit.all))
   expect theirs.is_behind(changed) and not theirs.is_behind(original())
 
-  theirs.save("decision.md", Analysis.of(changed))
+  theirs.save("decision.md", Findings.of(changed))
   ours.save("decision.md", version(3))
   expect ours.problem is not none and open("decision.md").1 == changed
 }
@@ -82,13 +82,24 @@ test "a decision that another copy has cleared isn't overwritten" {
   expect ours.problem is not none and saved_version() == 0
 }
 
+test "two copies that answer as different people don't overwrite each other" {
+  var ours = open("decision.md").0
+  ours.save("decision.md", Findings.of(ann_and_bo()))
+  var theirs = open("decision.md").0, as_ann = ann_and_bo(), as_bo = ann_and_bo()
+  as_ann.compare(0, 0, 1, times(5))
+  as_bo.compare(1, 0, 1, times(5))
+  theirs.save("decision.md", Findings.of(as_bo))
+  ours.save("decision.md", Findings.of(as_ann))
+  expect ours.problem is not none and open("decision.md").1 == as_bo
+}
+
 type Action = change(Edit, Bool) | clear | reopen | add_note
 
 test "a copy saves only over a decision that it knows, and keeps every note" (
   actions: List<(Bool, Action)>,
 ) {
   var on_disk = record.Record { decision: original() }
-  io.save("decision.md", record.render(Analysis.of(original()), notes: ""))
+  io.save("decision.md", record.render(Findings.of(original()), notes: ""))
   var copies = List.filled(2, open("decision.md"))
 
   // What each copy last read or saved, and what it has tried to save since.
@@ -105,7 +116,7 @@ test "a copy saves only over a decision that it knows, and keeps every note" (
         }
 
         copies[who].1 = decision
-        copies[who].0.save("decision.md", Analysis.of(decision))
+        copies[who].0.save("decision.md", Findings.of(decision))
         known[who].push(decision)
         is_allowed = known[who].has(on_disk.decision)
         expect copies[who].0.is_behind(decision) == not is_allowed

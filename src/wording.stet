@@ -4,7 +4,7 @@ import ./circles { Circle }
 import ./decision { Cell, Decision, Pair }
 import ./findings { Findings }
 import ./mean_ratio { MeanRatio }
-import ./mean_score
+import ./mean_score { MeanScore, Units }
 import ./ranking { Standing }
 import ./scoring { MissingScore }
 import ./sensitivity { Upset }
@@ -34,6 +34,16 @@ fn trimmed(number: F64, decimals: Size) -> Text {
   var text = number.to_fixed(decimals)
   while text.ends_with("0") { _ = text.pop() }
   text.trim_suffix(".")
+}
+
+pub fn score_range(mean: MeanScore) -> Text {
+  if mean.low == mean.high { return score_end(mean.low) }
+  "{score_end(mean.low)}–{score_end(mean.high)}"
+}
+
+fn score_end(units: Units) -> Text {
+  if units % mean_score.unit == 0 { return "{units / mean_score.unit}" }
+  trimmed(F64(units) / F64(mean_score.unit), 2)
 }
 
 pub fn disagreement(decision: Decision, found: Disagreement) -> Text {
