@@ -25,7 +25,7 @@ pub fn show(edit app: App, file_name: Str, save_problem: Text?) {
   ui.separator()
   ui.column(height: :fill, gap: 1, padding: (1, 0), () => body(edit app))
   ui.separator()
-  if not app.is_listing_people and ui.is_pressed(:char('p'), help: "people") { app.open_people() }
+  if not app.is_listing_people and ui.is_pressed(:char('p')) { app.open_people() }
   if app.can_undo() and ui.is_pressed(:char('u'), help: "undo") { app.undo() }
   if ui.is_pressed(:char('t'), help: "title") { app.ask_name(:title) }
   if ui.is_pressed(:char('q'), help: "quit") { ui.quit() }
@@ -56,7 +56,7 @@ fn step_bar(edit app: App) {
       width: :fit,
     )
 
-    ui.label("Tab: next step", style: styles.muted, align: :right, width: :fill)
+    ui.label("Tab: next step  p: people", style: styles.muted, align: :right, width: :fill)
   })
 
   // A list would otherwise take Tab, to move the focus.

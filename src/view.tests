@@ -485,7 +485,7 @@ test "p opens the list on any step, Esc goes back, and the step says who is answ
   for _ in Step.all {
     screen = form.press("\t")
     expect screen.contains("Answering as Bo")
-      and screen.contains("p people")
+      and screen.contains("p: people")
       and screen.contains("q quit")
     expect form.press("p").contains("Who is answering?")
     expect ui.highlighted_text(form.frame()).contains("Bo")
@@ -717,4 +717,9 @@ test "all of eight people's dissent can be read at 80 by 24" {
   for line in lines {
     expect screens.any(screen => screen.replace(" ", "").contains(line.replace(" ", "")))
   }
+}
+
+test "the keys of the busiest steps fit on one line of 80 columns" {
+  screen = screen_after(each("{three_criteria}\t3", "{two_designs}5"))
+  expect screen.lines().any(line => line.contains("enter next") and line.contains("q quit"))
 }
