@@ -40,7 +40,9 @@ The spec leaves these open. Each says what the program does for now.
 - The first person added takes over the answers so far, and later ones start blank. Adding someone
   selects them in the list, but only Enter answers as them. The last person can't be removed.
 - Once somebody is named, every step shows who is answering. Compare, Review and Score show and
-  change only that person's answers. Changing the person keeps the step, the pair and the cell.
+  change only that person's answers.
+- Choosing another person keeps the step, the pair and the cell, except that someone with no
+  comparisons starts at the first pair, and someone with no scores at the first cell.
 - Undoing an answer switches to the person who gave it. If the person who's answering is removed,
   the next in the list takes over, or else the one before.
 - A record with several people opens on their list, with the first one answering. `u`, `t` and `q`

@@ -93,6 +93,12 @@ pub fn Answers.set_score(edit self, cell: Cell, score: Score?) {
   @scores[cell.design][cell.criterion] = score
 }
 
+pub fn Answers.has_comparisons(self) -> Bool {
+  @against.any(row => row.any(answer => answer is not none))
+}
+
+pub fn Answers.has_scores(self) -> Bool { @scores.any(row => row.any(score => score is not none)) }
+
 pub fn Answers.first_unscored(self) -> Cell? {
   for design, row in @scores {
     if row.find(none) is some(criterion) { return Cell { design, criterion } }

@@ -120,9 +120,15 @@ pub fn App.open_people(edit self) {
 
 pub fn App.close_people(edit self) { @is_listing_people = false }
 
+// Someone who hasn't begun a step starts at its first question, and not where the last person
+// ended.
 pub fn App.choose_person(edit self, person: Size) {
-  @answer_as(person)
   @close_people()
+  if person == @answering { return }
+
+  @answer_as(person)
+  if not @answers().has_comparisons() { @pair = 0 }
+  if not @answers().has_scores() { @cell = Cell { design: 0, criterion: 0 } }
 }
 
 pub fn App.remove_person(edit self, at: Size) {

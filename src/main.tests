@@ -49,7 +49,7 @@ test "everyone's answers reopen, on the list of people" with scenarios {
   scenarios.run(main, autostart: false, () => {
     first = start()
     first.type_text("aClarity\rEffort\r\r\r9\r\raTabs\rWizard\r\r9\r3\r5\r5-7\r")
-    press(first, "paAnn\rBo\r\r\r\t\t1\r\r\x1b[A\x1b[D7\r5\r5\r7-9\r", "Bo: Wizard wins.")
+    press(first, "paAnn\rBo\r\r\r\t\t1\r\r7\r5\r5\r7-9\r", "Bo: Wizard wins.")
     expect quit(first) == 0
     expect record.parse(read_file("decision.md") else "")?.decision == samples.ann_and_bo()
 

@@ -474,7 +474,7 @@ test "each person enters their own answers" {
   _ = form.press("aClarity\rEffort\r\r\r9\r\raTabs\rWizard\r\r9\r3\r5\r5-7\r")
   expect form.press("paAnn\rBo\r\r").contains("Answering as Ann")
   expect form.press("\r\t\t").contains("0 of 1 answered")
-  _ = form.press("1\r\r{up}{left}7\r5\r5\r7-9\r")
+  _ = form.press("1\r\r7\r5\r5\r7-9\r")
   expect form.app.decision() == ann_and_bo()
 }
 
@@ -722,4 +722,12 @@ test "all of eight people's dissent can be read at 80 by 24" {
 test "the keys of the busiest steps fit on one line of 80 columns" {
   screen = screen_after(each("{three_criteria}\t3", "{two_designs}5"))
   expect screen.lines().any(line => line.contains("enter next") and line.contains("q quit"))
+}
+
+test "the next person gets the same question, unless they haven't begun that step" {
+  var form = Form.opening(team("A B C", "Tabs", [("Ann", "2 | 5"), ("Bo", "3"), ("Cy", "| 6")]))
+  _ = form.press("\r\t{down}{as_person(1)}4{as_person(2)}7")
+  _ = form.press("\t\t{right}{as_person(0)}8{as_person(1)}9")
+  expect form.app.decision()
+    == team("A B C", "Tabs", [("Ann", "2 | 5 8"), ("Bo", "3 4 | 9"), ("Cy", "7 | 6")])
 }
