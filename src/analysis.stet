@@ -43,7 +43,9 @@ pub type Analysis {
 
   // **Rules 4 and 5,** for the scores that the team gave.
   claim if @outcome is :ranked(ranked) {
-    has_scores_of(@decision, ranked.scores) and shows_ties(ranked) and has_smallest_upset(ranked)
+    scoring.are_means(@decision, ranked.scores)
+      and shows_ties(ranked)
+      and has_smallest_upset(ranked)
   }
 
   // The numbers beside the ranking belong to those scores too.
@@ -82,28 +84,9 @@ spec fn is_ready(decision: Decision, comparisons: Comparisons) -> Bool {
 spec fn respects_scores(decision: Decision, standings: [Standing]) -> Bool {
   standings.size == decision.designs.size and every one in 0..standings.size {
     every other in 0..standings.size {
-      if is_no_better(decision, one, other) { standings[one].place >= standings[other].place }
-    }
-  }
-}
-
-// Ranges are compared by their middles, and a criterion that a person skipped doesn't count.
-spec fn is_no_better(decision: Decision, one: Int, other: Int) -> Bool {
-  0 <= one < decision.designs.size
-    and 0 <= other < decision.designs.size
-    and every own in decision.answers {
-      every at in 0..decision.criteria.size {
-        if own.scores[one][at] is some(lower) and own.scores[other][at] is some(higher) {
-          lower.low + lower.high <= higher.low + higher.high
-        }
+      if scoring.is_no_better(decision, one, other) {
+        standings[one].place >= standings[other].place
       }
-    }
-}
-
-spec fn has_scores_of(decision: Decision, scores: [List<MeanScore>]) -> Bool {
-  scores.size == decision.designs.size and every design, row in scores {
-    row.size == decision.criteria.size and every at, mean in row {
-      mean_score.is_mean(mean, decision.answers.map(own => own.scores[design][at]))
     }
   }
 }
@@ -185,7 +168,7 @@ fn judge(decision: Decision, shares: [Weight]) -> Outcome {
   claim if result is :ranked(ranked) { respects_scores(decision, ranked.standings) }
 
   claim if result is :ranked(ranked) {
-    has_scores_of(decision, ranked.scores) and shows_ties(ranked) and has_smallest_upset(ranked)
+    scoring.are_means(decision, ranked.scores) and shows_ties(ranked) and has_smallest_upset(ranked)
   }
 
   claim if result is :ranked(ranked) {
@@ -202,10 +185,13 @@ fn judge(decision: Decision, shares: [Weight]) -> Outcome {
   standings = ranking.rank(shares, scores)
   prove every one in 0..scores.size {
     every other in 0..scores.size {
-      if is_no_better(decision, one, other) { standings[one].place >= standings[other].place }
+      if scoring.is_no_better(decision, one, other) {
+        standings[one].place >= standings[other].place
+      }
     }
   } by {
-    if is_no_better(decision, one, other) {
+    if scoring.is_no_better(decision, one, other) {
+      scoring.means_keep_the_order(decision, scores, one, other)
       ranking.lower_scores_total_less(shares, scores[one], scores[other])
     }
   }

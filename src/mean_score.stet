@@ -42,3 +42,37 @@ pub spec fn is_mean(found: MeanScore, scores: [Score?]) -> Bool {
 spec fn is_rounded_down(units: Int, points: Int, count: Int) -> Bool {
   units * count <= points * unit < (units + 1) * count
 }
+
+// The same people gave both lists, and nobody's middle is higher in the first.
+pub spec fn is_no_higher(lower: [Score?], higher: [Score?]) -> Bool {
+  lower.size == higher.size and every at in 0..lower.size {
+    (lower[at] is none) == (higher[at] is none)
+      and (lower[at]?.low else 0) + (lower[at]?.high else 0)
+        <= (higher[at]?.low else 0) + (higher[at]?.high else 0)
+  }
+}
+
+pub proof fn means_keep_the_order(
+  lower: [Score?],
+  higher: [Score?],
+  one: MeanScore,
+  other: MeanScore,
+) {
+  require is_no_higher(lower, higher) and is_mean(one, lower) and is_mean(other, higher)
+
+  claim one.middle <= other.middle
+
+  sums_keep_the_order(lower, higher)
+}
+
+proof fn sums_keep_the_order(lower: [Score?], higher: [Score?]) {
+  require is_no_higher(lower, higher)
+
+  claim lower.count(given => given is not none) == higher.count(given => given is not none)
+  claim lower.sum(given => Int(given?.low else 0)) + lower.sum(given => Int(given?.high else 0))
+    <= higher.sum(given => Int(given?.low else 0)) + higher.sum(given => Int(given?.high else 0))
+
+  if lower.size > 0 {
+    sums_keep_the_order(lower[..lower.size - 1], higher[..lower.size - 1])
+  }
+}

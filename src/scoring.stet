@@ -49,9 +49,54 @@ pub fn mean_for(decision: Decision, cell: Cell) -> MeanScore? {
 
 // Returns a row for each design. Somebody must have given each score.
 pub fn means(decision: Decision) -> List<List<MeanScore>> {
+  claim are_means(decision, result)
+
   List.filled_by(decision.designs.size, design => {
     List.filled_by(decision.criteria.size, criterion => {
       mean_for(decision, Cell { design, criterion }) else panic("every design has been scored")
     })
   })
+}
+
+// Ranges are compared by their middles, and a criterion that a person skipped doesn't count.
+pub spec fn is_no_better(decision: Decision, one: Int, other: Int) -> Bool {
+  0 <= one < decision.designs.size
+    and 0 <= other < decision.designs.size
+    and every own in decision.answers {
+      every at in 0..decision.criteria.size {
+        if own.scores[one][at] is some(lower) and own.scores[other][at] is some(higher) {
+          lower.low + lower.high <= higher.low + higher.high
+        }
+      }
+    }
+}
+
+pub spec fn are_means(decision: Decision, scores: [List<MeanScore>]) -> Bool {
+  scores.size == decision.designs.size and every design, row in scores {
+    row.size == decision.criteria.size and every at, mean in row {
+      mean_score.is_mean(mean, decision.answers.map(own => own.scores[design][at]))
+    }
+  }
+}
+
+pub proof fn means_keep_the_order(
+  decision: Decision,
+  scores: [List<MeanScore>],
+  one: Size,
+  other: Size,
+) {
+  require is_complete(decision)
+    and are_means(decision, scores)
+    and is_no_better(decision, one, other)
+
+  claim every at in 0..decision.criteria.size {
+    scores[one][at].middle <= scores[other][at].middle
+  } by {
+    mean_score.means_keep_the_order(
+      decision.answers.map(own => own.scores[one][at]),
+      decision.answers.map(own => own.scores[other][at]),
+      scores[one][at],
+      scores[other][at],
+    )
+  }
 }
