@@ -72,6 +72,12 @@ pub type Analysis {
 
   claim @circles == circles.find(@comparisons)
 
+  // Who gave an answer doesn't matter, since only the means are used. fairness.stet builds on this.
+  claim identical(@weighing, weigh(@comparisons))
+  claim if @outcome is :ranked(ranked) {
+    ranked.standings == ranking.rank(ranked.weights, ranked.scores)
+  }
+
 spec fn is_ready(decision: Decision, comparisons: Comparisons) -> Bool {
   decision.criteria.size > 0
     and links.is_connected(comparisons)
@@ -175,6 +181,7 @@ fn judge(decision: Decision, shares: [Weight]) -> Outcome {
     ranked.weights == shares and has_right_numbers(ranked) and has_each_upset(ranked)
   }
 
+  claim if result is :ranked(ranked) { ranked.standings == ranking.rank(shares, ranked.scores) }
   claim if result is :ranked(ranked) { has_no_empty_change(ranked) }
   claim if result is :ranked(ranked) { has_rival_if_at_risk(ranked) }
 

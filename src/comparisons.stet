@@ -1,20 +1,50 @@
 // The comparisons that the weights and the circles come from. Each is the mean of the answers that
 // were given for its pair.
 import ./decision { Decision, Pair }
-import ./mean_ratio { MeanRatio }
+import ./mean_ratio { MeanRatio, Tally }
 
 // A criterion has a row, which compares it with each one before it.
 pub type Comparisons { pub readonly against: List<List<MeanRatio?>> }
   claim every at, row in @against { row.size == at }
 
 pub fn Comparisons.of(decision: Decision) -> Comparisons {
+  claim never panics
+  claim terminates
   claim result.criterion_count() == decision.criteria.size
 
-  Comparisons {
-    against: List.filled_by(decision.criteria.size, first => {
-      List.filled_by(first, second => mean_ratio.mean(decision.ratios_for(Pair { first, second })))
-    }),
+  // So different people's answers can together connect the criteria.
+  claim every first, row in result.against {
+    every second, mean in row {
+      (mean is none) == every own in decision.answers { own.against[first][second] is none }
+    }
   }
+
+  means(tallies(decision))
+}
+
+pub fn tallies(decision: Decision) -> List<List<Tally>> {
+  claim are_tallies(decision, result)
+
+  List.filled_by(decision.criteria.size, first => {
+    List.filled_by(
+      first,
+      second => mean_ratio.tally(decision.answers.map(own => own.against[first][second])),
+    )
+  })
+}
+
+pub spec fn are_tallies(decision: Decision, rows: [List<Tally>]) -> Bool {
+  rows.size == decision.criteria.size and every first, row in rows {
+    row.size == first and every second, found in row {
+      mean_ratio.is_tally(found, decision.answers.map(own => own.against[first][second]))
+    }
+  }
+}
+
+fn means(rows: [List<Tally>]) -> Comparisons {
+  proved require every at, row in rows { row.size == at }
+
+  Comparisons { against: rows.map(row => row.map(found => found.mean())) }
 }
 
 pub fn Comparisons.criterion_count(self) -> Size { @against.size }

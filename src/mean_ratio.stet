@@ -10,32 +10,49 @@ pub fn MeanRatio.reciprocal(self) -> MeanRatio { MeanRatio { log: -@log } }
 // How many times as much the favored side matters.
 pub fn MeanRatio.strength(self) -> F64 { @log.abs().exp() }
 
+// The product of `count` answers is that of each strength s to the power `powers[s]`.
+pub data Tally { powers: [Int; 10], count: Size }
+  where powers.all(power => -count <= power <= count)
+
 // There's an answer, or none, for each person. The answers are counted before any floating point is
 // used, so that their order can't change the rounding.
-pub fn mean(answers: [Ratio?]) -> MeanRatio? {
-  claim (result is none) == every answer in answers { answer is none }
+pub fn tally(answers: [Ratio?]) -> Tally {
+  claim is_tally(result, answers)
 
-  count = answers.count(answer => answer is not none)
-  if count == 0 { return none }
-  of_powers(
-    List.filled_by(10, strength => answers.sum(answer => power_of(strength, answer))),
-    count,
-  )
+  var powers = [0; 10], count: Size = 0
+  for at, answer in answers {
+    invariant is_tally(Tally { powers, count }, answers[..at])
+
+    ratio = answer else continue
+    powers[ratio.numerator] += 1
+    powers[ratio.denominator] -= 1
+    count += 1
+  }
+
+  Tally { powers, count }
 }
 
-fn power_of(strength: Int, answer: Ratio?) -> Int {
+pub spec fn is_tally(found: Tally, answers: [Ratio?]) -> Bool {
+  found.count == answers.count(answer => answer is not none) and every strength in 0..10 {
+    found.powers[strength] == answers.sum(answer => power_of(strength, answer))
+  }
+}
+
+spec fn power_of(strength: Int, answer: Ratio?) -> Int {
   ratio = answer else return 0
   Int(ratio.numerator == strength) - Int(ratio.denominator == strength)
 }
 
-// The product of the answers is that of each strength s to the power `powers[s]`.
-fn of_powers(powers: [Int], count: Size) -> MeanRatio {
-  if cancel(powers) { return MeanRatio { log: 0.0 } }
+pub fn Tally.mean(self) -> MeanRatio? {
+  claim (result is none) == (@count == 0)
+
+  if @count == 0 { return none }
+  if cancel(@powers) { return MeanRatio { log: 0.0 } }
 
   var log = 0.0
   for strength in 2..=9 {
-    if powers[strength] != 0 {
-      log += F64(powers[strength]) / F64(count) * F64(strength).ln()
+    if @powers[strength] != 0 {
+      log += F64(@powers[strength]) / F64(@count) * F64(strength).ln()
     }
   }
 
@@ -44,7 +61,7 @@ fn of_powers(powers: [Int], count: Size) -> MeanRatio {
 
 // Answers such as 2, 3 and 1/6 cancel, though their rounded logarithms may not. So this counts the
 // product's prime factors.
-fn cancel(powers: [Int]) -> Bool {
+fn cancel(powers: [Int; 10]) -> Bool {
   twos = powers[2] + 2 * powers[4] + powers[6] + 3 * powers[8]
   threes = powers[3] + powers[6] + 2 * powers[9]
   twos == 0 and threes == 0 and powers[5] == 0 and powers[7] == 0

@@ -1,7 +1,7 @@
 import ./ratio { times }
 
 fn mean_of(answers: [Ratio]) -> MeanRatio {
-  mean(answers.map(answer => some(answer))) else panic("there's an answer")
+  tally(answers.map(answer => some(answer))).mean() else panic("there's an answer")
 }
 
 // The scale runs from 1/9 at notch -8 to 9 at notch 8.
@@ -10,8 +10,8 @@ fn at_notch(notch: Int) -> Ratio {
 }
 
 test "people who haven't answered are left out of the mean" {
-  expect mean([none, none]) is none
-  expect mean([some(times(9)), none, some(times(1))]) is some(found)
+  expect tally([none, none]).mean() is none
+  expect tally([some(times(9)), none, some(times(1))]).mean() is some(found)
     and (found.strength() - 3.0).abs() < 1e-12
 }
 

@@ -76,3 +76,9 @@ proof fn sums_keep_the_order(lower: [Score?], higher: [Score?]) {
     sums_keep_the_order(lower[..lower.size - 1], higher[..lower.size - 1])
   }
 }
+
+pub proof fn there_is_one_mean(scores: [Score?], one: MeanScore, other: MeanScore) {
+  require is_mean(one, scores) and is_mean(other, scores)
+
+  claim one == other
+}

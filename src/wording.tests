@@ -88,7 +88,8 @@ test "rivals that tie with each other are still named" {
 
 // Words the mean of these answers for C0 to C1.
 fn judgment_of(answers: [Str]) -> Text {
-  ratio = mean_ratio.mean(answers.map(answer => Ratio.read(answer))) else panic("there's an answer")
+  ratio = mean_ratio.tally(answers.map(answer => Ratio.read(answer))).mean()
+    else panic("there's an answer")
   judgment(compared(2, []), Pair { first: 0, second: 1 }, ratio)
 }
 
