@@ -1,7 +1,7 @@
 // The state of the form: the decision, its earlier versions, and where the user is in it.
 import ./analysis { Analysis, Obstacle }
 import ./answers { Answers }
-import ./decision { Cell, Decision, Pair, parse_name }
+import ./decision { Cell, Decision, Pair, leaves_others_alone, parse_name }
 import ./findings { Findings }
 import ./ratio { Ratio }
 import ./score { Points, Score }
@@ -163,6 +163,8 @@ pub fn App.go_to_obstacle(edit self, obstacle: Obstacle) {
 }
 
 pub fn App.answer(edit self, pair: Pair, answer: Ratio?) {
+  claim leaves_others_alone(old @current.team.decision, @current.team.decision, @answering)
+
   person = @answering
   @change(:own, (edit decision) => decision.compare(person, pair.first, pair.second, answer))
 }
@@ -202,6 +204,8 @@ pub fn App.next_cell(edit self) {
 }
 
 pub fn App.set_score(edit self, score: Score?) {
+  claim leaves_others_alone(old @current.team.decision, @current.team.decision, @answering)
+
   (person, cell) = (@answering, @cell)
   @change(:own, (edit decision) => decision.set_score(person, cell, score))
 }

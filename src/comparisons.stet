@@ -58,6 +58,16 @@ pub fn Comparisons.get(self, first: Size, second: Size) -> MeanRatio? {
   (try @against[second][first]).reciprocal()
 }
 
+// **Rule 1,** for the team.
+pub proof fn reversing_gives_the_reciprocal(team: Comparisons, first: Size, second: Size) {
+  require first < team.criterion_count() and second < first
+
+  claim (team.get(first, second) is none) == (team.get(second, first) is none)
+  claim if team.get(first, second) is some(forward) and team.get(second, first) is some(backward) {
+    identical(backward.log, -forward.log)
+  }
+}
+
 pub data Judgment { pair: Pair, ratio: MeanRatio }
 
 // Lists the pairs that have been answered, in the order that the form asks them.

@@ -192,7 +192,8 @@ pub fn Decision.only(self, person: Size) -> Decision {
 }
 
 // **Rule 10.**
-spec fn leaves_others_alone(before: Decision, after: Decision, person: Int) -> Bool {
+pub spec fn leaves_others_alone(before: Decision, after: Decision, person: Int) -> Bool {
   after.people == before.people
+    and after.answers.size == before.answers.size
     and every at, own in before.answers { at == person or after.answers[at] == own }
 }
