@@ -1,7 +1,9 @@
 #!/usr/bin/env python3
 """Opens a far larger decision than a team would make in $PROGRAM, edits it and checks the record.
 
-Usage: large.py [CRITERIA [DESIGNS]]
+It does so with nobody named, and then with several people.
+
+Usage: large.py [CRITERIA [DESIGNS [PEOPLE]]]
 """
 import fcntl
 import json
@@ -18,63 +20,95 @@ import time
 
 criteria = int(sys.argv[1]) if len(sys.argv) > 1 else 100
 designs = int(sys.argv[2]) if len(sys.argv) > 2 else 100
+people = int(sys.argv[3]) if len(sys.argv) > 3 else 8
 signal.alarm(120)
-
-# Random answers to every pair make for thousands of circles and disagreements.
 random.seed(1)
-strengths = [[random.randint(-8, 8) for _ in range(at)] for at in range(criteria)]
-scores = [[sorted(random.choices(range(1, 10), k=2)) for _ in range(criteria)] for _ in range(designs)]
-decision = {
-    "title": "Large",
-    "criteria": [
-        {"name": f"C{at}", "against": [f"{s + 1}" if s >= 0 else f"1/{1 - s}" for s in row]}
-        for at, row in enumerate(strengths)
-    ],
-    "designs": [
-        {"name": f"D{at}", "scores": [{"low": low, "high": high} for low, high in row]}
-        for at, row in enumerate(scores)
-    ],
-}
-with open("large.md", "w") as file:
-    file.write(f"# Large\n```scorecard\n{json.dumps(decision)}\n```\n")
-
-keyboard, terminal = pty.openpty()
-fcntl.ioctl(terminal, termios.TIOCSWINSZ, struct.pack("4H", 24, 80, 0, 0))
-program = subprocess.Popen([os.environ["PROGRAM"], "large.md"], stdin=terminal, stdout=terminal)
-os.close(terminal)
 
 
-def press(keys, expected):
-    started = time.monotonic()
-    os.write(keyboard, keys.encode())
-    output = b""
-    while expected.encode() not in output:
-        output += os.read(keyboard, 65536)
-    print(f"{time.monotonic() - started:.3f} s until {expected!r}")
+def random_answers():
+    """Random answers to every pair make for thousands of circles and disagreements."""
+    strengths = [[random.randint(-8, 8) for _ in range(at)] for at in range(criteria)]
+    scores = [[sorted(random.choices(range(1, 10), k=2)) for _ in range(criteria)] for _ in range(designs)]
+    return strengths, scores
 
 
-press("", "matters")
-press("\t", "answered")
-press("\t", "circular")
-press("\t", "worst")
-press("?", "[1–9]")
-scores[0][0] = [1, 9]
-press("\t", "wins")
-os.write(keyboard, b"q")
-try:
-    while os.read(keyboard, 65536):
-        pass
-except OSError:
-    pass  # On Linux, this is how a read says that the program has closed the terminal.
-assert program.wait() == 0
+def encoded(team):
+    against = [[[f"{s + 1}" if s >= 0 else f"1/{1 - s}" for s in row] for row in own] for own, _ in team]
+    scores = [[[{"low": low, "high": high} for low, high in row] for row in own] for _, own in team]
+    if len(team) == 1:
+        return {
+            "title": "Large",
+            "criteria": [{"name": f"C{at}", "against": row} for at, row in enumerate(against[0])],
+            "designs": [{"name": f"D{at}", "scores": row} for at, row in enumerate(scores[0])],
+        }
+    return {
+        "stet_version": 2,
+        "title": "Large",
+        "criteria": [f"C{at}" for at in range(criteria)],
+        "designs": [f"D{at}" for at in range(designs)],
+        "people": [f"P{at}" for at in range(len(team))],
+        "answers": [{"against": ratios, "scores": rows} for ratios, rows in zip(against, scores)],
+    }
 
-# With every pair answered, the weights are geometric means.
-logs = [0.0] * criteria
-for first, row in enumerate(strengths):
-    for second, strength in enumerate(row):
-        log = math.copysign(math.log(abs(strength) + 1), strength)
-        logs[first] += log / criteria
-        logs[second] -= log / criteria
-totals = [sum(math.exp(log) * sum(ends) for log, ends in zip(logs, row)) for row in scores]
-with open("large.md", encoding="utf-8") as file:
-    assert f"**D{totals.index(max(totals))} wins.**" in file.read()
+
+def winner(team):
+    """With every pair answered by everyone, the weights are geometric means."""
+    logs = [0.0] * criteria
+    for strengths, _ in team:
+        for first, row in enumerate(strengths):
+            for second, strength in enumerate(row):
+                log = math.copysign(math.log(abs(strength) + 1), strength) / len(team)
+                logs[first] += log / criteria
+                logs[second] -= log / criteria
+    totals = [
+        sum(math.exp(log) * sum(ends) for _, scores in team for log, ends in zip(logs, scores[design]))
+        for design in range(designs)
+    ]
+    return f"D{totals.index(max(totals))}"
+
+
+def check(team):
+    with open("large.md", "w") as file:
+        file.write(f"# Large\n```scorecard\n{json.dumps(encoded(team))}\n```\n")
+
+    keyboard, terminal = pty.openpty()
+    fcntl.ioctl(terminal, termios.TIOCSWINSZ, struct.pack("4H", 24, 80, 0, 0))
+    program = subprocess.Popen([os.environ["PROGRAM"], "large.md"], stdin=terminal, stdout=terminal)
+    os.close(terminal)
+
+    def press(keys, expected):
+        started = time.monotonic()
+        os.write(keyboard, keys.encode())
+        output = b""
+        while expected.encode() not in output:
+            output += os.read(keyboard, 65536)
+        print(f"{time.monotonic() - started:.3f} s until {expected!r}")
+
+    if len(team) > 1:
+        press("", "answering?")
+        press("\r", "matters")
+    else:
+        press("", "matters")
+    press("\t", "answered")
+    press("\t", "circular")
+    press("\t", "worst")
+    team[0][1][0][0] = [1, 9]
+    press("?", "[1–9]")
+    press("\t", "wins")
+    os.write(keyboard, b"q")
+    try:
+        while os.read(keyboard, 65536):
+            pass
+    except OSError:
+        pass  # On Linux, this is how a read says that the program has closed the terminal.
+    assert program.wait() == 0
+
+    with open("large.md", encoding="utf-8") as file:
+        record = file.read()
+    assert f"**{winner(team)} wins.**" in record
+    if len(team) > 1:
+        assert all(f"- P{at}: {winner([own])} wins." in record for at, own in enumerate(team))
+
+
+check([random_answers()])
+check([random_answers() for _ in range(people)])
