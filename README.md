@@ -3,7 +3,8 @@
 A full-screen terminal form for choosing among designs. Your team compares what matters in pairs,
 and the form derives weights, finds circular judgments and sends you back to the answers that
 disagree most. You then score the designs, with ranges where you're unsure. It saves a decision
-record with the ranking, and the smallest change to one weight that would alter the winner.
+record with the ranking, and the smallest change to one weight that would alter the winner. Each
+person can give their own answers, and the result then shows where the team differs.
 
     stet build
     tmp/main layout.md
@@ -13,8 +14,8 @@ is saved as you work. You can add notes at its end, but the rest is rewritten.
 
 ## Keys
 
-Tab and Shift-Tab change the step, the arrows move, and Enter goes on. `u` undoes, `t` sets the
-title and `q` quits.
+Tab and Shift-Tab change the step, the arrows move, and Enter goes on. `p` lists the people, `u`
+undoes, `t` sets the title and `q` quits.
 
 | Step | Keys |
 |-|-|
@@ -32,23 +33,62 @@ To try it, start a new record and type this, where ⏎ is Enter:
     The smallest change that alters the winner: lowering Clarity from 75.0% past
     50.0% (-25.0 percentage points) puts Wizard ahead of Tabs.
 
+## People
+
+You can fill in the form together, with nobody named. To answer separately, press `p` on any step.
+In that list `a` adds a person, `e` renames one and `x` removes one with their answers. Enter
+answers as the selected person, and Esc goes back. The first person takes over the answers so far,
+and later ones start blank.
+
+The title, the criteria and the designs are shared. Compare, Review and Score show only the answers
+of the person who's named at the top, so nobody is steered by the others. If undo changes somebody's
+answer, the form switches to them.
+
+Nobody has to answer everything. You can skip any pair and any criterion, as long as the team covers
+them between you. But if you score one design on a criterion, you have to score them all.
+
+Result ranks by the team's answers. With two or more people it also gives, as the record does:
+
+- each person's own winner, or "incomplete" if their answers alone give no ranking
+- every circular judgment, and whether it's the team's or a person's
+- the three pairs and the three scores on which people differ most, and who said what
+
+The record also has the team's comparisons and scores, and each person's under their name. To try
+it, go on from the example above, and type this, where ⇥ is Tab:
+
+    paAnn⏎Bo⏎⏎⏎⇥⇥1⏎⏎4⏎4⏎6⏎8⏎
+
+    Each person's own winner
+    - Ann: Tabs wins.
+    - Bo: Wizard wins.
+
 ## How it decides
 
-The weights are the logarithmic least squares fit to your answers, so you needn't answer every pair.
-A design's total is the weighted mean of its scores, with a range counted as its middle. When one
-weight changes, the others keep their proportions. NOTES.md has the finer points.
+The team's comparison of a pair is the geometric mean of the answers given for it, so answers of 9
+and 1 count as 3. Its score runs from the mean of the low ends to the mean of the high ends, among
+those who gave one.
+
+The weights are the logarithmic least squares fit to those comparisons, so you needn't answer every
+pair. A design's total is the weighted mean of its scores, with a range counted as its middle. When
+one weight changes, the others keep their proportions. NOTES.md has the finer points.
 
 ## What's proved
 
 These hold for every decision, whatever weights are derived from it:
 
-- A comparison that's read the other way round is its exact reciprocal.
-- A ranking is made when the comparisons connect every criterion and every design has all of its
-  scores, and never before.
-- A design never outranks one that's at least as good on every criterion, with ranges compared by
-  their middles.
-- The ranking uses the team's scores, and the same weights as the review. Those weights and the
-  circular judgments are worked out from the comparisons as they are now.
+- A comparison that's read the other way round is its exact reciprocal, for a person and for the
+  team.
+- A ranking is made when everyone's comparisons together connect every criterion, there's a design,
+  somebody has scored each criterion and nobody has half scored one, and never before.
+- A design never outranks one that everyone scores at least as well on every criterion that they
+  scored, with ranges compared by their middles.
+- The order of the people, or adding someone who answers nothing, never changes the weights or the
+  ranking.
+- Giving or clearing a comparison or a score changes nobody's answers but those of the person who's
+  answering. A person's own weights, circles and ranking come from their answers alone.
+- The ranking uses the means of the scores that were given, rounded down by less than 3 billionths
+  of a point. The weights and the circular judgments are worked out from the comparisons as they are
+  now. With one person, the ranking uses the same weights as the review.
 - Designs share a place if their totals are equal, or within the margin that allows for rounding (a
   millionth of a point for each criterion). Where there's a clear gap, the higher total is ahead. A
   place is 1 more than the number of designs ahead.
@@ -56,7 +96,7 @@ These hold for every decision, whatever weights are derived from it:
   "wins".
 - A total is the weighted sum of the design's scores, and tied designs all get the highest of
   theirs. Its lowest and highest totals have every score at the bottom and the top of its range.
-- A design counts as able to win just if some choice of scores, within everyone's ranges, has it
+- A design counts as able to win just if some choice of scores, within the team's ranges, has it
   lead the present winners, with no design leading it. A lead is more than the margin. If any choice
   has a design lead the present winners, at least one design counts as able to win in their place.
 - After the change that's given for a weight, ranking again by the same rule for ties puts the named
@@ -66,24 +106,30 @@ These hold for every decision, whatever weights are derived from it:
 
 It's also proved that two designs which tie under the unrounded weights stay within the margin, for
 any number of criteria, as long as each weight is off by at most a millionth of a percentage point.
-That the weights are that close is only tested.
+That the weights are that close is only tested. So is that the means of up to 22 people's scores are
+exact, and that rounding those of more people keeps a tie.
 
 ## What's only tested
 
 The proofs start from the derived weights and, apart from the verdict's ending, stop before anything
 is put into words. So these are only tested:
 
+- The geometric means, including that answers which cancel give exactly "as much as".
+- That people who all give the same answers get the result of one person.
 - The weights and the disagreements, which use floating point. The weights are compared with a
   second solver on generated decisions of up to 40 criteria, and on four of 150, including some so
   uneven that most weights round to 0.
 - That rounding doesn't turn drawing level into overtaking, once a weight has been changed.
 - Finding circular judgments, and telling you of them.
+- Finding the pairs and scores on which people differ most.
 - The names, words and rounded numbers on the screen and in the record, including which designs the
   verdict and the warning about ranges name. The result is compared with a plain model on generated
   decisions.
-- Which missing answer or score you're sent to, the keys, and undo.
-- Saving and reopening, including crashes, a full disk, two copies on one file, and a file that's
-  changed or removed while the form is open.
+- Which missing answer or score you're sent to, the keys, and undo, including who is answering
+  afterward. That a step shows only that person's answers.
+- Saving and reopening everyone's answers, and records from before there were people, including
+  crashes, a full disk, two copies on one file, and a file that's changed or removed while the form
+  is open.
 
 The proofs don't rule out a panic: indexes and overflow are checked at run time, as is the data in a
 record that's opened.
@@ -92,12 +138,15 @@ record that's opened.
 
 | In src/ | |
 |-|-|
-| decision, ratio, score | What the team enters |
-| links, weights, circles, ranking, ranges | What follows from it |
+| decision, answers, ratio, score | What the team enters |
+| comparisons, mean_ratio, scoring, mean_score | The means of people's answers |
+| links, weights, circles, ranking, ranges | What follows from those |
 | sensitivity, race | The least change to each weight that alters the winner |
 | rounding | The proof that the margin for a tie is wide enough |
 | analysis | Puts those together, and states the rules about the ranking |
+| fairness | The proof that everyone counts equally |
+| findings, differences | The team's analysis and each person's, and where people differ |
 | wording | The sentences that the screen and the record share |
 | app, view, steps/ | The form |
-| record, storage, main | The file, and starting up |
+| record, unnamed, storage, main | The file, and starting up |
 | samples.tests, model.tests | Generated decisions, and the plain model |
