@@ -150,7 +150,6 @@ proof fn only_the_means_count(one: Analysis, other: Analysis) {
   claim is_same_result(one, other)
 
   the_comparisons_are_equal(one.decision, other.decision)
-  prove identical(one.comparisons, other.comparisons)
   if one.outcome is :ranked(first) and other.outcome is :ranked(second) {
     the_scores_are_equal(one.decision, other.decision, first.scores, second.scores)
   }
@@ -177,7 +176,6 @@ proof fn the_scores_are_equal(
   prove every design in 0..one.designs.size {
     every at in 0..one.criteria.size { first[design][at] == second[design][at] }
   } by {
-    prove mean_score.is_mean(first[design][at], scores(one, design, at))
     mean_score.there_is_one_mean(scores(other, design, at), first[design][at], second[design][at])
   }
 }

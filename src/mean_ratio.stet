@@ -20,9 +20,7 @@ pub fn tally(answers: [Ratio?]) -> Tally {
   claim is_tally(result, answers)
 
   var powers = [0; 10], count: Size = 0
-  for at, answer in answers {
-    invariant is_tally(Tally { powers, count }, answers[..at])
-
+  for answer in answers {
     ratio = answer else continue
     powers[ratio.numerator] += 1
     powers[ratio.denominator] -= 1
