@@ -3,12 +3,9 @@
 ## Open questions
 The spec leaves these open. Each says what the program does for now.
 
-1. **Does undoing a removal change "somebody's answer"?** No. Bringing back a criterion, a design or
-   a person leaves the same person answering, unless the one who comes back was answering when they
-   were removed.
-2. **Should someone whose own comparisons don't connect every criterion see answers that disagree?**
-   No. Those come from a person's own weights, so they have none in the review or the record. Their
-   circles are still shown.
+1. **Should Review still show a circle when the answers are consistent enough?** Yes. It's meant to
+   show "just" the weights and the line, but rule 6 says that we're told of a circle. Answers of 2, 1
+   and 1 go round in one and are exactly 2 times off, so they get both, and Enter goes on to Score.
 
 ## Rules that must always hold
 1. Reversing a comparison gives its exact reciprocal.
@@ -26,6 +23,8 @@ The spec leaves these open. Each says what the program does for now.
    the other never outranks it.
 10. Answering as one person never changes another's answers, and everyone's reopen as they were
     left.
+11. Answers are never called consistent enough while one of them is more than 2 times off.
+12. Calling answers consistent enough changes no answer, weight, total or place.
 
 ## Other rules
 ### The form
@@ -45,6 +44,10 @@ The spec leaves these open. Each says what the program does for now.
   comparisons starts at the first pair, and someone with no scores at the first cell.
 - Undoing an answer switches to the person who gave it. If the person who's answering is removed,
   the next in the list takes over, or else the one before.
+- Undoing the removal of a criterion, a design or a person leaves the same person answering, unless
+  the one who comes back was answering when they were removed.
+- Someone whose own comparisons don't connect every criterion has no answers that disagree, in the
+  review or the record, and isn't called consistent enough. Their circles are still shown.
 - A record with several people opens on their list, with the first one answering. `u`, `t` and `q`
   work in the list, and Tab leaves it.
 
@@ -69,7 +72,20 @@ The spec leaves these open. Each says what the program does for now.
   middle minus its lowest. Those with no difference are left out, and equal ones go in the order
   that the form asks them.
 - Once somebody is named, the record has the team's comparisons and scores, and under each name that
-  person's comparisons, scores and answers that disagree.
+  person's comparisons and scores, and either their answers that disagree or the line that says
+  they're consistent enough.
+
+### Consistent enough
+- A person's answers are consistent enough if some disagree, but none is more than 2 times off the
+  ratio that their other answers imply. Exactly 2 is enough. Each person is judged alone, after every
+  edit and undo, and the team's means aren't judged.
+- Review and the record then say "These answers are consistent enough." in place of the answers that
+  disagree and their heading, and Enter goes on to Score. Otherwise all that disagree are listed.
+- It goes by the unrounded number, so an answer that's listed as "2× off" may be 2.04 times off.
+- An answer that isn't exactly 2 times off, but is too near for floating point to tell on which side,
+  counts as more. That's within 3 trillionths with 10 criteria, and 3 hundred-millionths with 100.
+- A revisit shows the implied ratio for as long as that answer disagrees, even once the answers have
+  become consistent enough.
 
 ### Weights and the ranking
 - An answer disagrees if it's at least 1.1 times off the ratio that all of the other answers imply.
@@ -78,8 +94,9 @@ The spec leaves these open. Each says what the program does for now.
   listed to include every preference that's on one, and not every possible circle.
 - Circular judgments don't hold the ranking back. It carries a warning, on the screen and in the
   record.
-- The review sends you back only to answers that disagree. A long circle whose answers all have
-  support can have none, and is then shown above "No answer disagrees with the others."
+- The review sends you back only to answers that disagree, and only if yours aren't consistent
+  enough. A long circle whose answers all have support can have none that disagree, and is then shown
+  above "No answer disagrees with the others."
 - A range ranks by its middle. The lowest and highest totals are shown beside it, with the designs
   that could win instead. There's no warning if the ranges could only break a tie for first.
 - Tied designs are marked as in "=1", and the next place is skipped. A run of totals, each within the
