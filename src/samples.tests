@@ -55,6 +55,33 @@ pub fn Sample.connected(self) -> Decision {
   decision
 }
 
+pub fn whole_scale() -> List<Ratio> {
+  List.filled_by(8, at => times(9 - at).reciprocal()) + List.filled_by(9, at => times(at + 1))
+}
+
+// Each criterion is compared with the next, round a ring that goes steeply down and up again. Every
+// answer is exactly 2 times off, and floating point is at its worst.
+pub fn ring_twice_off(count: Size) -> Decision {
+  slope = (count - 1) / 2
+  var ratios: List<Ratio> = [times(2)]
+  ratios += List.filled(slope, times(9)) + List.filled(slope, times(9).reciprocal())
+  ratios.grow_to(count, times(1))
+  compared(count, List.filled_by(count, at => (at, (at + 1) % count, ratios[at])))
+}
+
+// Each criterion matters as much as the next two, except that the first answer is 2. So that one is
+// exactly 2 times off, but for the effect of `last`, which fades quickly along the strip.
+pub fn strip(count: Size, last: Ratio) -> Decision {
+  var decision = compared(count, [])
+  for pair in decision.pairs() {
+    if pair.second - pair.first <= 2 { decision.compare(0, pair.first, pair.second, times(1)) }
+  }
+
+  decision.compare(0, 0, 1, times(2))
+  decision.compare(0, count - 2, count - 1, last)
+  decision
+}
+
 // How a criterion is compared with those before it.
 pub type Shape =
   | steep   // It matters 7 to 9 times less than the last one, so the weights soon round to 0.
