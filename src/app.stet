@@ -70,6 +70,8 @@ pub fn App.analysis(self) -> read Analysis { @current.team }
 
 pub fn App.own_analysis(self) -> read Analysis { @current.own(@answering) }
 
+pub fn App.is_consistent_enough(self) -> Bool { @current.is_consistent_enough[@answering] }
+
 pub fn App.decision(self) -> read Decision { @current.team.decision }
 
 pub fn App.answers(self) -> read Answers { @current.team.decision.answers[@answering] }

@@ -1,5 +1,6 @@
 // What follows from the team's answers, and from each person's alone.
 import ./analysis { Analysis }
+import ./consistency
 import ./decision { Decision }
 import ./differences { Differences }
 
@@ -8,6 +9,8 @@ pub type Findings {
   // One for each person, if there are two or more. One person's is the team's.
   pub readonly separate: List<Analysis>,
   pub readonly differences: Differences,
+  // One for each person, or just one if nobody is named.
+  pub readonly is_consistent_enough: List<Bool>,
 }
   claim @separate.size
     == if @team.decision.answers.size > 1 { @team.decision.answers.size } else { 0 }
@@ -18,7 +21,14 @@ pub fn Findings.of(take decision: Decision) -> Findings {
 
   count = if decision.has_several_people() { decision.people.size } else { 0 }
   separate = List.filled_by(count, person => Analysis.of(decision.only(person)))
-  Findings { separate, differences: differences.find(decision), team: Analysis.of(decision) }
+  team = Analysis.of(decision)
+  is_consistent_enough: List<Bool> = if count == 0 {
+    [consistency.is_enough(team)]
+  } else {
+    separate.map(own => consistency.is_enough(own))
+  }
+
+  Findings { separate, differences: differences.find(team.decision), is_consistent_enough, team }
 }
 
 pub fn Findings.own(self, person: Size) -> read Analysis {

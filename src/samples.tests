@@ -190,6 +190,21 @@ pub fn shared_out() -> Decision {
   ])
 }
 
+// Three criteria with these comparisons, and two scored designs. Nobody is named.
+pub fn tabs_or_wizard(written: Str) -> Decision {
+  var decision = team("Clarity Effort Cost", "Tabs Wizard", [])
+  answer_as(edit decision, 0, "{written} | 8 4 5 | 5 7 6")
+  decision
+}
+
+// Ann's answers are consistent enough, and so are the team's means, but Bo's aren't.
+pub fn careful_and_careless() -> Decision {
+  team("Clarity Effort Cost", "Tabs Wizard", [
+    ("Ann", "2 3 2 | 8 4 5 | 5 7 6"),
+    ("Bo", "2 9 2 | 8 4 5 | 5 7 6"),
+  ])
+}
+
 pub type Headcount = Int where 1 <= it <= 12
 
 // A decision with people named P0, P1 and so on.

@@ -3,8 +3,8 @@ import extra/tui
 import ./decision { Decision }
 import ./ratio { times }
 import ./samples {
-  Crowd, Large, Sample, ann_and_bo, circular_alone, circular_together, compared, scored, shared_out,
-  team,
+  Crowd, Large, Sample, ann_and_bo, careful_and_careless, circular_alone, circular_together,
+  compared, scored, shared_out, tabs_or_wizard, team,
 }
 import ./score { exactly }
 import ./wording
@@ -730,4 +730,76 @@ test "the next person gets the same question, unless they haven't begun that ste
   _ = form.press("\t\t{right}{as_person(0)}8{as_person(1)}9")
   expect form.app.decision()
     == team("A B C", "Tabs", [("Ann", "2 | 5 8"), ("Bo", "3 4 | 9"), ("Cy", "7 | 6")])
+}
+
+const enough = "These answers are consistent enough."
+
+// Returns the review's lines from its first weight on, without the keys.
+fn review_lines(screen: Str) -> List<Text> {
+  lines = plain_lines(screen).filter(line => not line.is_empty())
+  heading = lines.find("Weights") else panic("the review should have weights")
+  lines[heading + 1..lines.size - 1]
+}
+
+test "answers up to exactly 2 times off get just their weights and a line, and Enter goes on" {
+  (answers, clarity, effort, cost) = each(
+    ("2 3 2", "54.0", "29.7", "16.3"),
+    ("2 2 2", "49.3", "31.1", "19.6"),
+    ("2 8 2", "64.3", "25.5", "10.1"),
+    ("1/2 1/2 1/2", "19.6", "31.1", "49.3"),
+    ("1/2 1/8 1/2", "10.1", "25.5", "64.3"),
+  )
+
+  var form = Form.opening(tabs_or_wizard(answers))
+  expect review_lines(form.press("\t\t"))
+    == ["Clarity {clarity}%", "Effort {effort}%", "Cost {cost}%", enough]
+  expect form.press("\r").contains("[Score]")
+  expect form.app.decision() == tabs_or_wizard(answers) and not form.app.can_undo()
+}
+
+test "a revisit can make the answers consistent enough, and undo brings the list back" {
+  var form = Form.opening(tabs_or_wizard("2 9 2"))
+  listed = form.press("\t\t")
+  expect listed.count("× off") == 3 and not listed.contains(enough)
+  expect form.press("\r3").contains("but the other answers imply 4.5×")
+  expect review_lines(form.press("\r")) == ["Clarity 70.5%", "Effort 20.5%", "Cost 9.0%", enough]
+  expect review_lines(form.press("u")) == review_lines(listed)
+}
+
+test "answers that agree, or are unconnected, aren't called consistent enough" {
+  (answers, expected) = each(
+    ("2 4 2", "No answer disagrees with the others."),
+    ("2 . 2", "No answer disagrees with the others."),
+    ("2 . .", "No weights yet."),
+  )
+
+  var form = Form.opening(tabs_or_wizard(answers))
+  screen = form.press("\t\t")
+  expect screen.contains(expected) and not screen.contains(enough)
+}
+
+test "while one answer is more than 2 times off, the milder ones are listed too" {
+  var form = Form.showing(tabs_or_wizard("2 3 2"))
+  screen = form.press("aSpeed\r\r\t\r\r\r2\r4\r2\r")
+  expect review_lines(screen)[4] == "Answers that disagree most"
+  listed = review_lines(screen)[5..]
+  expect listed.size == 6 and not screen.contains(enough)
+  expect listed[0].contains("3.5× off Clarity matters 2× as much as Speed")
+  expect listed[5].contains("1.2× off Effort matters 2× as much as Cost")
+  expect review_lines(form.press("{back_tab}{back_tab}x\t\t"))[3..] == [enough]
+}
+
+test "each person's review judges their own answers" {
+  var form = Form.opening(careful_and_careless())
+  expect review_lines(form.press("\r\t\t"))[3..] == [enough]
+  screen = form.press(as_person(1))
+  expect screen.count("× off") == 3 and not screen.contains(enough)
+}
+
+test "a circle is still shown when the answers are consistent enough" {
+  var form = Form.opening(tabs_or_wizard("2 1 1"))
+  screen = form.press("\t\t")
+  expect screen.contains("Clarity > Effort = Cost = Clarity")
+  expect review_lines(screen)[3..] == [enough]
+  expect form.press("\r").contains("[Score]")
 }

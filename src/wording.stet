@@ -46,6 +46,8 @@ fn score_end(units: Units) -> Text {
   trimmed(F64(units) / F64(mean_score.unit), 2)
 }
 
+pub const consistent_enough = "These answers are consistent enough."
+
 pub fn disagreement(decision: Decision, found: Disagreement) -> Text {
   "{judgment(decision, found.pair, found.answer)}, but {implication(decision, found)}."
 }

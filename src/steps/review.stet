@@ -67,12 +67,17 @@ fn weight_bars(decision: Decision, weights: [Weight], columns: Size, max_weight_
   }
 }
 
+fn all_clear(edit app: App, reason: Str) {
+  ui.text(reason, style: styles.good)
+  if ui.is_pressed(:enter, help: "next") { app.go_to(:scores) }
+}
+
 fn disagreement_list(edit app: App, found: [Disagreement]) {
   if found.is_empty() {
-    ui.text("No answer disagrees with the others.", style: styles.good)
-    if ui.is_pressed(:enter, help: "next") { app.go_to(:scores) }
-    return
+    return all_clear(edit app, "No answer disagrees with the others.")
   }
+
+  if app.is_consistent_enough() { return all_clear(edit app, wording.consistent_enough) }
 
   ui.column(() => {
     ui.label("Answers that disagree most", style: styles.strong)
