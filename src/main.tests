@@ -89,6 +89,79 @@ test "people are added to an earlier record, which keeps its answers and notes" 
   })
 }
 
+// The program wrote this before answers could be consistent enough.
+const record_with_complaints = """
+  # Untitled decision
+
+  <!-- scorecard rewrites all but the notes that you add at the end. -->
+
+  **Tabs wins.**
+
+  The smallest change that alters the winner: lowering Clarity from 54.0% past 43.3% (-10.7 percentage points) puts Wizard ahead of Tabs.
+
+  ## Ranking
+
+  | Place | Design | Total | Range |
+  | ----- | ------ | ----- | ----- |
+  | 1     | Tabs   | 6.32  |       |
+  | 2     | Wizard | 5.76  |       |
+
+  ## Weights
+
+  Each row moves one weight, while the others keep their proportions.
+
+  | Criterion | Weight | Tips at | Change | In favor of |
+  | --------- | ------ | ------- | ------ | ----------- |
+  | Clarity   | 54.0%  | 43.3%   | -10.7  | Wizard      |
+  | Effort    | 29.7%  | 40.8%   | +11.1  | Wizard      |
+  | Cost      | 16.3%  | 46.5%   | +30.2  | Wizard      |
+
+  ## Answers that disagree, the worst first
+
+  - Clarity matters 2× as much as Effort, but the other answers imply 1.5×.
+  - Clarity matters 3× as much as Cost, but the other answers imply 4×.
+  - Effort matters 2× as much as Cost, but the other answers imply 1.5×.
+
+  ## Comparisons
+
+  - Clarity matters 2× as much as Effort
+  - Clarity matters 3× as much as Cost
+  - Effort matters 2× as much as Cost
+
+  ## Scores
+
+  1 is worst and 9 is best. A range counts as its middle.
+
+  | Design | Clarity | Effort | Cost |
+  | ------ | ------- | ------ | ---- |
+  | Tabs   | 8       | 4      | 5    |
+  | Wizard | 5       | 7      | 6    |
+
+  ## Data
+
+  ```scorecard
+  \{"title":"Untitled decision","criteria":[\{"name":"Clarity","against":[]},\{"name":"Effort","against":["1/2"]},\{"name":"Cost","against":["1/3","1/2"]}],"designs":[\{"name":"Tabs","scores":[\{"low":8,"high":8},\{"low":4,"high":4},\{"low":5,"high":5}]},\{"name":"Wizard","scores":[\{"low":5,"high":5},\{"low":7,"high":7},\{"low":6,"high":6}]}]}
+  ```
+  Agreed on Tuesday.
+  """
+
+test "an earlier record is called consistent enough when it's next saved" with scenarios {
+  scenarios.run(main, autostart: false, () => {
+    write_file("decision.md", record_with_complaints)
+    expect quit(start()) == 0 and read_file("decision.md") == record_with_complaints
+
+    program = start()
+    program.type_text("tSettings page\r")
+    expect quit(program) == 0
+
+    retitled = record_with_complaints.replace("Untitled decision", "Settings page")
+    (above, _) = retitled.cut_text("## Answers that disagree")
+    below = retitled.cut_text("## Comparisons").1 else panic("it has comparisons")
+    expect read_file("decision.md")
+      == "{above}These answers are consistent enough.\n\n## Comparisons{below}"
+  })
+}
+
 test "only looking creates no file" with scenarios {
   scenarios.run(main, autostart: false, () => {
     expect quit(start()) == 0 and read_file("decision.md") is none

@@ -54,7 +54,7 @@ pub fn render(findings: Findings, notes: Str) -> Text {
   }
 
   blocks += if decision.people.is_empty() {
-    own_answers(findings.team, "##")
+    own_answers(findings, 0, "##")
   } else {
     everyones_answers(findings)
   }
@@ -69,16 +69,19 @@ fn everyones_answers(findings: Findings) -> List<Text> {
   blocks += scores("## The team's scores", decision)
   for person, name in decision.people {
     blocks.push("## Answers from {escaped(name)}")
-    blocks += own_answers(findings.own(person), "###")
+    blocks += own_answers(findings, person, "###")
   }
 
   blocks
 }
 
 // `level` is the mark that begins each heading.
-fn own_answers(own: Analysis, level: Str) -> List<Text> {
+fn own_answers(findings: Findings, person: Size, level: Str) -> List<Text> {
+  own = findings.own(person)
   var blocks = List<Text>()
-  if own.weighing is :weighed(fit) {
+  if findings.is_consistent_enough[person] {
+    blocks.push(wording.consistent_enough)
+  } else if own.weighing is :weighed(fit) {
     lines = fit.disagreements.map(found => wording.disagreement(own.decision, found))
     blocks += section("{level} Answers that disagree, the worst first", lines)
   }

@@ -3,11 +3,13 @@ import ./decision { Name }
 import ./model { Model }
 import ./ratio { times }
 import ./samples {
-  Crowd, Large, Sample, ann_and_bo, circular_alone, circular_together, compared, scored, shaped,
-  team,
+  Crowd, Large, Sample, ann_and_bo, careful_and_careless, circular_alone, circular_together,
+  compared, scored, shaped, tabs_or_wizard, team,
 }
 import ./score { Score, between, exactly }
 import ./sensitivity { Upset }
+
+const enough = "These answers are consistent enough."
 
 fn example() -> Decision {
   var decision =
@@ -417,7 +419,8 @@ test "under each name is what that person's record would say alone" (crowd: Crow
     alone = written(decision.only(person))
     sections = alone.split_text("\n## ")
       .filter(part => ["Answers", "Comparisons", "Scores"].any(start => part.starts_with(start)))
-    expect text.contains("\n## Answers from {name}\n\n### {sections.join("\n### ")}\n## ")
+    opening: Text = if alone.contains(enough) { "{enough}\n\n" } else { "" }
+    expect text.contains("\n## Answers from {name}\n\n{opening}### {sections.join("\n### ")}\n## ")
 
     circles = alone.lines().filter(line => line.contains(" > "))
     verdict = alone.lines()
@@ -442,4 +445,43 @@ test "a person's name can't be read as Markdown or pass for the data" {
   expect text.lines().has(`- 1\. \*Bo\*: Wizard wins.`)
     and text.lines().has(`## Answers from 1. \*Bo\*`)
   expect parse(text) == Record { decision }
+}
+
+fn complaint_count(text: Str) -> Size { text.count(", but the other answers ") }
+
+test "answers that are consistent enough get a line in place of the complaints" {
+  text = written(tabs_or_wizard(each("2 3 2", "2 2 2", "2 8 2", "1/2 1/2 1/2", "1/2 1/8 1/2")))
+  expect text.contains(" |\n\n{enough}\n\n## Comparisons\n") and text.count(" as much as ") == 3
+  expect complaint_count(text) == 0 and not text.contains("disagree")
+  expect table_in(text, "Scores") == [["Tabs", "8", "4", "5"], ["Wizard", "5", "7", "6"]]
+}
+
+test "answers that are too far off, agree or are unconnected don't get the line" {
+  (answers, complaints) = each(("2 9 2", 3), ("2 4 2", 0), ("2 . 2", 0), ("2 . .", 0))
+  text = written(tabs_or_wizard(answers))
+  expect complaint_count(text) == complaints and not text.contains(enough)
+}
+
+test "the milder disagreements are listed along with one that's too far off" {
+  text = written(team("Clarity Effort Cost Speed", "", [("Ann", "2 3 2 2 4 2")]))
+  expect complaint_count(text) == 6 and not text.contains(enough)
+}
+
+test "the line is only under the name of the person who earned it" {
+  text = written(careful_and_careless())
+  expect text.contains("## Answers from Ann\n\n{enough}\n\n### Comparisons\n")
+  expect text.contains("## Answers from Bo\n\n### Answers that disagree, the worst first\n")
+  expect text.count(enough) == 1 and complaint_count(text) == 3
+  expect table_in(text, "Ranking") == [["1", "Tabs", "6.52", ""], ["2", "Wizard", "5.68", ""]]
+}
+
+test "someone whose own comparisons are unconnected isn't judged, though the team's connect" {
+  text = written(team("A B C D", "", [("Ann", "2 3 2"), ("Bo", ". . . 2")]))
+  expect complaint_count(text) == 0 and not text.contains(enough)
+}
+
+test "a circle is still recorded when the answers are consistent enough" {
+  text = written(tabs_or_wizard("2 1 1"))
+  expect text.contains("- Clarity > Effort = Cost = Clarity\n\n{enough}\n")
+  expect text.contains("The weights rest on 1 circular judgment.")
 }
