@@ -1,21 +1,53 @@
 // Whether one person's answers are consistent enough: some disagree, but none is more than 2 times
 // off the ratio that their other answers imply.
 import ./analysis { Analysis }
+import ./decision { Pair }
 import ./twice_off
 
 pub fn is_enough(own: Analysis) -> Bool {
   require own.decision.answers.size == 1
 
+  // **Rule 11,** for the factors that were found. Only the check that doesn't round can excuse one
+  // that came out as 2 or more.
+  claim if result {
+    own.weighing is :weighed(fit)
+      and not fit.disagreements.is_empty()
+      and every found in fit.disagreements {
+        found.factor < 2.0 or any pairs: List<Pair> {
+          pairs.has(found.pair) and twice_off.are_all(own.decision.answers[0], pairs)
+        }
+      }
+  }
+
+  // Nobody is sent back to answers that are all plainly less than 2 times off.
+  claim if own.weighing is :weighed(fit)
+      and fit.weights.size <= 1000
+      and not fit.disagreements.is_empty() {
+    result or any found in fit.disagreements { not (found.factor <= 1.999) }
+  }
+
   :weighed(fit) = own.weighing else return false
   if fit.disagreements.is_empty() { return false }
 
-  doubt = rounding_error(fit.weights.size)
-  if not fit.disagreements.all(found => found.factor <= 2.0 + doubt) { return false }
+  count = fit.weights.size
+  if fit.disagreements.any(found => side_of_limit(found.factor, count) is :over) { return false }
 
   // Any of these could be a little over 2, so they pass only if they're exactly 2.
-  borderline = fit.disagreements.filter(found => found.factor >= 2.0 - doubt)
-  borderline.is_empty()
-    or twice_off.are_all(own.decision.answers[0], borderline.map(found => found.pair))
+  borderline = fit.disagreements
+    .filter(found => side_of_limit(found.factor, count) is :unclear)
+    .map(found => found.pair)
+  prove every found in fit.disagreements { found.factor < 2.0 or borderline.has(found.pair) }
+  borderline.is_empty() or twice_off.are_all(own.decision.answers[0], borderline)
+}
+
+type Side = under | unclear | over
+
+fn side_of_limit(factor: F64, criterion_count: Size) -> Side {
+  claim if result is :under { factor < 2.0 }
+  claim if factor <= 1.999 and criterion_count <= 1000 { result is :under }
+
+  doubt = rounding_error(criterion_count)
+  if factor < 2.0 - doubt { :under } else if factor <= 2.0 + doubt { :unclear } else { :over }
 }
 
 // How far a factor near 2 may be from its true value. A long, steep ring of comparisons is the

@@ -16,6 +16,12 @@ pub type Findings {
     == if @team.decision.answers.size > 1 { @team.decision.answers.size } else { 0 }
   claim every person, own in @separate { own.decision.answers == [@team.decision.answers[person]] }
 
+  // Each person is judged on their own answers, as they are now.
+  claim @is_consistent_enough.size == @team.decision.answers.size
+  claim every person, is_enough in @is_consistent_enough {
+    is_enough == consistency.is_enough(if @separate.is_empty() { @team } else { @separate[person] })
+  }
+
 pub fn Findings.of(take decision: Decision) -> Findings {
   claim identical(result.team.decision, old decision)
 
