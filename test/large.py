@@ -1,7 +1,8 @@
 #!/usr/bin/env python3
 """Opens a far larger decision than a team would make in $PROGRAM, edits it and checks the record.
 
-It does so with nobody named, and then with several people.
+It does so with nobody named, and then with several people, first for random answers and then for
+ones that are consistent enough.
 
 Usage: large.py [CRITERIA [DESIGNS [PEOPLE]]]
 """
@@ -30,6 +31,17 @@ def random_answers():
     strengths = [[random.randint(-8, 8) for _ in range(at)] for at in range(criteria)]
     scores = [[sorted(random.choices(range(1, 10), k=2)) for _ in range(criteria)] for _ in range(designs)]
     return strengths, scores
+
+
+def careful_answers():
+    """One answer is exactly 2 times off, which takes the most work to judge."""
+    sizes = [1, 2] + random.choices([1, 2, 4, 8], k=criteria - 2)
+    strengths = [
+        [size // other - 1 if size >= other else 1 - other // size for other in sizes[:at]]
+        for at, size in enumerate(sizes)
+    ]
+    strengths[1][0] = 3
+    return strengths, random_answers()[1]
 
 
 def encoded(team):
@@ -67,7 +79,8 @@ def winner(team):
     return f"D{totals.index(max(totals))}"
 
 
-def check(team):
+def check(team, is_careful=False):
+    team[0][1][0][0] = [5, 5]  # The edit below has to change it.
     with open("large.md", "w") as file:
         file.write(f"# Large\n```scorecard\n{json.dumps(encoded(team))}\n```\n")
 
@@ -90,7 +103,7 @@ def check(team):
     else:
         press("", "matters")
     press("\t", "answered")
-    press("\t", "circular")
+    press("\t", "enough." if is_careful else "circular")
     press("\t", "worst")
     team[0][1][0][0] = [1, 9]
     press("?", "[1–9]")
@@ -106,9 +119,12 @@ def check(team):
     with open("large.md", encoding="utf-8") as file:
         record = file.read()
     assert f"**{winner(team)} wins.**" in record
+    assert record.count("These answers are consistent enough.") == (len(team) if is_careful else 0)
     if len(team) > 1:
         assert all(f"- P{at}: {winner([own])} wins." in record for at, own in enumerate(team))
 
 
 check([random_answers()])
 check([random_answers() for _ in range(people)])
+check([careful_answers()], is_careful=True)
+check([careful_answers() for _ in range(people)], is_careful=True)
