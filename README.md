@@ -2,9 +2,10 @@
 
 A full-screen terminal form for choosing among designs. Your team compares what matters in pairs,
 and the form derives weights, finds circular judgments and sends you back to the answers that
-disagree most. You then score the designs, with ranges where you're unsure. It saves a decision
-record with the ranking, and the smallest change to one weight that would alter the winner. Each
-person can give their own answers, and the result then shows where the team differs.
+disagree most, until they're consistent enough. You then score the designs, with ranges where you're
+unsure. It saves a decision record with the ranking, and the smallest change to one weight that
+would alter the winner. Each person can give their own answers, and the result then shows where the
+team differs.
 
     stet build
     tmp/main layout.md
@@ -21,7 +22,7 @@ undoes, `t` sets the title and `q` quits.
 |-|-|
 | Criteria | `a` adds, `e` renames and `x` removes |
 | Compare | ← and → slide toward what matters more, or `1` to `9` say how many times as much. `r` reverses, `x` clears, and `g` goes to a pair that nothing connects yet |
-| Review | Enter revisits the selected answer, and Enter there comes back. `w` pages through the weights |
+| Review | Enter revisits the selected answer, and Enter there comes back. If none is listed, Enter goes on. `w` pages through the weights |
 | Score | `a`, `e` and `x` edit the designs. `1` (worst) to `9` (best) score a cell, `4-7` gives a range, `?` gives the whole range, and Backspace clears |
 | Result | The arrows scroll. If there's no ranking yet, Enter goes to what's missing |
 
@@ -32,6 +33,23 @@ To try it, start a new record and type this, where ⏎ is Enter:
     Tabs wins.
     The smallest change that alters the winner: lowering Clarity from 75.0% past
     50.0% (-25.0 percentage points) puts Wizard ahead of Tabs.
+
+## Consistent enough
+
+The scale has only whole numbers, so even careful answers are a little off the ratios that your
+other answers imply. If some disagree, but none is more than 2 times off, Review shows your weights
+and "These answers are consistent enough." Enter then goes on to Score, and the record has that line
+in place of the answers that disagree. Exactly 2 times off is still enough.
+
+Say that Clarity matters 2 times as much as Effort, and Effort 2 times as much as Cost. That implies
+4 for Clarity to Cost, so any other answer from 2 to 8 is consistent enough, but 9 isn't.
+
+If any answer is more than 2 times off, Review and the record list all that disagree, the milder
+ones too. The line doesn't appear when no answer disagrees, or until your comparisons connect every
+criterion. A circular judgment is shown even if the answers are consistent enough.
+
+Each person is judged on their own answers, after every edit and undo, and the record has the line
+under their name. An earlier record gets the new wording when it's next saved.
 
 ## People
 
@@ -86,6 +104,10 @@ These hold for every decision, whatever weights are derived from it:
   ranking.
 - Giving or clearing a comparison or a score changes nobody's answers but those of the person who's
   answering. A person's own weights, circles and ranking come from their answers alone.
+- Answers are called consistent enough only if some were found to disagree, and each of those was
+  worked out to be less than 2 times off or passed a separate check for exactly 2. They always are if
+  those were all worked out to be at most 1.999 times off, with up to 1,000 criteria. Each person is
+  judged on their own answers, as they are now.
 - The ranking uses the means of the scores that were given, rounded down by less than 3 billionths
   of a point. The weights and the circular judgments are worked out from the comparisons as they are
   now. With one person, the ranking uses the same weights as the review.
@@ -119,6 +141,11 @@ is put into words. So these are only tested:
 - The weights and the disagreements, which use floating point. The weights are compared with a
   second solver on generated decisions of up to 40 criteria, and on four of 150, including some so
   uneven that most weights round to 0.
+- How far off an answer is, and the check for exactly 2 times off. That check uses remainders of a
+  large prime, and could be fooled about once in 10^18. "Consistent enough" is compared with an exact
+  model on decisions of up to six criteria, and tried on larger ones that are at or barely over 2.
+- That Review and the record show that line, and that going on from it changes no answer. The
+  weights and the ranking are worked out before anyone is judged.
 - That rounding doesn't turn drawing level into overtaking, once a weight has been changed.
 - Finding circular judgments, and telling you of them.
 - Finding the pairs and scores on which people differ most.
@@ -145,6 +172,7 @@ record that's opened.
 | rounding | The proof that the margin for a tie is wide enough |
 | analysis | Puts those together, and states the rules about the ranking |
 | fairness | The proof that everyone counts equally |
+| consistency, twice_off | Whether a person's answers are consistent enough |
 | findings, differences | The team's analysis and each person's, and where people differ |
 | wording | The sentences that the screen and the record share |
 | app, view, steps/ | The form |
