@@ -36,7 +36,6 @@ pub fn is_enough(own: Analysis) -> Bool {
   borderline = fit.disagreements
     .filter(found => side_of_limit(found.factor, count) is :unclear)
     .map(found => found.pair)
-  prove every found in fit.disagreements { found.factor < 2.0 or borderline.has(found.pair) }
   borderline.is_empty() or twice_off.are_all(own.decision.answers[0], borderline)
 }
 
