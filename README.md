@@ -92,44 +92,63 @@ one weight changes, the others keep their proportions. NOTES.md has the finer po
 
 ## What's proved
 
-These hold for every decision, whatever weights are derived from it:
+These hold for every decision, whatever its weights come out as. They're about the numbers that the
+program works out, before it rounds them for the screen or the record. Deriving the weights, showing
+the results and saving them are only tested, as the next section says.
+
+**Answers and people**
 
 - A comparison that's read the other way round is its exact reciprocal, for a person and for the
   team.
-- A ranking is made when everyone's comparisons together connect every criterion, there's a design,
-  somebody has scored each criterion and nobody has half scored one, and never before.
-- A design never outranks one that everyone scores at least as well on every criterion that they
-  scored, with ranges compared by their middles.
+- Giving or clearing a comparison or a score never changes anybody else's answers.
+- The weights and the circular judgments come from the comparisons as they are now. A person's own
+  weights, circles and ranking come from their answers alone. With one person, the ranking uses the
+  same weights as Review.
 - The order of the people, or adding someone who answers nothing, never changes the weights or the
   ranking.
-- Giving or clearing a comparison or a score changes nobody's answers but those of the person who's
-  answering. A person's own weights, circles and ranking come from their answers alone.
-- Answers are called consistent enough only if some were found to disagree, and each of those was
-  worked out to be less than 2 times off or passed a separate check for exactly 2. They always are if
-  those were all worked out to be at most 1.999 times off, with up to 1,000 criteria. Each person is
-  judged on their own answers, as they are now.
-- The ranking uses the means of the scores that were given, rounded down by less than 3 billionths
-  of a point. The weights and the circular judgments are worked out from the comparisons as they are
-  now. With one person, the ranking uses the same weights as the review.
-- Designs share a place if their totals are equal, or within the margin that allows for rounding (a
-  millionth of a point for each criterion). Where there's a clear gap, the higher total is ahead. A
-  place is 1 more than the number of designs ahead.
+
+**Consistent enough**
+
+- Answers are called consistent enough only if some disagree, and none of those is more than 2 times
+  off. Finding the ones that disagree and measuring them, even at exactly 2, is only tested.
+- If some disagree, and none is measured at more than 1.999 times off, they're always called
+  consistent enough. That's proved for up to 1,000 criteria.
+- Each person is judged on their own answers, as they are now.
+
+**The ranking**
+
+- There's a ranking once all of these are so, and never before: the team's comparisons connect every
+  criterion, there's a design, somebody has scored each criterion, and whoever scored one design on
+  a criterion has scored them all.
+- A design never outranks one that everyone scores at least as well on every criterion that they
+  scored. Ranges are compared by their middles.
+- The team's score is the mean of those that were given, to within 3 billionths of a point.
+- A design's total is the weighted sum of those scores. Its lowest total has each score at the
+  bottom of its range, and its highest has each at the top.
+- A design's place is 1 more than the number of designs ahead of it.
+
+**Ties**
+
+- Designs tie if their totals are within a **margin** that allows for rounding: a millionth of a
+  point for each criterion. Otherwise the higher total is ahead, unless a run of totals joins the
+  two, each within the margin of the next.
+- Tied designs share a place, and all get the highest of their totals.
 - The verdict ends in "tie for first" if two or more designs share first place, and otherwise in
   "wins".
-- A total is the weighted sum of the design's scores, and tied designs all get the highest of
-  theirs. Its lowest and highest totals have every score at the bottom and the top of its range.
-- A design counts as able to win just if some choice of scores, within the team's ranges, has it
-  lead the present winners, with no design leading it. A lead is more than the margin. If any choice
-  has a design lead the present winners, at least one design counts as able to win in their place.
-- After the change that's given for a weight, ranking again by the same rule for ties puts the named
-  design ahead of a winner. No smaller change to that weight takes any winner out of first place,
-  and if none is found, there's none. Changes are counted in millionths of a percentage point, and
-  are never 0. The smallest change is the least of these.
+- Rounding the weights never breaks a true tie, as long as each is off by at most a millionth of a
+  percentage point. That they're that close is only tested.
 
-It's also proved that two designs which tie under the unrounded weights stay within the margin, for
-any number of criteria, as long as each weight is off by at most a millionth of a percentage point.
-That the weights are that close is only tested. So is that the means of up to 22 people's scores are
-exact, and that rounding those of more people keeps a tie.
+**How the winner could lose**
+
+- The change that's found for a weight puts another design ahead of a winner. No smaller change to
+  that weight takes any winner out of first place, and if no change is found, there's none.
+- The smallest change is the least of those, and is never 0. Changes are found to a millionth of a
+  percentage point but shown to a tenth, so the number that you see may fall just short.
+- A design "could win instead" exactly when some choice of scores, within the team's ranges, has it
+  lead all of the present winners with no design leading it. To lead is to be ahead by more than the
+  margin. So there's no warning if the ranges could only break a tie for first.
+- If the ranges let any design lead all of the present winners, at least one is found that could win
+  instead.
 
 ## What's only tested
 
@@ -137,15 +156,17 @@ The proofs start from the derived weights and, apart from the verdict's ending, 
 is put into words. So these are only tested:
 
 - The geometric means, including that answers which cancel give exactly "as much as".
+- That the means of up to 22 people's scores are exact, and that rounding those of more people keeps
+  a tie.
 - That people who all give the same answers get the result of one person.
-- The weights and the disagreements, which use floating point. The weights are compared with a
-  second solver on generated decisions of up to 40 criteria, and on four of 150, including some so
-  uneven that most weights round to 0.
+- That the weights fit the comparisons and add up to 100%, and which answers disagree. These use
+  floating point. The weights are compared with a second solver on generated decisions of up to 40
+  criteria, and on four of 150, including some so uneven that most weights round to 0.
 - How far off an answer is, and the check for exactly 2 times off. That check uses remainders of a
   large prime, and could be fooled about once in 10^18. "Consistent enough" is compared with an exact
   model on decisions of up to six criteria, and tried on larger ones that are at or barely over 2.
-- That Review and the record show that line, and that going on from it changes no answer. The
-  weights and the ranking are worked out before anyone is judged.
+- That Review and the record say "consistent enough" for the right person, and that going on from
+  there changes no answer. The weights and the ranking are worked out before anyone is judged.
 - That rounding doesn't turn drawing level into overtaking, once a weight has been changed.
 - Finding circular judgments, and telling you of them.
 - Finding the pairs and scores on which people differ most.
