@@ -4,6 +4,7 @@ import system { FakeDisk, FakeEnv, FakeStdin, FakeStdout }
 import unix { FakeTerminal }
 import extra/tui
 import server/scenarios { HostProcess, becomes_true, read_file, start_command, write_file }
+import ./findings { Findings }
 import ./samples
 
 const whole_form = "aClarity\rEffort\r\r\r3\r\raTabs\rWizard\r\r8\r4\r5\r7\r"
@@ -311,6 +312,63 @@ test "a file that isn't a record is left alone" with scenarios {
     program = start_command("", has_terminal: true)
     expect program.wait_for_exit(10s) == 1 and read_file("decision.md") == "# Shopping list\n"
     expect screen(program).contains("it isn't a decision record")
+  })
+}
+
+fn example() -> Text {
+  record.render(Findings.of(samples.from_the_guide()), notes: "")
+}
+
+// The example is pasted in, between two of these fences.
+fn minutes(fence: Str) -> Text {
+  "# Minutes\n\nWe chose a layout.\n\n{fence}\n{example()}{fence}\n\n## Actions\n"
+}
+
+test "minutes that contain a record are refused and left alone" with scenarios {
+  text = minutes(each("````", ""))
+  scenarios.run(main, autostart: false, () => {
+    write_file("decision.md", text)
+    program = start_command("", has_terminal: true)
+    expect program.wait_for_exit(10s) == 1 and read_file("decision.md") == text
+    expect screen(program).contains("it isn't a decision record")
+  })
+}
+
+test "a record that becomes minutes while the form is open is left alone" with scenarios {
+  text = minutes(each("````", ""))
+  scenarios.run(main, autostart: false, () => {
+    write_file("decision.md", example())
+    program = start()
+    write_file("decision.md", text)
+    press(program, "tLayout\r", "Not saved")
+    expect quit(program) == 1 and program.terminal_output().contains(`"title":"Layout"`)
+    expect read_file("decision.md") == text
+  })
+}
+
+type Variant = crlf | byte_order_mark | quoting_another | only_a_title
+
+// Returns the example in that form, and the notes to put after it.
+fn varied(variant: Variant) -> (Text, Text) {
+  match variant {
+    :crlf => (example().replace("\n", "\r\n"), "Agreed.\r\n")
+    :byte_order_mark => ("\u{feff}{example()}", "Agreed.\n")
+    :quoting_another => (example(), minutes("````"))
+    :only_a_title => {
+      block = example().cut_text("## Data\n\n").1 else panic("it has data")
+      ("# Untitled decision\n{block}", "Agreed.\n")
+    }
+  }
+}
+
+test "a record opens in each of its forms, and keeps its notes" with scenarios {
+  (text, notes) = varied(each(Variant.all))
+  scenarios.run(main, autostart: false, () => {
+    write_file("decision.md", text + notes)
+    program = start()
+    program.type_text("tLayout\r")
+    expect quit(program) == 0
+    expect read_file("decision.md") == example().replace("Untitled decision", "Layout") + notes
   })
 }
 

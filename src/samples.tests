@@ -168,6 +168,13 @@ pub fn team(criteria: Str, designs: Str, people: [(Text, Text)]) -> Decision {
   decision
 }
 
+// What README.md's first keys make. Tabs wins, 7.00 to 5.50.
+pub fn from_the_guide() -> Decision {
+  var decision = team("Clarity Effort", "Tabs Wizard", [])
+  answer_as(edit decision, 0, "3 | 8 4 | 5 6-8")
+  decision
+}
+
 pub fn ann_and_bo() -> Decision {
   team("Clarity Effort", "Tabs Wizard", [("Ann", "9 | 9 3 | 5 5-7"), ("Bo", "1 | 7 5 | 5 7-9")])
 }
