@@ -155,3 +155,59 @@ test "notes that aren't UTF-8 stop a save, and are left as they are" {
   storage.save("decision.md", version(2))
   expect storage.problem is not none and io.read("decision.md") == contents
 }
+
+// What somebody might put above a record's comment, or above its data if it has no comment.
+table Line | written: Str {
+  empty    | ""
+  spaces   | " \t"
+  title    | "# Minutes"
+  heading  | "## Actions"
+  tag      | "#minutes"
+  prose    | "We chose a layout."
+  fence    | "````"
+  comment  | "<!-- Draft -->"
+  mention  | "It says <!-- scorecard rewrites all but the notes that you add at the end. -->"
+}
+
+table LineEnd | written: Str {
+  lf          | "\n"
+  crlf        | "\r\n"
+  cr          | "\r"
+}
+
+// Where the record is taken from.
+table Start | written: Str {
+  comment   | "<!-- scorecard"
+  heading   | "## Data"
+  block     | "```scorecard"
+}
+
+test "a file is changed only if it has at most a title above its record" (
+  above: List<(Line, LineEnd)>,
+  line_end: LineEnd,
+  has_mark: Bool,
+) {
+  (lines, start) = (above.first_items(each(1, 2, 6)), each(Start.all).written)
+  whole = record.render(Findings.of(original()), notes: "")
+  rest = whole.cut_text(start).1 else panic("a record has each of those")
+
+  // A comment in the notes isn't the record's own.
+  text = (if has_mark { "\u{feff}" } else { "" })
+    + lines.map(((line, end)) => line.written + end.written).join("")
+    + "{start}{rest}".replace("\n", line_end.written)
+    + whole
+
+  io.save("decision.md", whole)
+  var storage = open("decision.md").0
+  io.save("decision.md", text)
+  printed = lines.map(((line, _)) => line).filter(line => line is not (:empty | :spaces))
+  if printed is [] | [:title] {
+    expect saved_version() == 2
+    storage.save("decision.md", version(1))
+    expect io.read_text("decision.md") == record.render(version(1), notes: whole)
+  } else {
+    storage.save("decision.md", version(1))
+    expect io.read_text("decision.md") == text and storage.problem == "it isn't a decision record"
+    expect open("decision.md") fails record.Unreadable.not_a_record
+  }
+}
