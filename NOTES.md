@@ -6,6 +6,8 @@ The spec leaves these open. Each says what the program does for now.
 1. **Should Review still show a circle when the answers are consistent enough?** Yes. It's meant to
    show "just" the weights and the line, but rule 6 says that we're told of a circle. Answers of 2, 1
    and 1 go round in one and are exactly 2 times off, so they get both, and Enter goes on to Score.
+2. **In a record with no comment, is the "## Data" heading part of its data?** Yes, if it's the last
+   thing above the data block. So a title, that heading and the block are a record.
 
 ## Rules that must always hold
 1. Reversing a comparison gives its exact reciprocal.
@@ -25,6 +27,7 @@ The spec leaves these open. Each says what the program does for now.
     left.
 11. Answers are never called consistent enough while one of them is more than 2 times off.
 12. Calling answers consistent enough changes no answer, weight, total or place.
+13. A file that isn't a record is never changed.
 
 ## Other rules
 ### The form
@@ -112,7 +115,9 @@ The spec leaves these open. Each says what the program does for now.
   same.
 
 ### The file
-- Only the notes at the end of a record are kept, and not any above its data.
+- Only the notes at the end of a record are kept, and not any between its comment and its data.
+- A record's title line begins with "# ", and may be missing. Its comment is a line above the data
+  that begins with "<!-- scorecard rewrites". Lines may end in LF, CRLF or CR.
 - A record whose data was edited by hand to repeat a name opens, so that one can be renamed. Until
   then the report can't tell the two apart.
 - No file is created until something is entered. An empty file is a new record, and any other file

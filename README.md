@@ -13,6 +13,10 @@ team differs.
 That opens layout.md, or starts it. With no name it uses decision.md. The record is Markdown, and
 is saved as you work. You can add notes at its end, but the rest is rewritten.
 
+Above its "scorecard rewrites" comment, or above its data if it has none, a record may have only one
+title line and blank lines. Line endings and a byte-order mark don't matter. Any other file, such as
+minutes that quote a record, is refused and left alone, even if it becomes so while the form is open.
+
 ## Keys
 
 Tab and Shift-Tab change the step, the arrows move, and Enter goes on. `p` lists the people, `u`

@@ -10,10 +10,14 @@ import ./score
 import ./scoring
 import ./wording
 
+const data_heading = "## Data"
 const data_start = "```scorecard"
 const data_end = "```"
 
-const preface = "<!-- scorecard rewrites all but the notes that you add at the end. -->"
+const preface_start = "<!-- scorecard rewrites"
+const preface = "{preface_start} all but the notes that you add at the end. -->"
+
+const byte_order_mark = "\u{feff}"
 
 pub data Record { decision: Decision, notes: Text = "" }
 
@@ -28,16 +32,35 @@ pub Unreadable is Shown {
   }
 }
 
-// An empty file has no record yet. The report is ignored, since it follows from the data.
+// An empty file has no record yet. The report is left out, since it follows from the data.
 pub fn parse(contents: [u8]) -> Record? {
   text = contents.utf8() else fail Unreadable.not_a_record
   if text.is_blank() { return none }
 
-  // A name is one line and its backticks are escaped, so it can't pass for a fence.
-  (_, some(rest)) = text.cut_text("\n{data_start}") else fail Unreadable.not_a_record
-  (encoded, some(notes)) = rest.cut_text("\n{data_end}") else fail Unreadable.not_a_record
+  (report, rest) =
+    cut_at_fence(text.trim_prefix(byte_order_mark), data_start) else fail Unreadable.not_a_record
+  if not begins_as_a_record(report) { fail Unreadable.not_a_record }
+
+  (encoded, notes) = cut_at_fence(rest, data_end) else fail Unreadable.not_a_record
   decision = json.decode_saved<Decision>(encoded) catch e { fail Unreadable.damaged(e) }
   Record { decision, notes: notes.trim_prefix("\r").trim_prefix("\n") }
+}
+
+// Returns the text on each side of the first fence that begins a line. A name is one line and its
+// backticks are escaped, so it can't pass for one.
+fn cut_at_fence(text: Str, fence: Str) -> (Str, Str)? {
+  at = try "\n{text.replace("\r", "\n")}".find_bytes("\n{fence}")
+  (text[..at], text[at + fence.size..])
+}
+
+// Only the preface warns that text will be rewritten. So a file with more than a title above that,
+// or above the data if there's no preface, is some other document that has a record in it.
+fn begins_as_a_record(report: Str) -> Bool {
+  plain = report.replace("\r", "\n")
+  var lines = plain.lines().filter(line => not line.is_blank())
+  if lines.last() == data_heading { _ = lines.pop() }
+  if lines.find_where(line => line.starts_with(preface_start)) is some(at) { lines.truncate(at) }
+  lines.size <= 1 and lines.all(line => line.starts_with("# "))
 }
 
 pub fn render(findings: Findings, notes: Str) -> Text {
@@ -59,7 +82,7 @@ pub fn render(findings: Findings, notes: Str) -> Text {
     everyones_answers(findings)
   }
 
-  blocks += ["## Data", "{data_start}\n{decision.encode()}\n{data_end}"]
+  blocks += [data_heading, "{data_start}\n{decision.encode()}\n{data_end}"]
   "{blocks.join("\n\n")}\n{notes}"
 }
 
