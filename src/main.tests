@@ -294,6 +294,48 @@ test "of two copies that edit one record at once, one saves and the other prints
   })
 }
 
+test "an edit that was refused and undone doesn't let a copy overwrite it later" with scenarios {
+  scenarios.run(main, autostart: false, () => {
+    write_file("decision.md", example())
+    (one, other) = (start(), start())
+    one.type_text("\t2")
+    expect is_saved_soon("Clarity matters 2×")
+    press(other, "\t5", "Not saved")
+    press(other, "u", "Clarity matters 3×")
+    one.type_text("5")
+    expect quit(one) == 0
+
+    theirs = read_file("decision.md") else ""
+    scenarios.wait(2s)
+    expect theirs.contains("Clarity matters 5×") and screen(other).contains("Not saved")
+    expect quit(other) == 1 and other.terminal_output().contains(`"against":["1/3"]`)
+    expect read_file("decision.md") == theirs
+  })
+}
+
+test "a copy that was refused writes nothing while the file is empty or missing" with scenarios {
+  (mishap, meanwhile) = (each(Mishap.emptied, Mishap.removed), each("", "6"))
+  scenarios.run(main, autostart: false, () => {
+    write_file("decision.md", "{example()}Agreed.\n")
+    (one, other) = (start(), start())
+    one.type_text("\t7")
+    expect quit(one) == 0
+    press(other, "\t5", "Not saved")
+
+    theirs = read_file("decision.md") else ""
+    expect theirs.contains("Clarity matters 7×") and theirs.ends_with("Agreed.\n")
+    suffer(mishap, earlier: "")
+    nothing = read_file("decision.md")
+    other.type_text(meanwhile)
+    scenarios.wait(1s)
+    expect read_file("decision.md") == nothing
+
+    write_file("decision.md", theirs)
+    scenarios.wait(1s)
+    expect quit(other) == 1 and read_file("decision.md") == theirs
+  })
+}
+
 test "a save that fails is reported, and tried again" with scenarios {
   scenarios.run(main, autostart: false, () => {
     program = start()
