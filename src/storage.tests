@@ -102,8 +102,8 @@ test "a copy saves only over a decision that it knows, and keeps every note" (
   io.save("decision.md", record.render(Findings.of(original()), notes: ""))
   var copies = List.filled(2, open("decision.md"))
 
-  // What each copy last read or saved, and what it has tried to save since.
-  var known: List<List<Decision>> = [[original()], [original()]]
+  // What each copy last read or saved.
+  var known = List.filled(2, original())
   for (is_second, action) in actions.first_items(20) {
     who = Int(is_second)
     match action {
@@ -117,17 +117,16 @@ test "a copy saves only over a decision that it knows, and keeps every note" (
 
         copies[who].1 = decision
         copies[who].0.save("decision.md", Findings.of(decision))
-        known[who].push(decision)
-        is_allowed = known[who].has(on_disk.decision)
+        is_allowed = on_disk.decision == known[who] or on_disk.decision == decision
         expect copies[who].0.is_behind(decision) == not is_allowed
         if is_allowed {
           on_disk.decision = decision
-          known[who] = [decision]
+          known[who] = decision
         }
       }
       :reopen => {
         copies[who] = open("decision.md")
-        known[who] = [on_disk.decision]
+        known[who] = on_disk.decision
       }
       :add_note => {
         io.save("decision.md", "{io.read_text("decision.md")}Agreed.\n")
@@ -136,6 +135,61 @@ test "a copy saves only over a decision that it knows, and keeps every note" (
     }
 
     expect record.parse(io.read("decision.md")) == on_disk
+  }
+}
+
+// There are few versions, so that the file often holds one that a copy has tried to save.
+type Version = Int where 1 <= it <= 3
+type Contents = decision(Version) | empty | missing | other_text
+type Happening = save(Version) | save_to_full_disk(Version) | rewrite(Contents)
+
+fn text_of(contents: Contents) -> Text? {
+  match contents {
+    :decision(number) => record.render(version(number), notes: "")
+    :empty => ""
+    :missing => none
+    :other_text => "# Shopping list\n"
+  }
+}
+
+fn rewrite(contents: Contents) {
+  if text_of(contents) is some(text) {
+    io.save("decision.md", text)
+  } else {
+    io.remove("decision.md")
+  }
+}
+
+test "whatever has failed before, a copy replaces only what it last read or saved" (
+  happenings: [Happening; 16],
+) {
+  var held = Contents.decision(1), known: Version = 1, is_refused = false
+  rewrite(held)
+  var storage = open("decision.md").0
+  for happening in happenings {
+    match happening {
+      :rewrite(contents) => {
+        rewrite(contents)
+        held = contents
+      }
+      :save(shown) | :save_to_full_disk(shown) => {
+        has_room = happening is :save(_)
+        if not has_room { Disk.free_bytes = 0 }
+        storage.save("decision.md", version(shown))
+        Disk.free_bytes = 1 << 20
+
+        is_refused = match held {
+          :decision(number) => number != known and number != shown
+          :empty | :missing => is_refused
+          :other_text => true
+        }
+
+        is_saved = not is_refused and (has_room or held == :decision(shown))
+        if is_saved { (held, known) = (:decision(shown), shown) }
+        expect (storage.problem is none) == is_saved
+        expect Fs.files.get("decision.md") == text_of(held).map(text => text.into_bytes())
+      }
+    }
   }
 }
 
