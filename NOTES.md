@@ -8,6 +8,9 @@ The spec leaves these open. Each says what the program does for now.
    and 1 go round in one and are exactly 2 times off, so they get both, and Enter goes on to Score.
 2. **In a record with no comment, is the "## Data" heading part of its data?** Yes, if it's the last
    thing above the data block. So a title, that heading and the block are a record.
+3. **If a save is refused because the file is damaged or no longer a record, and the file is then
+   emptied or removed, is the record written again?** No. It's treated as somebody else's change,
+   since rules 13 and 14 would be broken if that text were only being rewritten.
 
 ## Rules that must always hold
 1. Reversing a comparison gives its exact reciprocal.
@@ -28,6 +31,7 @@ The spec leaves these open. Each says what the program does for now.
 11. Answers are never called consistent enough while one of them is more than 2 times off.
 12. Calling answers consistent enough changes no answer, weight, total or place.
 13. A file that isn't a record is never changed.
+14. A copy that was refused a save never overwrites the other's answers or notes.
 
 ## Other rules
 ### The form
@@ -122,7 +126,10 @@ The spec leaves these open. Each says what the program does for now.
   then the report can't tell the two apart.
 - No file is created until something is entered. An empty file is a new record, and any other file
   that isn't a record is refused and left alone. A record that's removed or emptied while the form
-  is open is written again at the next edit.
+  is open is written again at the next edit, unless saving is being refused.
+- Once a save is refused because somebody else changed the decision, saving stays refused until the
+  file holds what this copy last read or saved, or exactly what it now shows. An empty or missing
+  file doesn't count.
 - If the form has saved anything, it checks as it ends that the file still has that decision, and
   otherwise saves again.
 - A failed save is shown and tried again. It also fails if somebody else has changed the decision in
