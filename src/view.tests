@@ -4,7 +4,7 @@ import ./decision { Decision }
 import ./ratio { times }
 import ./samples {
   Crowd, Large, Sample, ann_and_bo, careful_and_careless, circular_alone, circular_together,
-  compared, scored, shared_out, tabs_or_wizard, team,
+  compared, from_the_guide, scored, shared_out, tabs_or_wizard, team,
 }
 import ./score { exactly }
 import ./wording
@@ -802,4 +802,61 @@ test "a circle is still shown when the answers are consistent enough" {
   expect screen.contains("Clarity > Effort = Cost = Clarity")
   expect review_lines(screen)[3..] == [enough]
   expect form.press("\r").contains("[Score]")
+}
+
+const off_the_scale = "Not on the scale of 1 to 9. Press Enter to try again."
+const to_compare = "\t"
+const to_score = "\t\t\t"
+
+test "a number off the scale is refused, and leaves nothing to undo" {
+  (step, number) = (
+    each(to_compare, to_score),
+    each("10", "7.5", "7,25", "4-10", "1/3", "2.5", "0.5", "-10", "7.5-9"),
+  )
+
+  var form = Form.opening(from_the_guide())
+  screen = form.press("{step}{number}")
+  expect screen.contains(off_the_scale) and not screen.contains("enter next")
+  expect form.app.decision() == from_the_guide() and not form.app.can_undo()
+
+  var untouched = Form.opening(from_the_guide())
+  expect form.press("\r") == untouched.press(step)
+}
+
+// Starts from the guide's example, and returns the two rows of the ranking.
+fn ranking_after(keys: Str) -> Text {
+  var form = Form.opening(from_the_guide())
+  lines =
+    plain_lines(form.press(keys)).filter(line => line.starts_with("1 ") or line.starts_with("2 "))
+  lines.map(line => line.words().list()[1..3].join(" ")).join(", ")
+}
+
+test ranking_after {
+  "{to_score}10\r9\r\t"      => "Tabs 7.75, Wizard 5.50"
+  "{to_score}10\t"           => "Tabs 7.00, Wizard 5.50"
+  "{to_compare}1/3\rr\t\t\t" => "Wizard 6.50, Tabs 5.00"
+  "{to_compare}1/3r\t\t\t"   => "Wizard 6.50, Tabs 5.00"
+  "{to_compare}r10\t\t\t"    => "Wizard 6.50, Tabs 5.00"
+  "{to_compare}r10u\t\t\t"   => "Tabs 7.00, Wizard 5.50"
+}
+
+test "a blank answer stays blank after a refused number" {
+  expect scores_after("10\r") == ". . ., . . ."
+  expect decision_after("{three_criteria}\t1/3\r") == decision_after(three_criteria)
+}
+
+test "a second digit still corrects the first, and a range isn't refused" {
+  expect scores_after("12\r4-7") == "2 4–7 ., . . ."
+  expect not screen_after("{two_designs}{each("12", "4-7")}").contains(off_the_scale)
+}
+
+test "a name can have digits and marks" {
+  expect decision_after("{two_designs}aPlan 1.0/10\r\r").designs[2] == "Plan 1.0/10"
+  expect decision_after("{three_criteria}\t3t0.5\r").title == "0.5"
+}
+
+test "the Enter that ends a refusal doesn't end a revisit" {
+  var form = Form.opening(tabs_or_wizard("2 9 2"))
+  revisit = form.press("\t\t\r")
+  expect form.press("10\r") == revisit and form.press("\r").contains("[Review]")
 }
