@@ -860,3 +860,50 @@ test "the Enter that ends a refusal doesn't end a revisit" {
   revisit = form.press("\t\t\r")
   expect form.press("10\r") == revisit and form.press("\r").contains("[Review]")
 }
+
+// Half of the keys that are drawn are these.
+const number_keys: List<Text> = ["0", "1", "4", "7", "9", "-", ".", ",", "/"]
+
+// `careful` is given the same keys as `form`, except for each number that should be refused.
+test "the form ends up as if a refused number had never been typed" (picks: [(Bool, u8); 60]) {
+  var form = Form.opening(ann_and_bo()), careful = Form.opening(ann_and_bo())
+  start = "\r{each(to_compare, to_score)}"
+  _ = form.press(start)
+  var expected = careful.press(start), run = "", is_refused = false
+  for (is_number, pick) in picks {
+    key = if is_number {
+      number_keys[pick % number_keys.size]
+    } else {
+      all_keys[pick % all_keys.size]
+    }
+
+    screen = form.press(key)
+    is_asking = careful.app.prompt is none
+      and (expected.contains("Which matters more") or expected.contains("How well does"))
+    if is_asking and number_keys.has(key) {
+      if "0.,/".contains(key) and run.bytes.last() is some('0'..='9') {
+        (run, is_refused) = ("", true)
+        expected = careful.press(escape)  // Trying again doesn't finish a half-typed range.
+      }
+
+      if not is_refused { run.add(key) }
+    } else {
+      expected = careful.press(if is_refused and key == "\r" { "" } else { run + key })
+      (run, is_refused) = ("", false)
+      expect screen == expected
+    }
+
+    expect screen.contains(off_the_scale) == is_refused
+    if run.is_empty() { expect form.app.decision() == careful.app.decision() }
+  }
+
+  // The same edits are left to undo.
+  _ = careful.press(run)
+  while careful.app.can_undo() {
+    form.app.undo()
+    careful.app.undo()
+    expect form.app.decision() == careful.app.decision()
+  }
+
+  expect not form.app.can_undo()
+}
