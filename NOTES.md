@@ -11,6 +11,8 @@ The spec leaves these open. Each says what the program does for now.
 3. **If a save is refused because the file is damaged or no longer a record, and the file is then
    emptied or removed, is the record written again?** No. It's treated as somebody else's change,
    since rules 13 and 14 would be broken if that text were only being rewritten.
+4. **Is a dash one of the marks that are ignored after a number is refused?** Yes. If it ended the
+   refusal, `7.5-9` would turn an earlier 3 into 3–9 with no message left, against rule 15.
 
 ## Rules that must always hold
 1. Reversing a comparison gives its exact reciprocal.
@@ -32,6 +34,7 @@ The spec leaves these open. Each says what the program does for now.
 12. Calling answers consistent enough changes no answer, weight, total or place.
 13. A file that isn't a record is never changed.
 14. A copy that was refused a save never overwrites the other's answers or notes.
+15. A refused number leaves every answer as it was.
 
 ## Other rules
 ### The form
@@ -41,6 +44,8 @@ The spec leaves these open. Each says what the program does for now.
 - Removing a criterion or a design removes everyone's answers about it. Nothing asks first, since
   undo goes back as far as the start of the session.
 - On the Compare step, a digit keeps the side that's already favored, or else favors the left.
+- `0` counts as a digit, so `0.5` is refused. A mark that doesn't follow a digit does nothing, so
+  `.5` gives 5. Refusing a number also drops a half-typed range.
 
 ### People
 - The first person added takes over the answers so far, and later ones start blank. Adding someone

@@ -30,6 +30,12 @@ undoes, `t` sets the title and `q` quits.
 | Score | `a`, `e` and `x` edit the designs. `1` (worst) to `9` (best) score a cell, `4-7` gives a range, `?` gives the whole range, and Backspace clears |
 | Result | The arrows scroll. If there's no ranking yet, Enter goes to what's missing |
 
+On Compare and Score, `0`, `.`, `,` or `/` straight after a digit refuses the whole run of digits and
+dashes just typed, as in `10`, `7.5`, `4-10` or `1/3`. The answer goes back to what it was, with
+nothing to undo. Digits, dashes and those marks are then ignored until you press Enter, which stays
+on the question, or any other key, which acts as usual. Use `r` to turn 3 into 1/3. Not every
+number off the scale is caught: `12` is 1 corrected to 2.
+
 To try it, start a new record and type this, where ⏎ is Enter:
 
     aClarity⏎Effort⏎⏎⏎3⏎⏎aTabs⏎Wizard⏎⏎8⏎4⏎5⏎6-8⏎

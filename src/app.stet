@@ -35,6 +35,11 @@ pub type Scope =
 // The decision before an edit, and who was answering.
 data Earlier { decision: Frozen<Decision>, answering: Size, scope: Scope }
 
+// A run of digits and dashes. Each digit takes effect at once, so this keeps what to go back to.
+type Number { before: Frozen<Findings>, past_size: Size, ends_in_digit: Bool = false }
+
+type Typing = nothing | number(Number) | refused
+
 pub type App {
   current: Frozen<Findings>,
   past: List<Earlier> = [],
@@ -51,6 +56,7 @@ pub type App {
   pub readonly cell: Cell = Cell { design: 0, criterion: 0 },
   // One end of a range has been typed in the selected cell, and the next digit is the other.
   pub range_start: Points? = none,
+  typing: Typing = :nothing,
   // The review sent the user to this comparison, so Enter goes back there.
   pub readonly is_revisiting: Bool = false,
   pub prompt: Prompt? = none,
@@ -144,6 +150,7 @@ pub fn App.go_to(edit self, step: Step) {
   @close_people()
   @leave_review()
   @range_start = none
+  @end_number()
 }
 
 // Goes round from the last step to the first, and the other way.
@@ -210,6 +217,31 @@ pub fn App.set_score(edit self, score: Score?) {
 
   (person, cell) = (@answering, @cell)
   @change(:own, (edit decision) => decision.set_score(person, cell, score))
+}
+
+pub fn App.is_number_refused(self) -> Bool { @typing is :refused }
+
+pub fn App.end_number(edit self) { @typing = :nothing }
+
+// Follows a character that's typed at a question, before it takes effect.
+pub fn App.type_char(edit self, char: Char) {
+  if char is not ('0'..='9' | '-' | '.' | ',' | '/') { return @end_number() }
+  number = match @typing {
+    :nothing => Number { before: @current, past_size: @past.size }
+    :number(so_far) => so_far
+    :refused => return
+  }
+
+  if number.ends_in_digit and char is '0' | '.' | ',' | '/' {
+    @current = number.before
+    @past.truncate(number.past_size)
+    @range_start = none
+    @typing = :refused
+  } else if char is '0'..='9' | '-' {
+    @typing = :number(Number { ..number, ends_in_digit: char != '-' })
+  } else {
+    @end_number()
+  }
 }
 
 pub fn App.ask_name(edit self, naming: Naming) {

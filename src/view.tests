@@ -720,8 +720,12 @@ test "all of eight people's dissent can be read at 80 by 24" {
 }
 
 test "the keys of the busiest steps fit on one line of 80 columns" {
-  screen = screen_after(each("{three_criteria}\t3", "{two_designs}5"))
+  var form = Form.new()
+  screen = form.press(each("{three_criteria}\t3", "{two_designs}5"))
   expect screen.lines().any(line => line.contains("enter next") and line.contains("q quit"))
+  expect form.press("?r10")
+    .lines()
+    .any(line => line.contains("enter retry") and line.contains("q quit"))
 }
 
 test "the next person gets the same question, unless they haven't begun that step" {

@@ -6,6 +6,7 @@ import /src/decision { Pair }
 import /src/ratio { Ratio, times }
 import /src/styles
 import /src/wording
+import ./number
 
 pub fn show(edit app: App) {
   pairs = app.decision().pairs()
@@ -16,6 +17,7 @@ pub fn show(edit app: App) {
   // Removing a criterion can take the selected pair with it.
   if app.pair >= pairs.size { app.pair = 0 }
   pair = pairs[app.pair]
+  number.watch_keys(edit app)
   question(app, pair)
   app.pair = ui.list("pairs", pairs.size, app.pair, row => pair_row(app, pairs[row]))
   answer_keys(edit app, pair)
@@ -55,7 +57,11 @@ fn question(app: App, pair: Pair) {
       ui.label("Slide with ← and →, or press 1 to 9.", style: styles.muted, align: :center)
     }
 
-    ui.text(objection(app, pair), style: styles.warning, align: :center)
+    if app.is_number_refused() {
+      ui.text(number.refusal, style: styles.error, align: :center)
+    } else {
+      ui.text(objection(app, pair), style: styles.warning, align: :center)
+    }
   })
 }
 

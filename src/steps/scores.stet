@@ -5,6 +5,7 @@ import /src/decision { Cell }
 import /src/score { best, between, worst }
 import /src/styles
 import /src/wording
+import ./number
 
 const max_name_width = 22
 const min_cell_width = 7
@@ -18,6 +19,7 @@ pub fn show(edit app: App) {
   }
 
   app.move_cell(0, 0)
+  number.watch_keys(edit app)
   question(app)
   ui.with_size((columns, _) => grid(edit app, columns))
   score_keys(edit app)
@@ -34,7 +36,9 @@ fn question(app: App) {
   criterion = app.decision().criteria[app.cell.criterion]
   ui.column(() => {
     ui.text("How well does {design} do on {criterion}?", style: styles.strong)
-    if app.range_start is some(start) {
+    if app.is_number_refused() {
+      ui.text(number.refusal, style: styles.error)
+    } else if app.range_start is some(start) {
       ui.text("From {start} to what? Type the other end of the range.", style: styles.accent)
     } else {
       ui.text(
