@@ -911,3 +911,20 @@ test "the form ends up as if a refused number had never been typed" (picks: [(Bo
 
   expect not form.app.can_undo()
 }
+
+test "someone who skips a pair goes on from Review with Enter" {
+  var form = Form.opening(from_the_guide())
+  review = form.press("{back_tab}paAnn\rBo\r\r\r\t\t\r")
+  expect review.contains("No weights yet.") and review.contains("enter next")
+  expect form.press("\r").contains("[Score]")
+
+  lines = plain_lines(form.press("4\r4\r6\r8\r"))
+  expect lines.has("1 Wizard 6.00 5.88–6.13") and lines.has("2 Tabs 5.50")
+  expect lines.has("- Bo: incomplete")
+}
+
+test "going on from Review without weights gives no ranking" {
+  var form = Form.opening(from_the_guide())
+  expect form.press("\tx\r\r").contains("[Score]")
+  expect form.press("\t").contains("No ranking yet.")
+}
