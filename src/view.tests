@@ -928,3 +928,14 @@ test "going on from Review without weights gives no ranking" {
   expect form.press("\tx\r\r").contains("[Score]")
   expect form.press("\t").contains("No ranking yet.")
 }
+
+test "Enter on Review revisits a listed answer or else goes on, as its hint says" (
+  crowd: Crowd,
+  pick: u8,
+) {
+  var form = Form.showing(each(crowd.decision(), Decision.new()))
+  review = form.press("{as_person(pick % crowd.people)}\t\t")
+  (hint, step) = if review.contains("× off") { ("revisit", "Compare") } else { ("next", "Score") }
+  expect review.contains("[Review]") and review.contains("enter {hint}")
+  expect form.press("\r").contains("[{step}]") and not form.app.can_undo()
+}
