@@ -26,7 +26,7 @@ undoes, `t` sets the title and `q` quits.
 |-|-|
 | Criteria | `a` adds, `e` renames and `x` removes |
 | Compare | ← and → slide toward what matters more, or `1` to `9` say how many times as much. `r` reverses, `x` clears, and `g` goes to a pair that nothing connects yet |
-| Review | Enter revisits the selected answer, and Enter there comes back. If none is listed, Enter goes on. `w` pages through the weights |
+| Review | Enter revisits the selected answer, and Enter there comes back. If none is listed, Enter goes on to Score, even with no weights yet. `w` pages through the weights |
 | Score | `a`, `e` and `x` edit the designs. `1` (worst) to `9` (best) score a cell, `4-7` gives a range, `?` gives the whole range, and Backspace clears |
 | Result | The arrows scroll. If there's no ranking yet, Enter goes to what's missing |
 

@@ -28,9 +28,17 @@ fn sections(edit app: App, columns: Size, max_weight_rows: Size) {
     }
     :weighed(fit) => {
       weight_bars(app.decision(), fit.weights, columns, max_weight_rows)
-      disagreement_list(edit app, fit.disagreements)
+      if fit.disagreements.is_empty() {
+        ui.text("No answer disagrees with the others.", style: styles.good)
+      } else if app.is_consistent_enough() {
+        ui.text(wording.consistent_enough, style: styles.good)
+      } else {
+        return disagreement_list(edit app, fit.disagreements)
+      }
     }
   }
+
+  if ui.is_pressed(:enter, help: "next") { app.go_to(:scores) }
 }
 
 fn circle_warnings(analysis: Analysis) {
@@ -67,18 +75,7 @@ fn weight_bars(decision: Decision, weights: [Weight], columns: Size, max_weight_
   }
 }
 
-fn all_clear(edit app: App, reason: Str) {
-  ui.text(reason, style: styles.good)
-  if ui.is_pressed(:enter, help: "next") { app.go_to(:scores) }
-}
-
 fn disagreement_list(edit app: App, found: [Disagreement]) {
-  if found.is_empty() {
-    return all_clear(edit app, "No answer disagrees with the others.")
-  }
-
-  if app.is_consistent_enough() { return all_clear(edit app, wording.consistent_enough) }
-
   ui.column(() => {
     ui.label("Answers that disagree most", style: styles.strong)
     app.disagreement = ui.list("disagreements", found.size, app.disagreement, row => {
