@@ -403,14 +403,58 @@ fn varied(variant: Variant) -> (Text, Text) {
   }
 }
 
+const mismatch = "The file's report doesn't match its data. The next edit rewrites it."
+
 test "a record opens in each of its forms, and keeps its notes" with scenarios {
-  (text, notes) = varied(each(Variant.all))
+  variant = each(Variant.all)
+  (text, notes) = varied(variant)
   scenarios.run(main, autostart: false, () => {
     write_file("decision.md", text + notes)
     program = start()
+    expect screen(program).contains(mismatch) == (variant is :only_a_title)
     program.type_text("tLayout\r")
     expect quit(program) == 0
     expect read_file("decision.md") == example().replace("Untitled decision", "Layout") + notes
+  })
+}
+
+test "every step warns of a report that names the wrong winner, until it's saved" with scenarios {
+  scenarios.run(main, autostart: false, () => {
+    edited = example().replace(`"1/3"`, `"3"`)
+    write_file("decision.md", edited)
+    reader = start()
+    for step in ["Compare", "Review", "Score", "Result", "Criteria"] {
+      press(reader, "\t", "[{step}]")
+      expect screen(reader).contains(mismatch)
+    }
+
+    press(reader, "\x1b[Z", "Wizard wins.")
+    expect screen(reader).contains("6.50") and screen(reader).contains("5.00")
+    scenarios.wait(1s)
+    expect quit(reader) == 0 and read_file("decision.md") == edited
+
+    editor = start()
+    scenarios.main_host().edit_disk(disk => disk.free_bytes = 0)
+    press(editor, "tLayout\r", "Not saved")
+    expect screen(editor).contains(mismatch)
+    scenarios.main_host().edit_disk(disk => disk.free_bytes = 1 << 20)
+    expect is_saved_soon("**Wizard wins.**")
+    expect becomes_true(1s, () => not screen(editor).contains(mismatch))
+  })
+}
+
+test "text added to the report or an earlier wording is warned of, but not a new file"
+    with scenarios {
+  (text, is_warned): (Text, Bool) = each(
+    (example().replace("## Ranking", "We met twice.\n\n## Ranking"), true),
+    ("{record_with_complaints}", true),
+    ("{example()}We met twice.\n", false),
+    ("", false),
+  )
+
+  scenarios.run(main, autostart: false, () => {
+    write_file("decision.md", text)
+    expect screen(start()).contains(mismatch) == is_warned
   })
 }
 
