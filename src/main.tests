@@ -458,6 +458,35 @@ test "text added to the report or an earlier wording is warned of, but not a new
   })
 }
 
+// What's done by hand to a line between a record's comment and its data heading.
+type Tampering = nothing | removed | repeated | extended
+
+test "a record is warned of exactly when its report was changed" (
+  crowd: samples.Crowd,
+  tampering: Tampering,
+  pick: u16,
+  has_mark: Bool,
+) with scenarios {
+  written = record.render(Findings.of(crowd.decision()), notes: "Agreed.\n")
+  var lines = written.lines().map(line => "{line}")
+  at = 3 + pick % ((lines.find("## Data") else panic("it has data")) - 3)
+  match tampering {
+    :nothing => {}
+    :removed => _ = lines.remove(at)
+    :repeated => lines.insert(at, lines[at])
+    :extended => lines[at].add("!")
+  }
+
+  text = (if has_mark { "\u{feff}" } else { "" }) + lines.join(each("\n", "\r\n", "\r"))
+  scenarios.run(main, autostart: false, () => {
+    write_file("decision.md", text)
+    program = start_command("", has_terminal: true)
+    press(program, "", "q quit")
+    expect screen(program).contains(mismatch) == (tampering is not :nothing)
+    expect quit(program) == 0 and read_file("decision.md") == text
+  })
+}
+
 test "an undo is saved too" with scenarios {
   scenarios.run(main, autostart: false, () => {
     program = start()
