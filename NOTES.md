@@ -127,6 +127,7 @@ The spec leaves these open. Each says what the program does for now.
 - Only the notes at the end of a record are kept, and not any between its comment and its data.
 - A record's title line begins with "# ", and may be missing. Its comment is a line above the data
   that begins with "<!-- scorecard rewrites". Lines may end in LF, CRLF or CR.
+- The report is compared with the data only when the record is opened.
 - A record whose data was edited by hand to repeat a name opens, so that one can be renamed. Until
   then the report can't tell the two apart.
 - No file is created until something is entered. An empty file is a new record, and any other file

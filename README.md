@@ -17,6 +17,11 @@ Above its "scorecard rewrites" comment, or above its data if it has none, a reco
 title line and blank lines. Line endings and a byte-order mark don't matter. Any other file, such as
 minutes that quote a record, is refused and left alone, even if it becomes so while the form is open.
 
+If the text above the data isn't what the form would write, every step says "The file's report
+doesn't match its data. The next edit rewrites it." until a save succeeds. That happens if the data
+or the report was edited by hand, or has an earlier version's wording, so move any text that you
+want to keep to the end first. Just looking never changes the file.
+
 ## Keys
 
 Tab and Shift-Tab change the step, the arrows move, and Enter goes on. `p` lists the people, `u`

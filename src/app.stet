@@ -62,10 +62,10 @@ pub type App {
   pub prompt: Prompt? = none,
 }
 
-pub fn App.new(decision: Decision) -> App {
+pub fn App.new(take findings: Findings) -> App {
   App {
-    current: Frozen.of(Findings.of(decision)),
-    is_listing_people: decision.has_several_people(),
+    is_listing_people: findings.team.decision.has_several_people(),
+    current: Frozen.of(findings),
   }
 }
 

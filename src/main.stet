@@ -36,7 +36,12 @@ fn State.save(edit self, path: Path) { @storage.save(path, @app.findings()) }
 fn run_on_screen(edit state: State, path: Path) -> ui.Ending {
   (ending, received) = terminal.full_screen(time_to_stop, screen => with ScreenIo = screen.io() {
     ui.run(edit state, screen_options, (edit draft, edit provider) => with ui.View = edit provider {
-      view.show(edit draft.app, path.display(), draft.storage.problem)
+      view.show(
+        edit draft.app,
+        path.display(),
+        draft.storage.problem,
+        draft.storage.has_stale_report,
+      )
       if draft.is_unsaved() and ui.every("save", save_interval) { draft.save(path) }
     })
   })
@@ -49,7 +54,7 @@ fn run_on_screen(edit state: State, path: Path) -> ui.Ending {
 fn main() -> u8 {
   options = cli.read<Options>("scorecard") catch e { return cli.report(e) }
   path: Path = options.file?.path() else "decision.md"
-  (opened, decision) = storage.open(path) catch e {
+  (opened, findings) = storage.open(path) catch e {
     return match e {
       io.Error(problem) => io.report(1, "scorecard: can't open {problem}")
       record.Unreadable(problem) =>
@@ -57,7 +62,7 @@ fn main() -> u8 {
     }
   }
 
-  var state = State { app: App.new(decision), storage: opened }
+  var state = State { app: App.new(findings), storage: opened }
   exit_code: u8 = match run_on_screen(edit state, path) {
     :quit => 0
     :interrupted => 130  // as a shell reports Ctrl-C

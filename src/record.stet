@@ -1,6 +1,6 @@
 // The decision record. It's one Markdown file, which has a report for people, then the data that
-// the form reopens, and then any notes that the team adds. So the report can't fall out of step
-// with the data.
+// the form reopens, and then any notes that the team adds. Each save writes the report anew from
+// the data.
 import json
 import extra/tui
 import ./analysis { Analysis, Ranked }
@@ -34,16 +34,29 @@ pub Unreadable is Shown {
 
 // An empty file has no record yet. The report is left out, since it follows from the data.
 pub fn parse(contents: [u8]) -> Record? {
-  text = contents.utf8() else fail Unreadable.not_a_record
-  if text.is_blank() { return none }
-
-  (report, rest) =
-    cut_at_fence(text.trim_prefix(byte_order_mark), data_start) else fail Unreadable.not_a_record
-  if not begins_as_a_record(report) { fail Unreadable.not_a_record }
-
+  (_, rest) = try cut_report(contents)
   (encoded, notes) = cut_at_fence(rest, data_end) else fail Unreadable.not_a_record
   decision = json.decode_saved<Decision>(encoded) catch e { fail Unreadable.damaged(e) }
   Record { decision, notes: notes.trim_prefix("\r").trim_prefix("\n") }
+}
+
+// Returns true if the file's report isn't the one that would be written for these findings.
+pub fn has_stale_report(contents: [u8], findings: Findings) -> Bool {
+  (report, _) = cut_report(contents) else return false
+  report != render_report(findings)
+}
+
+// Returns the text above the data block, with LF line ends and no byte-order mark, and then all
+// that follows the block's opening fence. Returns none if the file is empty.
+fn cut_report(contents: [u8]) -> (Text, Str)? {
+  text = contents.utf8() else fail Unreadable.not_a_record
+  if text.is_blank() { return none }
+
+  (above, rest) =
+    cut_at_fence(text.trim_prefix(byte_order_mark), data_start) else fail Unreadable.not_a_record
+  report = above.replace("\r\n", "\n").replace("\r", "\n")
+  if not begins_as_a_record(report) { fail Unreadable.not_a_record }
+  (report, rest)
 }
 
 // Returns the text on each side of the first fence that begins a line. A name is one line and its
@@ -56,14 +69,17 @@ fn cut_at_fence(text: Str, fence: Str) -> (Str, Str)? {
 // Only the preface warns that text will be rewritten. So a file with more than a title above that,
 // or above the data if there's no preface, is some other document that has a record in it.
 fn begins_as_a_record(report: Str) -> Bool {
-  plain = report.replace("\r", "\n")
-  var lines = plain.lines().filter(line => not line.is_blank())
+  var lines = report.lines().filter(line => not line.is_blank())
   if lines.last() == data_heading { _ = lines.pop() }
   if lines.find_where(line => line.starts_with(preface_start)) is some(at) { lines.truncate(at) }
   lines.size <= 1 and lines.all(line => line.starts_with("# "))
 }
 
 pub fn render(findings: Findings, notes: Str) -> Text {
+  "{render_report(findings)}{data_start}\n{findings.team.decision.encode()}\n{data_end}\n{notes}"
+}
+
+fn render_report(findings: Findings) -> Text {
   decision = findings.team.decision
   var blocks: List<Text> = ["# {escaped(decision.title)}", preface]
   match findings.team.outcome {
@@ -82,8 +98,7 @@ pub fn render(findings: Findings, notes: Str) -> Text {
     everyones_answers(findings)
   }
 
-  blocks += [data_heading, "{data_start}\n{decision.encode()}\n{data_end}"]
-  "{blocks.join("\n\n")}\n{notes}"
+  "{blocks.join("\n\n")}\n\n{data_heading}\n\n"
 }
 
 fn everyones_answers(findings: Findings) -> List<Text> {

@@ -11,6 +11,8 @@ pub type Storage {
   has_saved: Bool = false,
   // When a save last looked, the file had somebody else's work, or had been emptied of it.
   is_refused: Bool = false,
+  // The report didn't match the data when the file was opened, and nothing has been saved since.
+  pub readonly has_stale_report: Bool = false,
   // Why the last save failed.
   pub readonly problem: Text? = none,
 }
@@ -21,11 +23,18 @@ pub ChangedElsewhere is Shown {
   fn text(self) -> LogLine { "somebody else has changed the decision in the file" }
 }
 
+pub fn open(path: Path) -> (Storage, Findings) {
+  (contents, decision) = load(path)
+  findings = Findings.of(decision)
+  has_stale_report = record.has_stale_report(contents, findings)
+  (Storage { ours: [Frozen.of(decision)], has_stale_report }, findings)
+}
+
 // A missing file is a new decision, which isn't created until there's something to save.
-pub fn open(path: Path) -> (Storage, Decision) {
+fn load(path: Path) -> (List<u8>, Decision) {
   contents = io.read(path) catch io.Error { reason: :missing, .. } { List<u8>() }
   decision = record.parse(contents)?.decision else Decision.new()
-  (Storage { ours: [Frozen.of(decision)] }, decision)
+  (contents, decision)
 }
 
 pub fn Storage.is_behind(self, decision: Decision) -> Bool {
@@ -34,7 +43,7 @@ pub fn Storage.is_behind(self, decision: Decision) -> Bool {
 
 // Returns none if the file can't be read.
 fn file_holds(path: Path, decision: Decision) -> Bool? {
-  (_, found) = open(path) catch _ { return none }
+  (_, found) = load(path) catch _ { return none }
   found == decision
 }
 

@@ -9,7 +9,12 @@ with Fs, Disk, FileInfo, FileControl = FakeDisk.new()
 
 fn version(number: Size) -> Findings { Findings.of(compared(number, [])) }
 
-fn saved_version() -> Size { open("decision.md").1.criteria.size }
+fn reopened() -> (Storage, Decision) {
+  (storage, findings) = open("decision.md")
+  (storage, findings.team.decision)
+}
+
+fn saved_version() -> Size { reopened().1.criteria.size }
 
 test "after any failed saves, the next one isn't mistaken for a conflict" {
   var storage = open("decision.md").0
@@ -70,7 +75,7 @@ test "any one change has to be saved, and isn't overwritten by another copy" {
 
   theirs.save("decision.md", Findings.of(changed))
   ours.save("decision.md", version(3))
-  expect ours.problem is not none and open("decision.md").1 == changed
+  expect ours.problem is not none and reopened().1 == changed
 }
 
 test "a decision that another copy has cleared isn't overwritten" {
@@ -90,7 +95,7 @@ test "two copies that answer as different people don't overwrite each other" {
   as_bo.compare(1, 0, 1, times(5))
   theirs.save("decision.md", Findings.of(as_bo))
   ours.save("decision.md", Findings.of(as_ann))
-  expect ours.problem is not none and open("decision.md").1 == as_bo
+  expect ours.problem is not none and reopened().1 == as_bo
 }
 
 type Action = change(Edit, Bool) | clear | reopen | add_note
@@ -100,7 +105,7 @@ test "a copy saves only over a decision that it knows, and keeps every note" (
 ) {
   var on_disk = record.Record { decision: original() }
   io.save("decision.md", record.render(Findings.of(original()), notes: ""))
-  var copies = List.filled(2, open("decision.md"))
+  var copies = List.filled(2, reopened())
 
   // What each copy last read or saved.
   var known = List.filled(2, original())
@@ -125,7 +130,7 @@ test "a copy saves only over a decision that it knows, and keeps every note" (
         }
       }
       :reopen => {
-        copies[who] = open("decision.md")
+        copies[who] = reopened()
         known[who] = on_disk.decision
       }
       :add_note => {

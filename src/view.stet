@@ -10,13 +10,16 @@ import ./steps/review
 import ./steps/scores
 import ./styles
 
-pub fn show(edit app: App, file_name: Str, save_problem: Text?) {
+const stale_report = "The file's report doesn't match its data. The next edit rewrites it."
+
+pub fn show(edit app: App, file_name: Str, save_problem: Text?, has_stale_report: Bool) {
   ui.row(gap: 2, padding: (1, 0), () => {
     ui.label(app.decision().title, style: styles.strong, width: :fit)
     ui.label(file_name, style: styles.muted, align: :right, width: :fill)
   })
 
   if save_problem is some(problem) { ui.text(" Not saved: {problem}", style: styles.error) }
+  if has_stale_report { ui.text(" {stale_report}", style: styles.warning) }
   step_bar(edit app)
   if app.decision().people.get(app.answering) is some(name) {
     ui.column(padding: (1, 0), () => ui.text("Answering as {name}", style: styles.accent))

@@ -1,6 +1,7 @@
 // These tests type into the form, with no terminal.
 import extra/tui
 import ./decision { Decision }
+import ./findings { Findings }
 import ./ratio { times }
 import ./samples {
   Crowd, Large, Sample, ann_and_bo, careful_and_careless, circular_alone, circular_together,
@@ -26,12 +27,12 @@ const two_designs = "{three_criteria}\t2\r\r3\r\taTabs\rWizard\r\r"
 type Form { app: App, session: ui.Session }
 
 fn Form.new(size: (Int, Int) = (80, 24)) -> Form {
-  Form { app: App.new(Decision.new()), session: ui.Session.new(size) }
+  Form { app: App.new(Findings.of(Decision.new())), session: ui.Session.new(size) }
 }
 
 fn Form.frame(edit self) -> tui.Frame {
   @session.render((edit provider) => with ui.View = edit provider {
-    show(edit @app, "decision.md", none)
+    show(edit @app, "decision.md", none, has_stale_report: false)
   })
 }
 
@@ -318,7 +319,7 @@ test "top marks total 9, though six equal weights round up" {
 
 // The screen is large enough that nothing is cut off.
 fn Form.showing(decision: Decision) -> Form {
-  Form { app: App.new(decision), session: ui.Session.new((170, 70)) }
+  Form { app: App.new(Findings.of(decision)), session: ui.Session.new((170, 70)) }
 }
 
 // Returns the words of each line, without any bar.
@@ -463,7 +464,7 @@ test "the weight that takes the smallest change is the one in bold" {
 }
 
 fn Form.opening(decision: Decision) -> Form {
-  Form { app: App.new(decision), session: ui.Session.new((80, 24)) }
+  Form { app: App.new(Findings.of(decision)), session: ui.Session.new((80, 24)) }
 }
 
 // The keys that answer as the person at this position.
