@@ -79,15 +79,30 @@ def winner(team):
     return f"D{totals.index(max(totals))}"
 
 
+def start():
+    keyboard, terminal = pty.openpty()
+    fcntl.ioctl(terminal, termios.TIOCSWINSZ, struct.pack("4H", 24, 80, 0, 0))
+    program = subprocess.Popen([os.environ["PROGRAM"], "large.md"], stdin=terminal, stdout=terminal)
+    os.close(terminal)
+    return program, keyboard
+
+
+def finish(program, keyboard):
+    os.write(keyboard, b"q")
+    try:
+        while os.read(keyboard, 65536):
+            pass
+    except OSError:
+        pass  # On Linux, this is how a read says that the program has closed the terminal.
+    assert program.wait() == 0
+
+
 def check(team, is_careful=False):
     team[0][1][0][0] = [5, 5]  # The edit below has to change it.
     with open("large.md", "w") as file:
         file.write(f"# Large\n```scorecard\n{json.dumps(encoded(team))}\n```\n")
 
-    keyboard, terminal = pty.openpty()
-    fcntl.ioctl(terminal, termios.TIOCSWINSZ, struct.pack("4H", 24, 80, 0, 0))
-    program = subprocess.Popen([os.environ["PROGRAM"], "large.md"], stdin=terminal, stdout=terminal)
-    os.close(terminal)
+    program, keyboard = start()
 
     def press(keys, expected):
         started = time.monotonic()
@@ -96,25 +111,25 @@ def check(team, is_careful=False):
         while expected.encode() not in output:
             output += os.read(keyboard, 65536)
         print(f"{time.monotonic() - started:.3f} s until {expected!r}")
+        return output
 
+    first_question = "answering?" if len(team) > 1 else "matters"
+    assert b"rewrites" in press("", first_question)  # The file has no report yet.
     if len(team) > 1:
-        press("", "answering?")
         press("\r", "matters")
-    else:
-        press("", "matters")
     press("\t", "answered")
     press("\t", "enough." if is_careful else "circular")
     press("\t", "worst")
+    press("4-10", "again.")
+    press("\r", "worst")
     team[0][1][0][0] = [1, 9]
     press("?", "[1–9]")
     press("\t", "wins")
-    os.write(keyboard, b"q")
-    try:
-        while os.read(keyboard, 65536):
-            pass
-    except OSError:
-        pass  # On Linux, this is how a read says that the program has closed the terminal.
-    assert program.wait() == 0
+    finish(program, keyboard)
+
+    program, keyboard = start()
+    assert b"rewrites" not in press("", first_question)
+    finish(program, keyboard)
 
     with open("large.md", encoding="utf-8") as file:
         record = file.read()
