@@ -3,15 +3,12 @@
 ## Open questions
 The spec leaves these open. Each says what the program does for now.
 
-1. **Should Review still show a circle when the answers are consistent enough?** Yes. It's meant to
-   show "just" the weights and the line, but rule 6 says that we're told of a circle. Answers of 2, 1
-   and 1 go round in one and are exactly 2 times off, so they get both, and Enter goes on to Score.
-2. **In a record with no comment, is the "## Data" heading part of its data?** Yes, if it's the last
+1. **In a record with no comment, is the "## Data" heading part of its data?** Yes, if it's the last
    thing above the data block. So a title, that heading and the block are a record.
-3. **If a save is refused because the file is damaged or no longer a record, and the file is then
+2. **If a save is refused because the file is damaged or no longer a record, and the file is then
    emptied or removed, is the record written again?** No. It's treated as somebody else's change,
    since rules 13 and 14 would be broken if that text were only being rewritten.
-4. **Is a dash one of the marks that are ignored after a number is refused?** Yes. If it ended the
+3. **Is a dash one of the marks that are ignored after a number is refused?** Yes. If it ended the
    refusal, `7.5-9` would turn an earlier 3 into 3–9 with no message left, against rule 15.
 
 ## Rules that must always hold
@@ -21,7 +18,8 @@ The spec leaves these open. Each says what the program does for now.
 4. Ties are shown as ties.
 5. The change that's said to alter the winner does alter it, and no smaller change to one weight
    would.
-6. If our judgments go round in a circle, we're told.
+6. If our judgments go round in a circle, we're told. Review shows it even when the answers are
+   consistent enough.
 7. Our work isn't lost: the record reopens as we left it, and a save never overwrites somebody
    else's answers or notes.
 8. Everyone counts equally. The order of the people, or adding someone who answers nothing, never

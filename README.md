@@ -190,9 +190,13 @@ is put into words. So these are only tested:
   decisions.
 - Which missing answer or score you're sent to, the keys, and undo, including who is answering
   afterward. That a step shows only that person's answers.
+- That a refused number leaves every answer as it was. Generated keys are compared with the same
+  keys without those numbers.
 - Saving and reopening everyone's answers, and records from before there were people, including
   crashes, a full disk, two copies on one file, and a file that's changed or removed while the form
   is open.
+- That a file which isn't a record is never changed, that a copy which was refused a save never
+  overwrites the other's work, and the warning about a report that doesn't match its data.
 
 The proofs don't rule out a panic: indexes and overflow are checked at run time, as is the data in a
 record that's opened.
