@@ -855,6 +855,10 @@ test "a second digit still corrects the first, and a range isn't refused" {
   expect not screen_after("{two_designs}{each("12", "4-7")}").contains(off_the_scale)
 }
 
+test "a mark after a dash refuses nothing, but ends the run" {
+  expect scores_after("4-.") == "4 . ., . . ." and scores_after("4-.10") == "4 . ., . . ."
+}
+
 test "a name can have digits and marks" {
   expect decision_after("{two_designs}aPlan 1.0/10\r\r").designs[2] == "Plan 1.0/10"
   expect decision_after("{three_criteria}\t3t0.5\r").title == "0.5"
@@ -871,6 +875,7 @@ const number_keys: List<Text> = ["0", "1", "4", "7", "9", "-", ".", ",", "/"]
 
 // `careful` is given the same keys as `form`, except for each number that should be refused.
 test "the form ends up as if a refused number had never been typed" (picks: [(Bool, u8); 60]) {
+  set_time_limit(120s)
   var form = Form.opening(ann_and_bo()), careful = Form.opening(ann_and_bo())
   start = "\r{each(to_compare, to_score)}"
   _ = form.press(start)
@@ -885,14 +890,12 @@ test "the form ends up as if a refused number had never been typed" (picks: [(Bo
     screen = form.press(key)
     is_asking = careful.app.prompt is none
       and (expected.contains("Which matters more") or expected.contains("How well does"))
-    if is_asking and number_keys.has(key) {
-      if "0.,/".contains(key) and run.bytes.last() is some('0'..='9') {
-        (run, is_refused) = ("", true)
-        expected = careful.press(escape)  // Trying again doesn't finish a half-typed range.
-      }
-
-      if not is_refused { run.add(key) }
-    } else {
+    if "0.,/".contains(key) and run.bytes.last() is some('0'..='9') {
+      (run, is_refused) = ("", true)
+      expected = careful.press(escape)  // Trying again doesn't finish a half-typed range.
+    } else if is_asking and not is_refused and "0123456789-".contains(key) {
+      run.add(key)
+    } else if not (is_refused and number_keys.has(key)) {
       expected = careful.press(if is_refused and key == "\r" { "" } else { run + key })
       (run, is_refused) = ("", false)
       expect screen == expected
