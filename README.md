@@ -15,7 +15,8 @@ is saved as you work. You can add notes at its end, but the rest is rewritten.
 
 Above its "scorecard rewrites" comment, or above its data if it has none, a record may have only one
 title line and blank lines. Line endings and a byte-order mark don't matter. Any other file, such as
-minutes that quote a record, is refused and left alone, even if it becomes so while the form is open.
+minutes that quote a record, is refused and left alone, even if it becomes so while the form is
+open.
 
 If the text above the data isn't what the form would write, every step says "The file's report
 doesn't match its data. The next edit rewrites it." until a save succeeds. That happens if the data
@@ -35,8 +36,8 @@ undoes, `t` sets the title and `q` quits.
 | Score | `a`, `e` and `x` edit the designs. `1` (worst) to `9` (best) score a cell, `4-7` gives a range, `?` gives the whole range, and Backspace clears |
 | Result | The arrows scroll. If there's no ranking yet, Enter goes to what's missing |
 
-On Compare and Score, `0`, `.`, `,` or `/` straight after a digit refuses the whole run of digits and
-dashes just typed, as in `10`, `7.5`, `4-10` or `1/3`. The answer goes back to what it was, with
+On Compare and Score, `0`, `.`, `,` or `/` straight after a digit refuses the whole run of digits
+and dashes just typed, as in `10`, `7.5`, `4-10` or `1/3`. The answer goes back to what it was, with
 nothing to undo. Digits, dashes and those marks are then ignored until you press Enter, which stays
 on the question, or any other key, which acts as usual. Use `r` to turn 3 into 1/3. Not every
 number off the scale is caught: `12` is 1 corrected to 2.
