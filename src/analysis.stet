@@ -38,7 +38,7 @@ pub type Analysis {
   // **Rule 2.** There's a ranking when the form is ready for one, and never before.
   claim (@outcome is :ranked(_)) == is_ready(@decision, @comparisons)
 
-  // **Rules 3 and 9.**
+  // **Rule 3.**
   claim if @outcome is :ranked(ranked) { respects_scores(@decision, ranked.standings) }
 
   // **Rules 4 and 5,** for the scores that the team gave.

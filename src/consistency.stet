@@ -7,7 +7,7 @@ import ./twice_off
 pub fn is_enough(own: Analysis) -> Bool {
   require own.decision.answers.size == 1
 
-  // **Rule 11,** for the factors that were found. Only the check that doesn't round can excuse one
+  // **Rule 10,** for the factors that were found. Only the check that doesn't round can excuse one
   // that came out as 2 or more.
   claim if result {
     own.weighing is :weighed(fit)

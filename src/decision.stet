@@ -191,7 +191,7 @@ pub fn Decision.only(self, person: Size) -> Decision {
   Decision { title: @title, criteria: @criteria, designs: @designs, answers: [@answers[person]] }
 }
 
-// **Rule 10.**
+// **Rule 9.**
 pub spec fn leaves_others_alone(before: Decision, after: Decision, person: Int) -> Bool {
   after.people == before.people
     and after.answers.size == before.answers.size
