@@ -1,12 +1,11 @@
 import random
 import ./decision { Cell }
 import ./ratio { times }
-import ./samples { Crowd, Large, Sample, compared, copying, scored, shaped, team }
+import ./samples { Crowd, Large, Sample, compared, copying, ranked_of, scored, shaped, team }
 import ./score { Score, between, exactly }
 
 fn places(decision: Decision) -> List<Size> {
-  :ranked(ranked) = Analysis.of(decision).outcome else panic("it should have a ranking")
-  ranked.standings.map(standing => standing.place)
+  ranked_of(decision).standings.map(standing => standing.place)
 }
 
 test "the ranking waits for criteria, connections, designs and scores, in that order" {

@@ -3,7 +3,7 @@ import random
 import ./answers { Answers }
 import ./decision { Decision, Pair }
 import ./ratio { Ratio, times }
-import ./samples { CriterionCount, Sample, compared, ring_twice_off, strip, team, whole_scale }
+import ./samples { Sample, compared, ring_twice_off, strip, team, whole_scale }
 
 fn passes(decision: Decision) -> Bool { is_enough(Analysis.of(decision)) }
 

@@ -5,9 +5,12 @@ import unix { FakeTerminal }
 import extra/tui
 import server/scenarios { HostProcess, becomes_true, read_file, start_command, write_file }
 import ./findings { Findings }
-import ./samples
+import ./samples { guide_keys }
 
-const whole_form = "aClarity\rEffort\r\r\r3\r\raTabs\rWizard\r\r8\r4\r5\r7\r"
+// The file that README.md's first example leaves.
+fn guide_record() -> Text {
+  record.render(Findings.of(samples.from_the_guide()), notes: "")
+}
 
 fn screen(program: HostProcess) -> Text {
   var pane = tui.Pane.new(80, 24, 0)
@@ -39,9 +42,10 @@ fn is_saved_soon(text: Str) -> Bool {
 test "a decision is saved on quitting, and reopens" with scenarios {
   scenarios.run(main, autostart: false, () => {
     first = start("layout.md")
-    first.type_text(whole_form)
+    first.type_text(guide_keys)
     expect quit(first) == 0
     expect read_file("layout.md") is some(saved) and saved.contains("**Tabs wins.**")
+    expect read_file("layout.md") == guide_record()
     press(start("layout.md"), "\t\t\t\t", "Tabs wins.")
   })
 }
@@ -172,7 +176,7 @@ test "only looking creates no file" with scenarios {
 test "work is saved as it's done, so it survives a kill" with scenarios {
   scenarios.run(main, autostart: false, () => {
     program = start()
-    program.type_text(whole_form)
+    program.type_text(guide_keys)
     expect is_saved_soon("Tabs wins.")
     program.signal(:kill)
     press(start(), "", "Clarity")
@@ -296,7 +300,7 @@ test "of two copies that edit one record at once, one saves and the other prints
 
 test "an edit that was refused and undone doesn't let a copy overwrite it later" with scenarios {
   scenarios.run(main, autostart: false, () => {
-    write_file("decision.md", example())
+    write_file("decision.md", guide_record())
     (one, other) = (start(), start())
     one.type_text("\t2")
     expect is_saved_soon("Clarity matters 2×")
@@ -316,7 +320,7 @@ test "an edit that was refused and undone doesn't let a copy overwrite it later"
 test "a copy that was refused writes nothing while the file is empty or missing" with scenarios {
   (mishap, meanwhile) = (each(Mishap.emptied, Mishap.removed), each("", "6"))
   scenarios.run(main, autostart: false, () => {
-    write_file("decision.md", "{example()}Agreed.\n")
+    write_file("decision.md", "{guide_record()}Agreed.\n")
     (one, other) = (start(), start())
     one.type_text("\t7")
     expect quit(one) == 0
@@ -357,13 +361,9 @@ test "a file that isn't a record is left alone" with scenarios {
   })
 }
 
-fn example() -> Text {
-  record.render(Findings.of(samples.from_the_guide()), notes: "")
-}
-
-// The example is pasted in, between two of these fences.
+// The guide's record is pasted in, between two of these fences.
 fn minutes(fence: Str) -> Text {
-  "# Minutes\n\nWe chose a layout.\n\n{fence}\n{example()}{fence}\n\n## Actions\n"
+  "# Minutes\n\nWe chose a layout.\n\n{fence}\n{guide_record()}{fence}\n\n## Actions\n"
 }
 
 test "minutes that contain a record are refused and left alone" with scenarios {
@@ -379,7 +379,7 @@ test "minutes that contain a record are refused and left alone" with scenarios {
 test "a record that becomes minutes while the form is open is left alone" with scenarios {
   text = minutes(each("````", ""))
   scenarios.run(main, autostart: false, () => {
-    write_file("decision.md", example())
+    write_file("decision.md", guide_record())
     program = start()
     write_file("decision.md", text)
     press(program, "tLayout\r", "Not saved")
@@ -390,14 +390,14 @@ test "a record that becomes minutes while the form is open is left alone" with s
 
 type Variant = crlf | byte_order_mark | quoting_another | only_a_title
 
-// Returns the example in that form, and the notes to put after it.
+// Returns the guide's record in that form, and the notes to put after it.
 fn varied(variant: Variant) -> (Text, Text) {
   match variant {
-    :crlf => (example().replace("\n", "\r\n"), "Agreed.\r\n")
-    :byte_order_mark => ("\u{feff}{example()}", "Agreed.\n")
-    :quoting_another => (example(), minutes("````"))
+    :crlf => (guide_record().replace("\n", "\r\n"), "Agreed.\r\n")
+    :byte_order_mark => ("\u{feff}{guide_record()}", "Agreed.\n")
+    :quoting_another => (guide_record(), minutes("````"))
     :only_a_title => {
-      block = example().cut_text("## Data\n\n").1 else panic("it has data")
+      block = guide_record().cut_text("## Data\n\n").1 else panic("it has data")
       ("# Untitled decision\n{block}", "Agreed.\n")
     }
   }
@@ -414,13 +414,13 @@ test "a record opens in each of its forms, and keeps its notes" with scenarios {
     expect screen(program).contains(mismatch) == (variant is :only_a_title)
     program.type_text("tLayout\r")
     expect quit(program) == 0
-    expect read_file("decision.md") == example().replace("Untitled decision", "Layout") + notes
+    expect read_file("decision.md") == guide_record().replace("Untitled decision", "Layout") + notes
   })
 }
 
 test "every step warns of a report that names the wrong winner, until it's saved" with scenarios {
   scenarios.run(main, autostart: false, () => {
-    edited = example().replace(`"1/3"`, `"3"`)
+    edited = guide_record().replace(`"1/3"`, `"3"`)
     write_file("decision.md", edited)
     reader = start()
     for step in ["Compare", "Review", "Score", "Result", "Criteria"] {
@@ -446,9 +446,9 @@ test "every step warns of a report that names the wrong winner, until it's saved
 test "text added to the report or an earlier wording is warned of, but not a new file"
     with scenarios {
   (text, is_warned): (Text, Bool) = each(
-    (example().replace("## Ranking", "We met twice.\n\n## Ranking"), true),
+    (guide_record().replace("## Ranking", "We met twice.\n\n## Ranking"), true),
     ("{record_with_complaints}", true),
-    ("{example()}We met twice.\n", false),
+    ("{guide_record()}We met twice.\n", false),
     ("", false),
   )
 
@@ -500,7 +500,7 @@ test "an undo is saved too" with scenarios {
 test "Alt-Backspace in a name leaves the scores alone, and Esc still cancels" with scenarios {
   scenarios.run(main, autostart: false, () => {
     program = start()
-    press(program, "{whole_form}\x1b[Ze", "Rename the design")
+    press(program, "{guide_keys}\x1b[Ze", "Rename the design")
     for key in ["\x1b\x7f", "\x1b"] {
       program.type_text(key)
       scenarios.wait(1s)

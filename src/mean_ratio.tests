@@ -1,12 +1,8 @@
 import ./ratio { times }
+import ./samples { whole_scale }
 
 fn mean_of(answers: [Ratio]) -> MeanRatio {
   tally(answers.map(answer => some(answer))).mean() else panic("there's an answer")
-}
-
-// The scale runs from 1/9 at notch -8 to 9 at notch 8.
-fn at_notch(notch: Int) -> Ratio {
-  if notch < 0 { times(1 - notch).reciprocal() } else { times(1 + notch) }
 }
 
 test "people who haven't answered are left out of the mean" {
@@ -28,8 +24,9 @@ fn check_against_product(answers: [Ratio]) {
 }
 
 test "the mean of any four answers is the root of their product, and is even just if they cancel" {
-  for picks in 0..17.pow(4) {
-    check_against_product(List.filled_by(4, at => at_notch(picks / 17.pow(at) % 17 - 8)))
+  scale = whole_scale()
+  for picks in 0..scale.size.pow(4) {
+    check_against_product(List.filled_by(4, at => scale[picks / scale.size.pow(at) % scale.size]))
   }
 }
 
@@ -43,7 +40,7 @@ test "reversing every answer gives the exact reciprocal" (first: Ratio, rest: Li
 }
 
 test "any number of equal answers have exactly the mean of one" {
-  answer = at_notch(each(-8..=8))
+  answer = each(whole_scale())
   for count in 1..=100 {
     expect mean_of(List.filled(count, answer)) == mean_of([answer])
   }

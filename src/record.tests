@@ -4,14 +4,14 @@ import ./model { Model }
 import ./ratio { times }
 import ./samples {
   Crowd, Large, Sample, ann_and_bo, careful_and_careless, circular_alone, circular_together,
-  compared, scored, shaped, tabs_or_wizard, team,
+  compared, ranked_of, scored, shaped, tabs_or_wizard, team,
 }
 import ./score { Score, between, exactly }
 import ./sensitivity { Upset }
 
 const enough = "These answers are consistent enough."
 
-fn example() -> Decision {
+fn layout_decision() -> Decision {
   var decision =
     scored(compared(2, [(0, 1, times(3))]), [[exactly(4), between(7, 9)], [exactly(7), exactly(5)]])
   decision.title = "Which layout?"
@@ -21,7 +21,7 @@ fn example() -> Decision {
 fn written(decision: Decision, notes: Str = "") -> Text { render(Findings.of(decision), notes) }
 
 test "the record gives the ranking and the smallest change that alters the winner" {
-  (report, _) = written(example()).cut_text("\n\n## Data")
+  (report, _) = written(layout_decision()).cut_text("\n\n## Data")
   expect report == """
     # Which layout?
 
@@ -108,7 +108,7 @@ test "everyone's answers reopen as they were saved" (crowd: Crowd, name: Name, n
 }
 
 test "names can't break a table or pass for the data" {
-  var decision = example()
+  var decision = layout_decision()
   decision.rename_design(0, "a|b <i>")
   decision.rename_design(1, "```scorecard")
   decision.rename_criterion(0, "```")
@@ -118,7 +118,7 @@ test "names can't break a table or pass for the data" {
 }
 
 test "a name that starts with > doesn't become a quotation" {
-  var decision = example()
+  var decision = layout_decision()
   decision.rename_criterion(0, ">99% uptime")
   expect written(decision).lines().has(`- \>99% uptime matters 3× as much as C1`)
 }
@@ -143,18 +143,19 @@ test "with nobody named, the data is written and read as it was before there wer
     + `"criteria":[{"name":"C0","against":[]},{"name":"C1","against":["1/3"]}],`
     + `"designs":[{"name":"D0","scores":[{"low":4,"high":4},{"low":7,"high":9}]},`
     + `{"name":"D1","scores":[{"low":7,"high":7},{"low":5,"high":5}]}]}`
-  expect written(example()).ends_with("\n```scorecard\n{encoded}\n```\n")
-  expect parse("\n```scorecard\n{encoded}\n```\n") == Record { decision: example() }
+  expect written(layout_decision()).ends_with("\n```scorecard\n{encoded}\n```\n")
+  expect parse("\n```scorecard\n{encoded}\n```\n") == Record { decision: layout_decision() }
 }
 
 test "a record with Windows line ends reopens" {
-  expect parse(written(example()).replace("\n", "\r\n")) == Record { decision: example() }
+  expect parse(written(layout_decision()).replace("\n", "\r\n"))
+    == Record { decision: layout_decision() }
 }
 
 test "an empty file has no record yet, and any other file is refused" {
   expect parse("") is none
   expect parse("# Shopping list\n") fails :not_a_record
-  expect parse(written(example()).trim_suffix("```\n")) fails :not_a_record
+  expect parse(written(layout_decision()).trim_suffix("```\n")) fails :not_a_record
 }
 
 test "data that breaks a rule is refused" {
@@ -168,7 +169,7 @@ test "data that breaks a rule is refused" {
     (`"title"`, `"heading"`),
   )
 
-  expect parse(written(example()).replace(good, bad)) fails :damaged(_)
+  expect parse(written(layout_decision()).replace(good, bad)) fails :damaged(_)
 }
 
 test "people's data that breaks a rule is refused" {
@@ -199,9 +200,8 @@ fn shows_percent(text: Str, weight: Int) -> Bool {
 }
 
 fn check_report(decision: Decision) {
-  analysis = Analysis.of(decision)
-  :weighed(fit) = analysis.weighing else panic("it should have weights")
-  :ranked(ranked) = analysis.outcome else panic("it should have a ranking")
+  :weighed(fit) = Analysis.of(decision).weighing else panic("it should have weights")
+  ranked = ranked_of(decision)
   model = Model.of(fit.weights.map(weight => Int(weight)), decision)
   text = written(decision)
   expect text.lines().has("**{model.verdict()}**")

@@ -1,5 +1,6 @@
 // Decisions for the tests of several modules.
 import random
+import ./analysis { Analysis, Ranked }
 import ./comparisons { Comparisons }
 import ./decision { Cell, Decision }
 import ./links
@@ -30,6 +31,11 @@ pub fn scored(take decision: Decision, rows: [List<Score>]) -> Decision {
   decision
 }
 
+pub fn ranked_of(decision: Decision) -> Ranked {
+  :ranked(ranked) = Analysis.of(decision).outcome else panic("it should have a ranking")
+  ranked
+}
+
 // The mean of one person's score.
 pub fn alone(given: Score) -> MeanScore {
   mean_score.mean([some(given)]) else panic("there's a score")
@@ -46,10 +52,12 @@ pub fn Sample.decision(self) -> Decision {
   compared(@count, answers.filter(((first, second, _)) => first != second))
 }
 
-pub fn Sample.connected(self) -> Decision {
-  var decision = @decision()
+pub fn Sample.connected(self) -> Decision { connected_by(@decision(), person: 0) }
+
+// This person answers whichever pairs it takes to connect the criteria.
+fn connected_by(take decision: Decision, person: Size) -> Decision {
   while links.missing_link(Comparisons.of(decision)) is some(gap) {
-    decision.compare(0, gap.first, gap.second, times(2))
+    decision.compare(person, gap.first, gap.second, times(2))
   }
 
   decision
@@ -168,7 +176,10 @@ pub fn team(criteria: Str, designs: Str, people: [(Text, Text)]) -> Decision {
   decision
 }
 
-// What README.md's first keys make. Tabs wins, 7.00 to 5.50.
+// The keys of README.md's first example.
+pub const guide_keys = "aClarity\rEffort\r\r\r3\r\raTabs\rWizard\r\r8\r4\r5\r6-8\r"
+
+// What those keys make. Tabs wins, 7.00 to 5.50.
 pub fn from_the_guide() -> Decision {
   var decision = team("Clarity Effort", "Tabs Wizard", [])
   answer_as(edit decision, 0, "3 | 8 4 | 5 6-8")
@@ -251,11 +262,7 @@ pub fn Crowd.decision(self) -> Decision {
 
 // The last person fills in whatever the team needs for a ranking.
 pub fn Crowd.complete(self) -> Decision {
-  var decision = @decision()
-  while links.missing_link(Comparisons.of(decision)) is some(gap) {
-    decision.compare(@people - 1, gap.first, gap.second, times(2))
-  }
-
+  var decision = connected_by(@decision(), person: @people - 1)
   for criterion in 0..@count {
     if decision.answers.any(own => own.scores[0][criterion] is not none) { continue }
     for design in 0..decision.designs.size {

@@ -5,7 +5,7 @@ import ./findings { Findings }
 import ./ratio { times }
 import ./samples {
   Crowd, Large, Sample, ann_and_bo, careful_and_careless, circular_alone, circular_together,
-  compared, from_the_guide, scored, shared_out, tabs_or_wizard, team,
+  compared, from_the_guide, ranked_of, scored, shared_out, tabs_or_wizard, team,
 }
 import ./score { exactly }
 import ./wording
@@ -338,7 +338,7 @@ test "the result shows the same words and rows as the record" (large: Large) {
   decision = large.contest()
   var form = Form.showing(decision)
   lines = plain_lines(form.press(back_tab))
-  :ranked(ranked) = form.app.analysis().outcome else panic("it should have a ranking")
+  ranked = ranked_of(decision)
   expect lines.has(wording.verdict(decision, ranked))
   expect lines.has(wording.smallest_change(decision, ranked))
   expect wording.cautions(form.app.analysis(), ranked).all(caution => lines.has(caution))

@@ -1,6 +1,6 @@
 import ./mean_ratio
 import ./ratio { Ratio, times }
-import ./samples { ann_and_bo, answer_as, compared, scored, shared_out }
+import ./samples { ann_and_bo, answer_as, compared, ranked_of, scored, shared_out }
 import ./score { Score, between, exactly }
 
 test "totals get more decimals when two would otherwise look tied" {
@@ -18,11 +18,6 @@ test "a range has as many decimals as its total" {
   decision = scored(chain, [[five, five, five, between(5, 7)], [five]])
   rows = ranking_rows(decision, ranked_of(decision))
   expect rows[0].total == "5.001" and rows[0].range == "5.000–5.002"
-}
-
-fn ranked_of(decision: Decision) -> Ranked {
-  :ranked(ranked) = Analysis.of(decision).outcome else panic("it should have a ranking")
-  ranked
 }
 
 // There's one criterion, and a design for each of these scores.
