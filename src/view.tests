@@ -1,7 +1,10 @@
 // These tests type into the form, with no terminal.
-import extra/tui
 import ./decision { Decision }
-import ./findings { Findings }
+import ./form {
+  Form, all_keys, as_person, back_tab, backspace, clear_line, decision_after, down, escape, home,
+  large_screen, left, line_with, plain_lines, right, scores_after, screen_after, step_lines,
+  three_criteria, to_compare, to_score, two_designs, up,
+}
 import ./ratio { times }
 import ./samples {
   Crowd, Large, Sample, ann_and_bo, careful_and_careless, circular_alone, circular_together,
@@ -9,49 +12,6 @@ import ./samples {
 }
 import ./score { exactly }
 import ./wording
-
-const up = "\x1b[A"
-const down = "\x1b[B"
-const backspace = "\x7f"
-const right = "\x1b[C"
-const left = "\x1b[D"
-const back_tab = "\x1b[Z"
-const home = "\x1b[H"
-const escape = "\x1b"
-const clear_line = "\x15"
-const three_criteria = "aClarity\rEffort\rConsistency\r\r"
-
-// The weights are 60%, 30% and 10%, and the first cell of the scores is selected.
-const two_designs = "{three_criteria}\t2\r\r3\r\taTabs\rWizard\r\r"
-
-type Form { app: App, session: ui.Session }
-
-fn Form.new(size: (Int, Int) = (80, 24)) -> Form {
-  Form { app: App.new(Findings.of(Decision.new())), session: ui.Session.new(size) }
-}
-
-fn Form.frame(edit self) -> tui.Frame {
-  @session.render((edit provider) => with ui.View = edit provider {
-    show(edit @app, "decision.md", none, has_stale_report: false)
-  })
-}
-
-// Types the keys, and returns the text on the screen.
-fn Form.press(edit self, keys: Str) -> Text {
-  @session.send_keys(keys, uses_alt: false)
-  @frame().text()
-}
-
-fn screen_after(keys: Str) -> Text {
-  var form = Form.new()
-  form.press(keys)
-}
-
-fn decision_after(keys: Str) -> Decision {
-  var form = Form.new()
-  _ = form.press(keys)
-  form.app.decision()
-}
 
 test "criteria are added one after another, renamed and removed" {
   expect screen_after("").contains("Press a to list your criteria")
@@ -158,14 +118,6 @@ test "a circular judgment is spelled out, until it's mended" {
   expect not form.press("\rr\r").contains("circular")
 }
 
-fn scores_after(keys: Str) -> Text {
-  rows = decision_after("{two_designs}{keys}").answers[0].scores.map(row => {
-    row.map(score => if score is some(given) { "{given}" } else { "." }).join(" ")
-  })
-
-  rows.join(", ")
-}
-
 test "designs are added, renamed and removed, once there are criteria" {
   expect screen_after("\t\t\t").contains("List your criteria first.")
   expect screen_after(two_designs).contains("How well does Tabs do on Clarity?")
@@ -191,15 +143,9 @@ test "a half-typed range doesn't leak into another cell" {
 }
 
 test "the table turns to the page of criteria that has the selected cell" {
-  var form = Form.new((40, 24))
+  var form = Form.new(size: (40, 24))
   expect not form.press(two_designs).contains("Consistency")
   expect form.press("{right}{right}").contains("Criteria 3 to 3 of 3")
-}
-
-// Returns the words of the first line that has this text, without any bar.
-fn line_with(screen: Str, text: Str) -> Text {
-  line = screen.lines().first_where(each_line => each_line.contains(text)) else return ""
-  line.words().filter(word => word.is_ascii() or word.contains("–")).join(" ")
 }
 
 test "the result says what's missing, and Enter goes there" {
@@ -263,48 +209,16 @@ test "Enter alone leads from step to step" {
 }
 
 test "a small screen still shows the steps, and the answer that disagrees most" {
-  var form = Form.new((50, 18))
+  var form = Form.new(size: (50, 18))
   screen = form.press("{three_criteria}\t3\r2r\r1\r")
   expect screen.contains("Result") and screen.contains("6× off")
 }
-
-// The keys that do something, with the commonest more than once.
-const all_keys: List<Text> = [
-  "\t",
-  back_tab,
-  up,
-  down,
-  left,
-  right,
-  escape,
-  backspace,
-  "\r",
-  "\r",
-  "\r",
-  "1",
-  "4",
-  "9",
-  "-",
-  "?",
-  "a",
-  "aNew\r\r",
-  "e",
-  "g",
-  "p",
-  "paAnn\rBo\r\r\r",
-  "r",
-  "t",
-  "u",
-  "w",
-  "x",
-  "x",
-]
 
 test "no keys break the form, and undo always gets back to the start" (
   picks: List<u8>,
   size: (u8, u8),
 ) {
-  var form = Form.new((size.0 % 100, size.1 % 40))
+  var form = Form.new(size: (size.0 % 100, size.1 % 40))
   _ = form.press("{two_designs}8\r4\r4\r5-7\r7\r7\r")
   for pick in picks.first_items(60) { _ = form.press(all_keys[pick % all_keys.size]) }
   _ = form.press(escape)
@@ -317,17 +231,6 @@ test "top marks total 9, though six equal weights round up" {
   expect line_with(screen, "1 Tabs") == "1 Tabs 9.00"
 }
 
-// The screen is large enough that nothing is cut off.
-fn Form.showing(decision: Decision) -> Form {
-  Form { app: App.new(Findings.of(decision)), session: ui.Session.new((170, 70)) }
-}
-
-// Returns the words of each line, without any bar.
-fn plain_lines(screen: Str) -> List<Text> {
-  screen.lines()
-    .map(line => line.words().filter(word => word.bytes.any(byte => byte < 128)).join(" "))
-}
-
 fn has_rows(lines: [Text], rows: [List<Text>]) -> Bool {
   block = rows.map(row => row.filter(cell => not cell.is_empty()).join(" ")).join("\n")
   lines.join("\n").contains("\n{block}\n")
@@ -336,7 +239,7 @@ fn has_rows(lines: [Text], rows: [List<Text>]) -> Bool {
 // record.tests compares these words with a model.
 test "the result shows the same words and rows as the record" (large: Large) {
   decision = large.contest()
-  var form = Form.showing(decision)
+  var form = Form.new(decision, large_screen)
   lines = plain_lines(form.press(back_tab))
   ranked = ranked_of(decision)
   expect lines.has(wording.verdict(decision, ranked))
@@ -349,7 +252,7 @@ test "the result shows the same words and rows as the record" (large: Large) {
 
 test "each pair's row shows its own answer, and the reciprocal of that" (sample: Sample) {
   decision = sample.decision()
-  var form = Form.showing(decision)
+  var form = Form.new(decision, large_screen)
   lines = plain_lines(form.press("\t"))
   for pair in decision.pairs() {
     (one, other) = ("C{pair.first}", "C{pair.second}")
@@ -368,7 +271,7 @@ test "each pair's row shows its own answer, and the reciprocal of that" (sample:
 
 test "r gives the exact reciprocal of any answer, and the mark moves across" {
   strength = each(2..=9)
-  var form = Form.showing(compared(2, [(0, 1, times(strength))]))
+  var form = Form.new(compared(2, [(0, 1, times(strength))]), large_screen)
   expect form.press("\t").contains("[{strength}] {strength - 1}")
   expect form.press("r").contains("{strength - 1}[{strength}]")
   expect form.app.decision().answers[0].comparison(1, 0) == times(strength)
@@ -377,7 +280,7 @@ test "r gives the exact reciprocal of any answer, and the mark moves across" {
 test "the review tells of every circle, even before there are weights" {
   count = each(1..=4)
   triangles = List.filled_by(3 * count, at => (at, at / 3 * 3 + (at + 1) % 3, times(2)))
-  var form = Form.showing(compared(3 * count + 1, triangles))
+  var form = Form.new(compared(3 * count + 1, triangles), large_screen)
   screen = form.press("\t\t")
   expect screen.contains("{count} circular judgment") and screen.contains("C0 > C1 > C2 > C0")
   expect line_with(screen, " more") == if count > 2 { "and {count - 2} more" } else { "" }
@@ -430,7 +333,7 @@ test "each step shows the ends of the names that it asks or reports about" (
     decision.rename_design(at, "{"very ".repeat(in_designs)}D{at}")
   }
 
-  var form = Form.opening(decision)
+  var form = Form.new(decision)
   for ends in ["C0 C1", "C0 C1 C2", "D0 C0", "D0 D1 D2 C0 C1 C2", "C0 C1 C2"] {
     var screen = form.press("\t")
     if form.app.step is :result { screen.add(form.press(down.repeat(12))) }
@@ -463,13 +366,6 @@ test "the weight that takes the smallest change is the one in bold" {
   expect bold.filter(line => line.contains("%")) is [only] and only.contains("Consistency")
 }
 
-fn Form.opening(decision: Decision) -> Form {
-  Form { app: App.new(Findings.of(decision)), session: ui.Session.new((80, 24)) }
-}
-
-// The keys that answer as the person at this position.
-fn as_person(at: Size) -> Text { "p{home}{down.repeat(at)}\r" }
-
 test "each person enters their own answers" {
   var form = Form.new()
   _ = form.press("aClarity\rEffort\r\r\r9\r\raTabs\rWizard\r\r9\r3\r5\r5-7\r")
@@ -480,7 +376,7 @@ test "each person enters their own answers" {
 }
 
 test "p opens the list on any step, Esc goes back, and the step says who is answering" {
-  var form = Form.opening(ann_and_bo())
+  var form = Form.new(ann_and_bo())
   expect form.press("").contains("Who is answering?")
   _ = form.press("{down}\r")
   for _ in Step.all {
@@ -496,12 +392,12 @@ test "p opens the list on any step, Esc goes back, and the step says who is answ
 
 test "with nobody named nobody is shown, and one person's record opens on the first step" {
   expect not screen_after("p\r{escape}").contains("Answering")
-  var form = Form.opening(team("Clarity", "", [("Ann", "")]))
+  var form = Form.new(team("Clarity", "", [("Ann", "")]))
   expect form.press("").contains("What matters") and form.press("").contains("Answering as Ann")
 }
 
 test "people are renamed and removed, but not the last, and their names can't repeat" {
-  var form = Form.opening(ann_and_bo())
+  var form = Form.new(ann_and_bo())
   expect form.press("aann\r").contains("That name is already in the list.")
   expect form.press("{escape}{down}eb\r{up}x").contains("The last person can't be removed.")
   expect form.press("x").contains("Answering as Bob")
@@ -510,7 +406,7 @@ test "people are renamed and removed, but not the last, and their names can't re
 
 // Cy is second of three, and answering. Returns who is answering after these keys.
 fn answering_after(keys: Str) -> Text {
-  var form = Form.opening(team("A B", "Tabs", [("Ann", "2"), ("Cy", "3"), ("Bo", "4")]))
+  var form = Form.new(team("A B", "Tabs", [("Ann", "2"), ("Cy", "3"), ("Bo", "4")]))
   line_with(form.press("{down}\r\t{keys}"), "Answering as").trim_prefix("Answering as ")
 }
 
@@ -533,7 +429,7 @@ test answering_after {
 }
 
 test "undo brings a person back, and switches to the one whose answer it changes" {
-  var form = Form.opening(ann_and_bo())
+  var form = Form.new(ann_and_bo())
   expect line_with(form.press("{down}x{escape}{back_tab}"), "1 Tabs") == "1 Tabs 8.40"
   expect line_with(form.press("u"), "1 Tabs") == "1 Tabs 7.00"
 
@@ -543,7 +439,7 @@ test "undo brings a person back, and switches to the one whose answer it changes
 }
 
 test "Enter goes to a half-scored criterion as the person who left it" {
-  var form = Form.opening(shared_out())
+  var form = Form.new(shared_out())
   waiting = form.press("{down}\r{back_tab}{back_tab}6{as_person(0)}\t")
   expect waiting.contains("Answering as Ann")
     and waiting.contains("Bo hasn't scored Wizard on Clarity.")
@@ -555,7 +451,7 @@ test "Enter goes to a half-scored criterion as the person who left it" {
 }
 
 test "a half-typed range or a revisit doesn't carry over to another person" {
-  var form = Form.opening(team("A B C", "Tabs", [("Ann", "2 1/2 2 | 4"), ("Bo", "3 1/2 2")]))
+  var form = Form.new(team("A B C", "Tabs", [("Ann", "2 1/2 2 | 4"), ("Bo", "3 1/2 2")]))
   expect form.press("\r\t\t\r").contains("the other answers")
   expect not form.press(as_person(1)).contains("the other answers")
   expect plain_lines(form.press("{as_person(0)}\t\t-{as_person(1)}7")).has("Tabs [7]")
@@ -573,7 +469,8 @@ test "Compare, Review and Score look as they would with only that person's answe
   pick: u8,
 ) {
   (decision, person) = (crowd.decision(), pick % crowd.people)
-  var together = Form.showing(decision), apart = Form.showing(decision.only(person))
+  var together = Form.new(decision, large_screen)
+  var apart = Form.new(decision.only(person), large_screen)
   _ = together.press("{escape}{as_person(person)}")
   for keys in ["\t", "\t", "\r", "{home}"] {
     expect anonymous(together.press(keys)) == anonymous(apart.press(keys))
@@ -609,7 +506,7 @@ test "a key changes only the answers of the person who is then shown as answerin
   crowd: Crowd,
   picks: List<u8>,
 ) {
-  var form = Form.opening(crowd.decision())
+  var form = Form.new(crowd.decision())
   for pick in picks.first_items(60) {
     before = copy form.app.decision()
     screen = form.press(answering_keys[pick % answering_keys.size])
@@ -619,11 +516,9 @@ test "a key changes only the answers of the person who is then shown as answerin
   }
 }
 
-// Returns the lines of the result that aren't blank, on a screen that's large enough for them all.
 fn result_of(decision: Decision) -> List<Text> {
-  var form = Form.showing(decision)
-  lines = plain_lines(form.press(back_tab)).filter(line => not line.is_empty())
-  lines[3..lines.size - 1]
+  var form = Form.new(decision, large_screen)
+  step_lines(form.press(back_tab))
 }
 
 test "the result gives each person's winner, and who said what where they differ" {
@@ -682,7 +577,7 @@ test "one person's circle is in the result and in their review, but not in anoth
   expect lines.last_items(2)
     == ["Pairs on which people differ most", "- A to C: Ann says 1/2, Bo says 8"]
 
-  var form = Form.opening(circular_alone())
+  var form = Form.new(circular_alone())
   expect form.press("\t\t").contains("A > B > C > A")
   expect not form.press(as_person(1)).contains("circular")
 }
@@ -706,7 +601,7 @@ test "all of eight people's dissent can be read at 80 by 24" {
   })
 
   decision = team("Clarity Effort Consistency", "Tabs Wizard", people)
-  var form = Form.opening(decision)
+  var form = Form.new(decision)
   for at in 0..8 { expect form.press("").contains("{name} {at}") }
 
   // Each line has to be whole on some screen, once its rows are joined.
@@ -730,7 +625,7 @@ test "the keys of the busiest steps fit on one line of 80 columns" {
 }
 
 test "the next person gets the same question, unless they haven't begun that step" {
-  var form = Form.opening(team("A B C", "Tabs", [("Ann", "2 | 5"), ("Bo", "3"), ("Cy", "| 6")]))
+  var form = Form.new(team("A B C", "Tabs", [("Ann", "2 | 5"), ("Bo", "3"), ("Cy", "| 6")]))
   _ = form.press("\r\t{down}{as_person(1)}4{as_person(2)}7")
   _ = form.press("\t\t{right}{as_person(0)}8{as_person(1)}9")
   expect form.app.decision()
@@ -739,11 +634,11 @@ test "the next person gets the same question, unless they haven't begun that ste
 
 const enough = "These answers are consistent enough."
 
-// Returns the review's lines from its first weight on, without the keys.
+// Returns the review's lines from its first weight on.
 fn review_lines(screen: Str) -> List<Text> {
-  lines = plain_lines(screen).filter(line => not line.is_empty())
+  lines = step_lines(screen)
   heading = lines.find("Weights") else panic("the review should have weights")
-  lines[heading + 1..lines.size - 1]
+  lines[heading + 1..]
 }
 
 test "answers up to exactly 2 times off get just their weights and a line, and Enter goes on" {
@@ -755,7 +650,7 @@ test "answers up to exactly 2 times off get just their weights and a line, and E
     ("1/2 1/8 1/2", "10.1", "25.5", "64.3"),
   )
 
-  var form = Form.opening(tabs_or_wizard(answers))
+  var form = Form.new(tabs_or_wizard(answers))
   expect review_lines(form.press("\t\t"))
     == ["Clarity {clarity}%", "Effort {effort}%", "Cost {cost}%", enough]
   expect form.press("\r").contains("[Score]")
@@ -763,7 +658,7 @@ test "answers up to exactly 2 times off get just their weights and a line, and E
 }
 
 test "a revisit can make the answers consistent enough, and undo brings the list back" {
-  var form = Form.opening(tabs_or_wizard("2 9 2"))
+  var form = Form.new(tabs_or_wizard("2 9 2"))
   listed = form.press("\t\t")
   expect listed.count("× off") == 3 and not listed.contains(enough)
   expect form.press("\r3").contains("but the other answers imply 4.5×")
@@ -778,13 +673,13 @@ test "answers that agree, or are unconnected, aren't called consistent enough" {
     ("2 . .", "No weights yet."),
   )
 
-  var form = Form.opening(tabs_or_wizard(answers))
+  var form = Form.new(tabs_or_wizard(answers))
   screen = form.press("\t\t")
   expect screen.contains(expected) and not screen.contains(enough)
 }
 
 test "while one answer is more than 2 times off, the milder ones are listed too" {
-  var form = Form.showing(tabs_or_wizard("2 3 2"))
+  var form = Form.new(tabs_or_wizard("2 3 2"), large_screen)
   screen = form.press("aSpeed\r\r\t\r\r\r2\r4\r2\r")
   expect review_lines(screen)[4] == "Answers that disagree most"
   listed = review_lines(screen)[5..]
@@ -795,14 +690,14 @@ test "while one answer is more than 2 times off, the milder ones are listed too"
 }
 
 test "each person's review judges their own answers" {
-  var form = Form.opening(careful_and_careless())
+  var form = Form.new(careful_and_careless())
   expect review_lines(form.press("\r\t\t"))[3..] == [enough]
   screen = form.press(as_person(1))
   expect screen.count("× off") == 3 and not screen.contains(enough)
 }
 
 test "a circle is still shown when the answers are consistent enough" {
-  var form = Form.opening(tabs_or_wizard("2 1 1"))
+  var form = Form.new(tabs_or_wizard("2 1 1"))
   screen = form.press("\t\t")
   expect screen.contains("Clarity > Effort = Cost = Clarity")
   expect review_lines(screen)[3..] == [enough]
@@ -810,8 +705,6 @@ test "a circle is still shown when the answers are consistent enough" {
 }
 
 const off_the_scale = "Not on the scale of 1 to 9. Press Enter to try again."
-const to_compare = "\t"
-const to_score = "\t\t\t"
 
 test "a number off the scale is refused, and leaves nothing to undo" {
   (step, number) = (
@@ -819,30 +712,28 @@ test "a number off the scale is refused, and leaves nothing to undo" {
     each("10", "7.5", "7,25", "4-10", "1/3", "2.5", "0.5", "-10", "7.5-9"),
   )
 
-  var form = Form.opening(from_the_guide())
+  var form = Form.new(from_the_guide())
   screen = form.press("{step}{number}")
   expect screen.contains(off_the_scale) and not screen.contains("enter next")
   expect form.app.decision() == from_the_guide() and not form.app.can_undo()
 
-  var untouched = Form.opening(from_the_guide())
+  var untouched = Form.new(from_the_guide())
   expect form.press("\r") == untouched.press(step)
 }
 
 // Starts from the guide's example, and returns the two rows of the ranking.
 fn ranking_after(keys: Str) -> Text {
-  var form = Form.opening(from_the_guide())
-  lines =
-    plain_lines(form.press(keys)).filter(line => line.starts_with("1 ") or line.starts_with("2 "))
-  lines.map(line => line.words().list()[1..3].join(" ")).join(", ")
+  var form = Form.new(from_the_guide())
+  step_lines(form.press(keys)).filter(line => line.cut(' ').0 is "1" | "2").join(", ")
 }
 
 test ranking_after {
-  "{to_score}10\r9\r\t"      => "Tabs 7.75, Wizard 5.50"
-  "{to_score}10\t"           => "Tabs 7.00, Wizard 5.50"
-  "{to_compare}1/3\rr\t\t\t" => "Wizard 6.50, Tabs 5.00"
-  "{to_compare}1/3r\t\t\t"   => "Wizard 6.50, Tabs 5.00"
-  "{to_compare}r10\t\t\t"    => "Wizard 6.50, Tabs 5.00"
-  "{to_compare}r10u\t\t\t"   => "Tabs 7.00, Wizard 5.50"
+  "{to_score}10\r9\r\t"      => "1 Tabs 7.75, 2 Wizard 5.50 5.25–5.75"
+  "{to_score}10\t"           => "1 Tabs 7.00, 2 Wizard 5.50 5.25–5.75"
+  "{to_compare}1/3\rr\t\t\t" => "1 Wizard 6.50 5.75–7.25, 2 Tabs 5.00"
+  "{to_compare}1/3r\t\t\t"   => "1 Wizard 6.50 5.75–7.25, 2 Tabs 5.00"
+  "{to_compare}r10\t\t\t"    => "1 Wizard 6.50 5.75–7.25, 2 Tabs 5.00"
+  "{to_compare}r10u\t\t\t"   => "1 Tabs 7.00, 2 Wizard 5.50 5.25–5.75"
 }
 
 test "a blank answer stays blank after a refused number" {
@@ -865,7 +756,7 @@ test "a name can have digits and marks" {
 }
 
 test "the Enter that ends a refusal doesn't end a revisit" {
-  var form = Form.opening(tabs_or_wizard("2 9 2"))
+  var form = Form.new(tabs_or_wizard("2 9 2"))
   revisit = form.press("\t\t\r")
   expect form.press("10\r") == revisit and form.press("\r").contains("[Review]")
 }
@@ -876,7 +767,7 @@ const number_keys: List<Text> = ["0", "1", "4", "7", "9", "-", ".", ",", "/"]
 // `careful` is given the same keys as `form`, except for each number that should be refused.
 test "the form ends up as if a refused number had never been typed" (picks: [(Bool, u8); 60]) {
   set_time_limit(120s)
-  var form = Form.opening(ann_and_bo()), careful = Form.opening(ann_and_bo())
+  var form = Form.new(ann_and_bo()), careful = Form.new(ann_and_bo())
   start = "\r{each(to_compare, to_score)}"
   _ = form.press(start)
   var expected = careful.press(start), run = "", is_refused = false
@@ -917,7 +808,7 @@ test "the form ends up as if a refused number had never been typed" (picks: [(Bo
 }
 
 test "someone who skips a pair goes on from Review with Enter" {
-  var form = Form.opening(from_the_guide())
+  var form = Form.new(from_the_guide())
   review = form.press("{back_tab}paAnn\rBo\r\r\r\t\t\r")
   expect review.contains("No weights yet.") and review.contains("enter next")
   expect form.press("\r").contains("[Score]")
@@ -928,7 +819,7 @@ test "someone who skips a pair goes on from Review with Enter" {
 }
 
 test "going on from Review without weights gives no ranking" {
-  var form = Form.opening(from_the_guide())
+  var form = Form.new(from_the_guide())
   expect form.press("\tx\r\r").contains("[Score]")
   expect form.press("\t").contains("No ranking yet.")
 }
@@ -937,7 +828,7 @@ test "Enter on Review revisits a listed answer or else goes on, as its hint says
   crowd: Crowd,
   pick: u8,
 ) {
-  var form = Form.showing(each(crowd.decision(), Decision.new()))
+  var form = Form.new(each(crowd.decision(), Decision.new()), large_screen)
   review = form.press("{as_person(pick % crowd.people)}\t\t")
   (hint, step) = if review.contains("× off") { ("revisit", "Compare") } else { ("next", "Score") }
   expect review.contains("[Review]") and review.contains("enter {hint}")
