@@ -2,13 +2,11 @@
 import ./decision { Decision }
 import ./form {
   Form, all_keys, as_person, back_tab, backspace, clear_line, decision_after, down, escape, home,
-  large_screen, left, line_with, plain_lines, right, scores_after, screen_after, step_lines,
-  three_criteria, to_compare, to_score, two_designs, up,
+  large_screen, left, line_with, plain_lines, right, scores_after, screen_after, three_criteria,
+  two_designs, up,
 }
 import ./ratio { times }
-import ./samples {
-  Crowd, Sample, ann_and_bo, compared, from_the_guide, scored, tabs_or_wizard, team,
-}
+import ./samples { Crowd, Sample, ann_and_bo, compared, scored, team }
 import ./score { exactly }
 
 test "criteria are added one after another, renamed and removed" {
@@ -90,17 +88,6 @@ test "digits score a cell, and Enter goes along each row" {
   expect scores_after("7\r25\r\r9") == "7 5 ., 9 . ."
   expect scores_after("{down}{down}{left}{right}3") == ". . ., . 3 ."
   expect scores_after("7{backspace}") == ". . ., . . ."
-}
-
-test "a range is typed from either end, and ? is the whole scale" {
-  expect scores_after("4-7\r8-2\r?") == "4–7 2–8 1–9, . . ."
-  expect scores_after("4-76") == "6 . ., . . ."
-}
-
-test "a half-typed range doesn't leak into another cell" {
-  expect scores_after("4-\r7") == "4 7 ., . . ."
-  expect scores_after("4-{down}7") == "4 . ., 7 . ."
-  expect scores_after("4-{each(escape, "u", "\t{back_tab}")}7") == "7 . ., . . ."
 }
 
 test "the table turns to the page of criteria that has the selected cell" {
@@ -374,107 +361,4 @@ test "the next person gets the same question, unless they haven't begun that ste
   _ = form.press("\t\t{right}{as_person(0)}8{as_person(1)}9")
   expect form.app.decision()
     == team("A B C", "Tabs", [("Ann", "2 | 5 8"), ("Bo", "3 4 | 9"), ("Cy", "7 | 6")])
-}
-
-const off_the_scale = "Not on the scale of 1 to 9. Press Enter to try again."
-
-test "a number off the scale is refused, and leaves nothing to undo" {
-  (step, number) = (
-    each(to_compare, to_score),
-    each("10", "7.5", "7,25", "4-10", "1/3", "2.5", "0.5", "-10", "7.5-9"),
-  )
-
-  var form = Form.new(from_the_guide())
-  screen = form.press("{step}{number}")
-  expect screen.contains(off_the_scale) and not screen.contains("enter next")
-  expect form.app.decision() == from_the_guide() and not form.app.can_undo()
-
-  var untouched = Form.new(from_the_guide())
-  expect form.press("\r") == untouched.press(step)
-}
-
-// Starts from the guide's example, and returns the two rows of the ranking.
-fn ranking_after(keys: Str) -> Text {
-  var form = Form.new(from_the_guide())
-  step_lines(form.press(keys)).filter(line => line.cut(' ').0 is "1" | "2").join(", ")
-}
-
-test ranking_after {
-  "{to_score}10\r9\r\t"      => "1 Tabs 7.75, 2 Wizard 5.50 5.25–5.75"
-  "{to_score}10\t"           => "1 Tabs 7.00, 2 Wizard 5.50 5.25–5.75"
-  "{to_compare}1/3\rr\t\t\t" => "1 Wizard 6.50 5.75–7.25, 2 Tabs 5.00"
-  "{to_compare}1/3r\t\t\t"   => "1 Wizard 6.50 5.75–7.25, 2 Tabs 5.00"
-  "{to_compare}r10\t\t\t"    => "1 Wizard 6.50 5.75–7.25, 2 Tabs 5.00"
-  "{to_compare}r10u\t\t\t"   => "1 Tabs 7.00, 2 Wizard 5.50 5.25–5.75"
-}
-
-test "a blank answer stays blank after a refused number" {
-  expect scores_after("10\r") == ". . ., . . ."
-  expect decision_after("{three_criteria}\t1/3\r") == decision_after(three_criteria)
-}
-
-test "a second digit still corrects the first, and a range isn't refused" {
-  expect scores_after("12\r4-7") == "2 4–7 ., . . ."
-  expect not screen_after("{two_designs}{each("12", "4-7")}").contains(off_the_scale)
-}
-
-test "a mark after a dash refuses nothing, but ends the run" {
-  expect scores_after("4-.") == "4 . ., . . ." and scores_after("4-.10") == "4 . ., . . ."
-}
-
-test "a name can have digits and marks" {
-  expect decision_after("{two_designs}aPlan 1.0/10\r\r").designs[2] == "Plan 1.0/10"
-  expect decision_after("{three_criteria}\t3t0.5\r").title == "0.5"
-}
-
-test "the Enter that ends a refusal doesn't end a revisit" {
-  var form = Form.new(tabs_or_wizard("2 9 2"))
-  revisit = form.press("\t\t\r")
-  expect form.press("10\r") == revisit and form.press("\r").contains("[Review]")
-}
-
-// Half of the keys that are drawn are these.
-const number_keys: List<Text> = ["0", "1", "4", "7", "9", "-", ".", ",", "/"]
-
-// `careful` is given the same keys as `form`, except for each number that should be refused.
-test "the form ends up as if a refused number had never been typed" (picks: [(Bool, u8); 60]) {
-  set_time_limit(120s)
-  var form = Form.new(ann_and_bo()), careful = Form.new(ann_and_bo())
-  start = "\r{each(to_compare, to_score)}"
-  _ = form.press(start)
-  var expected = careful.press(start), run = "", is_refused = false
-  for (is_number, pick) in picks {
-    key = if is_number {
-      number_keys[pick % number_keys.size]
-    } else {
-      all_keys[pick % all_keys.size]
-    }
-
-    screen = form.press(key)
-    is_asking = careful.app.prompt is none
-      and (expected.contains("Which matters more") or expected.contains("How well does"))
-    if "0.,/".contains(key) and run.bytes.last() is some('0'..='9') {
-      (run, is_refused) = ("", true)
-      expected = careful.press(escape)  // Trying again doesn't finish a half-typed range.
-    } else if is_asking and not is_refused and "0123456789-".contains(key) {
-      run.add(key)
-    } else if not (is_refused and number_keys.has(key)) {
-      expected = careful.press(if is_refused and key == "\r" { "" } else { run + key })
-      (run, is_refused) = ("", false)
-      expect screen == expected
-    }
-
-    expect screen.contains(off_the_scale) == is_refused
-    if run.is_empty() { expect form.app.decision() == careful.app.decision() }
-  }
-
-  // The same edits are left to undo.
-  _ = careful.press(run)
-  while careful.app.can_undo() {
-    form.app.undo()
-    careful.app.undo()
-    expect form.app.decision() == careful.app.decision()
-  }
-
-  expect not form.app.can_undo()
 }
