@@ -5,6 +5,7 @@ import unix { FakeTerminal }
 import extra/tui
 import server/scenarios { HostProcess, becomes_true, read_file, start_command, write_file }
 import ./findings { Findings }
+import ./form { down, plain_lines, to_score }
 import ./samples { guide_keys }
 
 // The file that README.md's first example leaves.
@@ -39,6 +40,10 @@ fn is_saved_soon(text: Str) -> Bool {
   becomes_true(1s, () => read_file("decision.md") is some(saved) and saved.contains(text))
 }
 
+fn is_gone_soon(program: HostProcess, text: Str) -> Bool {
+  becomes_true(1s, () => not screen(program).contains(text))
+}
+
 test "a decision is saved on quitting, and reopens" with scenarios {
   scenarios.run(main, autostart: false, () => {
     first = start("layout.md")
@@ -61,6 +66,19 @@ test "everyone's answers reopen, on the list of people" with scenarios {
     second = start_command("", has_terminal: true)
     press(second, "", "Who is answering?")
     press(second, "\r\x1b[Z", "5.25–5.75")
+  })
+}
+
+test "one named person has a section but no own winner, until that's undone" with scenarios {
+  scenarios.run(main, autostart: false, () => {
+    write_file("decision.md", guide_record())
+    program = start()
+    program.type_text("paAnn\r\r\r")
+    expect is_saved_soon("Answers from Ann")
+    saved = read_file("decision.md") else ""
+    expect saved.contains("The team's comparisons") and not saved.contains("own winner")
+    program.type_text("u")
+    expect quit(program) == 0 and read_file("decision.md") == guide_record()
   })
 }
 
@@ -340,14 +358,50 @@ test "a copy that was refused writes nothing while the file is empty or missing"
   })
 }
 
+test "a refused copy saves again once it shows what the file holds" with scenarios {
+  scenarios.run(main, autostart: false, () => {
+    write_file("decision.md", "{guide_record()}Agreed.\n")
+    (one, other) = (start(), start())
+    one.type_text("\t7")
+    expect quit(one) == 0
+    press(other, "\t5", "Not saved")
+    other.type_text("7")
+    expect is_gone_soon(other, "Not saved")
+    other.type_text("2")
+    expect quit(other) == 0
+    expect is_saved_soon("Clarity matters 2×") and is_saved_soon("```\nAgreed.\n")
+  })
+}
+
+test "a damaged record isn't opened or saved over, even once it's emptied" with scenarios {
+  damaged = guide_record().replace(`"1/3"`, `"2/3"`)
+  scenarios.run(main, autostart: false, () => {
+    write_file("decision.md", damaged)
+    refused = start_command("", has_terminal: true)
+    expect refused.wait_for_exit(10s) == 1 and read_file("decision.md") == damaged
+    expect screen(refused).contains("its data is damaged")
+
+    write_file("decision.md", guide_record())
+    program = start()
+    write_file("decision.md", damaged)
+    press(program, "\t5", "Not saved")
+    write_file("decision.md", "")
+    program.type_text("6")
+    scenarios.wait(1s)
+    expect read_file("decision.md") == ""
+
+    write_file("decision.md", guide_record())
+    expect is_gone_soon(program, "Not saved") and is_saved_soon("Clarity matters 6×")
+  })
+}
+
 test "a save that fails is reported, and tried again" with scenarios {
   scenarios.run(main, autostart: false, () => {
     program = start()
     scenarios.main_host().edit_disk(disk => disk.free_bytes = 0)
     press(program, "aEffort\r\r", "Not saved")
     scenarios.main_host().edit_disk(disk => disk.free_bytes = 1 << 20)
-    expect is_saved_soon("Effort")
-      and becomes_true(1s, () => not screen(program).contains("Not saved"))
+    expect is_saved_soon("Effort") and is_gone_soon(program, "Not saved")
     expect quit(program) == 0
   })
 }
@@ -439,7 +493,7 @@ test "every step warns of a report that names the wrong winner, until it's saved
     expect screen(editor).contains(mismatch)
     scenarios.main_host().edit_disk(disk => disk.free_bytes = 1 << 20)
     expect is_saved_soon("**Wizard wins.**")
-    expect becomes_true(1s, () => not screen(editor).contains(mismatch))
+    expect is_gone_soon(editor, mismatch)
   })
 }
 
@@ -455,6 +509,18 @@ test "text added to the report or an earlier wording is warned of, but not a new
   scenarios.run(main, autostart: false, () => {
     write_file("decision.md", text)
     expect screen(start()).contains(mismatch) == is_warned
+  })
+}
+
+test "a name that was repeated by hand opens with a warning, and can be renamed" with scenarios {
+  scenarios.run(main, autostart: false, () => {
+    write_file("decision.md", guide_record().replace(`"Wizard"`, `"Tabs"`))
+    program = start()
+    expect screen(program).contains(mismatch)
+    press(program, "{to_score}{down}e2\r\t", "puts Tabs2 ahead of Tabs")
+    expect is_gone_soon(program, mismatch)
+    lines = plain_lines(screen(program))
+    expect ["Tabs wins.", "1 Tabs 7.00", "2 Tabs2 5.50 5.25–5.75"].all(line => lines.has(line))
   })
 }
 

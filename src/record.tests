@@ -152,6 +152,12 @@ test "a record with Windows line ends reopens" {
     == Record { decision: layout_decision() }
 }
 
+test "notes begin after one line end, and keep their own" {
+  (line_end, notes) = (each("\n", "\r\n", "\r"), each("a\r\nb\rc\n", "\r\na", "\ra"))
+  text = written(layout_decision()).replace("\n", line_end) + notes
+  expect parse(text) == Record { decision: layout_decision(), notes }
+}
+
 test "an empty file has no record yet, and any other file is refused" {
   expect parse("") is none
   expect parse("# Shopping list\n") fails :not_a_record

@@ -206,6 +206,22 @@ test "a record that has been removed or emptied is written again" {
   expect storage.problem is none and saved_version() == 2
 }
 
+test "a refusal ends when the file is ours again, even if that save finds the disk full" {
+  rewrite(:decision(1))
+  var storage = open("decision.md").0
+  rewrite(:decision(2))
+  storage.save("decision.md", version(3))
+  rewrite(:decision(1))
+  Disk.free_bytes = 0
+  storage.save("decision.md", version(3))
+  expect saved_version() == 1
+
+  Disk.free_bytes = 1 << 20
+  rewrite(:missing)
+  storage.save("decision.md", version(3))
+  expect saved_version() == 3
+}
+
 test "notes that aren't UTF-8 stop a save, and are left as they are" {
   var storage = open("decision.md").0
   storage.save("decision.md", version(1))

@@ -1,6 +1,6 @@
 import /src/form {
-  Form, all_keys, back_tab, decision_after, down, escape, scores_after, screen_after, step_lines,
-  three_criteria, to_compare, to_score, two_designs,
+  Form, all_keys, back_tab, decision_after, down, escape, left, scores_after, screen_after,
+  step_lines, three_criteria, to_compare, to_score, two_designs,
 }
 import /src/samples { ann_and_bo, from_the_guide, tabs_or_wizard }
 
@@ -8,6 +8,13 @@ const off_the_scale = "Not on the scale of 1 to 9. Press Enter to try again."
 
 // Half of the keys that are drawn are these.
 const number_keys: List<Text> = ["0", "1", "4", "7", "9", "-", ".", ",", "/"]
+
+// Types into the guide's example, on a score of 8.
+fn first_score_after(keys: Str) -> Text {
+  var form = Form.new(from_the_guide())
+  _ = form.press("{to_score}{keys}")
+  "{form.app.answers().scores[0][0] else panic("it should have a score")}"
+}
 
 // Starts from the guide's example, and returns the two rows of the ranking.
 fn ranking_after(keys: Str) -> Text {
@@ -24,6 +31,22 @@ test "a half-typed range doesn't leak into another cell" {
   expect scores_after("4-\r7") == "4 7 ., . . ."
   expect scores_after("4-{down}7") == "4 . ., 7 . ."
   expect scores_after("4-{each(escape, "u", "\t{back_tab}")}7") == "7 . ., . . ."
+}
+
+test first_score_after {
+  ".5"                 => "5"
+  "-3"                 => "3–8"
+  "4-10\r7"            => "7"
+  "4-7u"               => "4"
+  "4-p{escape}7"       => "7"
+  "4-47"               => "7"
+  "4-?7"               => "7"
+  "4-e\r7"             => "7"
+  "4-aTabs\r{escape}7" => "7"
+}
+
+test "a half-typed range outlasts a key that edits nothing and moves nowhere" {
+  expect first_score_after("-{each("z", ".", "0", "u", left, "t{escape}", "a\r")}3") == "3–8"
 }
 
 test "a second digit still corrects the first, and a range isn't refused" {

@@ -1,10 +1,10 @@
 import /src/decision { Decision }
 import /src/form {
-  Form, as_person, back_tab, down, large_screen, line_with, plain_lines, screen_after, step_lines,
-  three_criteria, two_designs,
+  Form, as_person, back_tab, backspace, down, large_screen, line_with, plain_lines, screen_after,
+  step_lines, three_criteria, to_score, two_designs,
 }
 import /src/samples {
-  Large, ann_and_bo, circular_alone, circular_together, ranked_of, shared_out, team,
+  Large, ann_and_bo, circular_alone, circular_together, from_the_guide, ranked_of, shared_out, team,
 }
 
 fn result_of(decision: Decision) -> List<Text> {
@@ -21,6 +21,16 @@ test "the result says what's missing, and Enter goes there" {
   var form = Form.new()
   expect form.press("{two_designs}5\r5\r5\r5\t").contains("Wizard has no score for Effort.")
   expect form.press("\r").contains("How well does Wizard do on Effort?")
+}
+
+test "a missing score is one person's once they're named, and they get no own winner" {
+  var form = Form.new(from_the_guide())
+  expect step_lines(form.press("{to_score}{backspace}\t"))
+    == ["No ranking yet. Tabs has no score for Clarity."]
+  expect step_lines(form.press("paAnn\r\r\r"))
+    == ["No ranking yet. Ann hasn't scored Tabs on Clarity."]
+  expect step_lines(form.press("{back_tab}{down}{backspace}\t"))
+    == ["No ranking yet. Nobody has scored the designs on Clarity."]
 }
 
 test "Enter goes to a half-scored criterion as the person who left it" {

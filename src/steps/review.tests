@@ -92,6 +92,14 @@ test "a revisit can make the answers consistent enough, and undo brings the list
   expect review_lines(form.press("u")) == review_lines(listed)
 }
 
+test "answers that are 49/24 times off are listed, though that's shown as 2" {
+  var form = Form.new()
+  listed = review_lines(form.press("aA\rB\rC\rD\r\r\t7\r\r4r\r6\r\r7\r"))
+    .filter(line => line.starts_with("2× off"))
+  expect listed.size == 4 and listed[0].contains("A matters 7× as much as B")
+  expect review_lines(form.press("\r6\r")) == ["A 45.1%", "B 8.6%", "C 39.8%", "D 6.5%", enough]
+}
+
 test "answers that agree, or are unconnected, aren't called consistent enough" {
   (answers, expected) = each(
     ("2 4 2", "No answer disagrees with the others."),
