@@ -3,6 +3,7 @@ import ./analysis { Analysis, Obstacle }
 import ./answers { Answers }
 import ./decision { Cell, Decision, Pair, leaves_others_alone, parse_name }
 import ./findings { Findings }
+import ./history { Checkpoint, Edit, History, Scope }
 import ./ratio { Ratio }
 import ./score { Points, Score }
 
@@ -26,23 +27,13 @@ pub type Naming =
 
 pub data Prompt { naming: Naming, typed: Text = "", problem: Text = "" }
 
-// What an edit changed, which decides who is answering once it's undone.
-pub type Scope =
-  | own            // an answer of the person who was answering
-  | removal(Size)  // the person at this position was removed
-  | other
-
-// The decision before an edit, and who was answering.
-data Earlier { decision: Frozen<Decision>, answering: Size, scope: Scope }
-
 // A run of digits and dashes. Each digit takes effect at once, so this keeps what to go back to.
-type Number { before: Frozen<Findings>, past_size: Size, ends_in_digit: Bool = false }
+type Number { before: Checkpoint, ends_in_digit: Bool = false }
 
 type Typing = nothing | number(Number) | refused
 
 pub type App {
-  current: Frozen<Findings>,
-  past: List<Earlier> = [],
+  history: History,
   // Whose answers the steps show and change.
   pub readonly answering: Size = 0,
   pub readonly step: Step = :criteria,
@@ -65,47 +56,44 @@ pub type App {
 pub fn App.new(take findings: Findings) -> App {
   App {
     is_listing_people: findings.team.decision.has_several_people(),
-    current: Frozen.of(findings),
+    history: History.new(findings),
   }
 }
 
 // Of the steps, only the result may show these, so that nobody is steered by the others.
-pub fn App.findings(self) -> read Findings { @current.value }
+pub fn App.findings(self) -> read Findings { @history.current.value }
 
-pub fn App.analysis(self) -> read Analysis { @current.team }
+pub fn App.analysis(self) -> read Analysis { @history.current.team }
 
-pub fn App.own_analysis(self) -> read Analysis { @current.own(@answering) }
+pub fn App.own_analysis(self) -> read Analysis { @history.current.own(@answering) }
 
-pub fn App.is_consistent_enough(self) -> Bool { @current.is_consistent_enough[@answering] }
+pub fn App.is_consistent_enough(self) -> Bool { @history.current.is_consistent_enough[@answering] }
 
-pub fn App.decision(self) -> read Decision { @current.team.decision }
+pub fn App.decision(self) -> read Decision { @history.current.team.decision }
 
-pub fn App.answers(self) -> read Answers { @current.team.decision.answers[@answering] }
+pub fn App.answers(self) -> read Answers { @history.current.team.decision.answers[@answering] }
 
 // Every edit goes through here, so that it can be undone. One that fails changes nothing.
 pub fn App.change<E>(edit self, scope: Scope = :other, apply: fn(edit Decision) fails E) fails E {
   @range_start = none
   var changed = copy @decision()
   apply(edit changed)
-  if changed == @decision() { return }
-  @past.push(Earlier { decision: Frozen.of(@decision()), answering: @answering, scope })
-  @current = Frozen.of(Findings.of(changed))
+  @history.add(changed, Edit { scope, answering: @answering })
 }
 
-pub fn App.can_undo(self) -> Bool { not @past.is_empty() }
+pub fn App.can_undo(self) -> Bool { @history.can_undo() }
 
 pub fn App.undo(edit self) {
   @range_start = none
-  earlier = @past.pop() else return
-  @current = Frozen.of(Findings.of(earlier.decision.value))
-  match earlier.scope {
-    :own => @answer_as(earlier.answering)
+  undone = @history.undo() else return
+  match undone.scope {
+    :own => @answer_as(undone.answering)
     :removal(at) => {
       if at <= @answering { @answering += 1 }
-      if at == earlier.answering { @answer_as(at) }
+      if at == undone.answering { @answer_as(at) }
     }
     // If the person who's answering is gone, it was their addition that was undone.
-    :other => if @answering >= @decision().answers.size { @answer_as(earlier.answering) }
+    :other => if @answering >= @decision().answers.size { @answer_as(undone.answering) }
   }
 }
 
@@ -172,7 +160,11 @@ pub fn App.go_to_obstacle(edit self, obstacle: Obstacle) {
 }
 
 pub fn App.answer(edit self, pair: Pair, answer: Ratio?) {
-  claim leaves_others_alone(old @current.team.decision, @current.team.decision, @answering)
+  claim leaves_others_alone(
+    old @history.current.team.decision,
+    @history.current.team.decision,
+    @answering,
+  )
 
   person = @answering
   @change(:own, (edit decision) => decision.compare(person, pair.first, pair.second, answer))
@@ -213,7 +205,11 @@ pub fn App.next_cell(edit self) {
 }
 
 pub fn App.set_score(edit self, score: Score?) {
-  claim leaves_others_alone(old @current.team.decision, @current.team.decision, @answering)
+  claim leaves_others_alone(
+    old @history.current.team.decision,
+    @history.current.team.decision,
+    @answering,
+  )
 
   (person, cell) = (@answering, @cell)
   @change(:own, (edit decision) => decision.set_score(person, cell, score))
@@ -227,14 +223,13 @@ pub fn App.end_number(edit self) { @typing = :nothing }
 pub fn App.type_char(edit self, char: Char) {
   if char is not ('0'..='9' | '-' | '.' | ',' | '/') { return @end_number() }
   number = match @typing {
-    :nothing => Number { before: @current, past_size: @past.size }
+    :nothing => Number { before: @history.checkpoint() }
     :number(so_far) => so_far
     :refused => return
   }
 
   if number.ends_in_digit and char is '0' | '.' | ',' | '/' {
-    @current = number.before
-    @past.truncate(number.past_size)
+    @history.roll_back(number.before)
     @range_start = none
     @typing = :refused
   } else if char is '0'..='9' | '-' {

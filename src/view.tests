@@ -1,8 +1,8 @@
 // These tests type into the form, with no terminal.
 import ./decision { Decision }
 import ./form {
-  Form, all_keys, back_tab, clear_line, decision_after, down, escape, right, scores_after,
-  screen_after, three_criteria, two_designs,
+  Form, all_keys, back_tab, clear_line, decision_after, down, escape, right, screen_after,
+  three_criteria, two_designs,
 }
 import ./ratio { times }
 import ./samples { compared, scored }
@@ -26,11 +26,6 @@ test "the title's prompt starts empty until a title has been set" {
   expect decision_after("tSettings page\r").title == "Settings page"
   expect decision_after("tSettings page\rts\r").title == "Settings pages"
   expect decision_after("tSettings page\rutMenu\r").title == "Menu"
-}
-
-test "u undoes one edit at a time" {
-  expect decision_after("{three_criteria}xxu").criteria == ["Clarity", "Effort"]
-  expect decision_after("{three_criteria}uuuu") == Decision.new()
 }
 
 test "Tab and Shift-Tab change the step, except while a name is being typed" {
@@ -63,10 +58,6 @@ test "no keys break the form, and undo always gets back to the start" (
 
 test "a design can't be renamed to another's name" {
   expect screen_after("{two_designs}e{clear_line}WIZARD\r").contains("already in the list")
-}
-
-test "an edit that changes nothing isn't a step to undo" {
-  expect scores_after("77u") == ". . ., . . ."
 }
 
 test "a question names its criteria, though the names are long" {
