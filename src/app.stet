@@ -1,9 +1,10 @@
 // The state of the form: the decision, its earlier versions, and where the user is in it.
 import ./analysis { Analysis, Obstacle }
 import ./answers { Answers }
-import ./decision { Cell, Decision, Pair, leaves_others_alone, parse_name }
+import ./decision { Cell, Decision, Pair, leaves_others_alone }
 import ./findings { Findings }
 import ./history { Checkpoint, Edit, History, Scope }
+import ./name_prompt { Prompt }
 import ./ratio { Ratio }
 import ./score { Points, Score }
 
@@ -14,18 +15,6 @@ pub table Step | title: Str {
   scores       | "Score"
   result       | "Result"
 }
-
-// What a name is being typed for.
-pub type Naming =
-  | title
-  | new_criterion
-  | criterion(Size)
-  | new_design
-  | design(Size)
-  | new_person
-  | person(Size)
-
-pub data Prompt { naming: Naming, typed: Text = "", problem: Text = "" }
 
 // A run of digits and dashes. Each digit takes effect at once, so this keeps what to go back to.
 type Number { before: Checkpoint, ends_in_digit: Bool = false }
@@ -44,7 +33,7 @@ pub type App {
   pub pair: Size = 0,
   pub person: Size = 0,
   pub disagreement: Size = 0,
-  pub readonly cell: Cell = Cell { design: 0, criterion: 0 },
+  pub cell: Cell = Cell { design: 0, criterion: 0 },
   // One end of a range has been typed in the selected cell, and the next digit is the other.
   pub range_start: Points? = none,
   typing: Typing = :nothing,
@@ -236,52 +225,5 @@ pub fn App.type_char(edit self, char: Char) {
     @typing = :number(Number { ..number, ends_in_digit: char != '-' })
   } else {
     @end_number()
-  }
-}
-
-pub fn App.ask_name(edit self, naming: Naming) {
-  typed: Text = match naming {
-    :title => if @decision().has_title() { @decision().title } else { "" }
-    :new_criterion | :new_design | :new_person => ""
-    :criterion(at) => @decision().criteria[at]
-    :design(at) => @decision().designs[at]
-    :person(at) => @decision().people[at]
-  }
-
-  @prompt = Prompt { naming, typed }
-}
-
-// After adding a name, the prompt stays open for the next one, until it's left blank.
-pub fn App.submit_name(edit self) {
-  prompt = @prompt else return
-  is_adding = prompt.naming is :new_criterion | :new_design | :new_person
-  @apply_name(prompt.naming, prompt.typed) catch problem {
-    is_done = is_adding and problem is :blank
-    @prompt = if is_done { none } else { Prompt { ..prompt, problem: problem.message } }
-    return
-  }
-
-  @prompt = if is_adding { Prompt { naming: prompt.naming } } else { none }
-}
-
-fn App.apply_name(edit self, naming: Naming, typed: Str) {
-  name = parse_name(typed)
-  match naming {
-    :title => @change((edit decision) => decision.title = name)
-    :criterion(at) => @change((edit decision) => decision.rename_criterion(at, name))
-    :new_criterion => {
-      @change((edit decision) => decision.add_criterion(name))
-      @criterion = @decision().criteria.size - 1
-    }
-    :design(at) => @change((edit decision) => decision.rename_design(at, name))
-    :new_design => {
-      @change((edit decision) => decision.add_design(name))
-      @cell = @answers().first_unscored() else panic("a new design has no scores")
-    }
-    :person(at) => @change((edit decision) => decision.rename_person(at, name))
-    :new_person => {
-      @change((edit decision) => decision.add_person(name))
-      @person = @decision().people.size - 1
-    }
   }
 }

@@ -1,7 +1,8 @@
 // The frame around the steps, and the keys that work in all of them.
 import extra/term_ui as ui
 import extra/tui { Run }
-import ./app { App, Naming, Prompt, Step }
+import ./app { App, Step }
+import ./name_prompt
 import ./steps/compare
 import ./steps/criteria
 import ./steps/people
@@ -30,10 +31,10 @@ pub fn show(edit app: App, file_name: Str, save_problem: Text?, has_stale_report
   ui.separator()
   if not app.is_listing_people and ui.is_pressed(:char('p')) { app.open_people() }
   if app.can_undo() and ui.is_pressed(:char('u'), help: "undo") { app.undo() }
-  if ui.is_pressed(:char('t'), help: "title") { app.ask_name(:title) }
+  if ui.is_pressed(:char('t'), help: "title") { name_prompt.ask(edit app, :title) }
   if ui.is_pressed(:char('q'), help: "quit") { ui.quit() }
   ui.key_help()
-  name_dialog(edit app)
+  name_prompt.show(edit app)
 }
 
 fn body(edit app: App) {
@@ -72,29 +73,5 @@ fn step_bar(edit app: App) {
     }
 
     true
-  })
-}
-
-table prompt_wording(naming: Naming) -> (Str, Str) {
-  :title         => ("What are you deciding?", "Enter keeps it. Esc cancels.")
-  :new_criterion => ("Add a criterion", "Enter adds it. Enter again when you're done.")
-  :criterion(_)  => ("Rename the criterion", "Enter keeps it. Esc cancels.")
-  :new_design    => ("Add a design", "Enter adds it. Enter again when you're done.")
-  :design(_)     => ("Rename the design", "Enter keeps it. Esc cancels.")
-  :new_person    => ("Add a person", "Enter adds them. Enter again when you're done.")
-  :person(_)     => ("Rename the person", "Enter keeps it. Esc cancels.")
-}
-
-fn name_dialog(edit app: App) {
-  prompt = app.prompt else return
-  (title, hint) = prompt_wording(prompt.naming)
-  ui.dialog("name", title, () => {
-    var typed = copy prompt.typed
-    is_submitted = ui.text_input("name", edit typed)
-    if typed != prompt.typed { app.prompt = Prompt { naming: prompt.naming, typed } }
-    if is_submitted { app.submit_name() }
-    if ui.is_pressed(:escape) { app.prompt = none }
-    if not prompt.problem.is_empty() { ui.text(prompt.problem, style: styles.error) }
-    ui.text(hint, style: styles.muted)
   })
 }

@@ -1,32 +1,11 @@
 // These tests type into the form, with no terminal.
 import ./decision { Decision }
 import ./form {
-  Form, all_keys, back_tab, clear_line, decision_after, down, escape, right, screen_after,
-  three_criteria, two_designs,
+  Form, all_keys, back_tab, down, escape, right, screen_after, three_criteria, two_designs,
 }
 import ./ratio { times }
 import ./samples { compared, scored }
 import ./score { exactly }
-
-test "a refused name stays in the prompt, with the reason" {
-  expect screen_after("aEffort\reffort\r").contains("That name is already in the list.")
-  expect decision_after("aEffort\reffort\rs\r").criteria == ["Effort", "efforts"]
-  expect screen_after("t{clear_line}\r").contains("Type a name first.")
-}
-
-test "Esc drops what was typed, and shortcuts are plain letters in a name" {
-  expect decision_after("aqux\rhalf{escape}").criteria == ["qux"]
-}
-
-test "the title can be changed" {
-  expect screen_after("t{clear_line}Which editor?\r").starts_with(" Which editor?")
-}
-
-test "the title's prompt starts empty until a title has been set" {
-  expect decision_after("tSettings page\r").title == "Settings page"
-  expect decision_after("tSettings page\rts\r").title == "Settings pages"
-  expect decision_after("tSettings page\rutMenu\r").title == "Menu"
-}
 
 test "Tab and Shift-Tab change the step, except while a name is being typed" {
   expect screen_after("\t").contains("List at least two criteria")
@@ -54,10 +33,6 @@ test "no keys break the form, and undo always gets back to the start" (
   _ = form.press(escape)
   while form.app.can_undo() { _ = form.press("u") }
   expect form.app.decision() == Decision.new()
-}
-
-test "a design can't be renamed to another's name" {
-  expect screen_after("{two_designs}e{clear_line}WIZARD\r").contains("already in the list")
 }
 
 test "a question names its criteria, though the names are long" {

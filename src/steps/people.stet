@@ -1,12 +1,13 @@
 // The list of people, which opens over any step.
 import extra/term_ui as ui
 import /src/app { App }
+import /src/name_prompt
 import /src/styles
 
 pub fn show(edit app: App) {
   names = app.decision().people
   ui.label("Who is answering?", style: styles.strong)
-  if ui.is_pressed(:char('a'), help: "add") { return app.ask_name(:new_person) }
+  if ui.is_pressed(:char('a'), help: "add") { return name_prompt.ask(edit app, :new_person) }
   if ui.is_pressed(:escape, help: "back") { return app.close_people() }
   if names.is_empty() {
     return ui.text("Press a to list the people. The first takes over the answers so far.")
@@ -16,7 +17,7 @@ pub fn show(edit app: App) {
   at = ui.list("people", count, app.person, row => ui.text(" {names[row]}"))
   app.person = at
   if ui.is_pressed(:enter, help: "answer") { app.choose_person(at) }
-  if ui.is_pressed(:char('e'), help: "rename") { app.ask_name(:person(at)) }
+  if ui.is_pressed(:char('e'), help: "rename") { name_prompt.ask(edit app, :person(at)) }
   if count == 1 {
     return ui.text("The last person can't be removed.", style: styles.muted)
   }

@@ -2,6 +2,7 @@
 import extra/term_ui as ui
 import /src/app { App }
 import /src/decision { Cell }
+import /src/name_prompt
 import /src/score { best, between, worst }
 import /src/styles
 import /src/wording
@@ -13,7 +14,7 @@ const max_cell_width = 14
 
 pub fn show(edit app: App) {
   if app.decision().criteria.is_empty() { return ui.text("List your criteria first.") }
-  if ui.is_pressed(:char('a'), help: "add") { app.ask_name(:new_design) }
+  if ui.is_pressed(:char('a'), help: "add") { name_prompt.ask(edit app, :new_design) }
   if app.decision().designs.is_empty() {
     return ui.text("Press a to list the designs that you're choosing among.")
   }
@@ -25,7 +26,7 @@ pub fn show(edit app: App) {
   score_keys(edit app)
 
   at = app.cell.design
-  if ui.is_pressed(:char('e'), help: "rename") { app.ask_name(:design(at)) }
+  if ui.is_pressed(:char('e'), help: "rename") { name_prompt.ask(edit app, :design(at)) }
   if ui.is_pressed(:char('x'), help: "remove") {
     app.change((edit decision) => decision.remove_design(at))
   }
