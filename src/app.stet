@@ -6,7 +6,8 @@ import ./findings { Findings }
 import ./history { Checkpoint, Edit, History, Scope }
 import ./name_prompt { Prompt }
 import ./ratio { Ratio }
-import ./score { Points, Score }
+import ./score { Score }
+import ./typing { Typing }
 
 pub table Step | title: Str {
   criteria     | "Criteria"
@@ -16,13 +17,8 @@ pub table Step | title: Str {
   result       | "Result"
 }
 
-// A run of digits and dashes. Each digit takes effect at once, so this keeps what to go back to.
-type Number { before: Checkpoint, ends_in_digit: Bool = false }
-
-type Typing = nothing | number(Number) | refused
-
 pub type App {
-  history: History,
+  pub readonly history: History,
   // Whose answers the steps show and change.
   pub readonly answering: Size = 0,
   pub readonly step: Step = :criteria,
@@ -34,9 +30,7 @@ pub type App {
   pub person: Size = 0,
   pub disagreement: Size = 0,
   pub cell: Cell = Cell { design: 0, criterion: 0 },
-  // One end of a range has been typed in the selected cell, and the next digit is the other.
-  pub range_start: Points? = none,
-  typing: Typing = :nothing,
+  pub typing: Typing = :nothing,
   // The review sent the user to this comparison, so Enter goes back there.
   pub readonly is_revisiting: Bool = false,
   pub prompt: Prompt? = none,
@@ -64,7 +58,7 @@ pub fn App.answers(self) -> read Answers { @history.current.team.decision.answer
 
 // Every edit goes through here, so that it can be undone. One that fails changes nothing.
 pub fn App.change<E>(edit self, scope: Scope = :other, apply: fn(edit Decision) fails E) fails E {
-  @range_start = none
+  @typing = :nothing
   var changed = copy @decision()
   apply(edit changed)
   @history.add(changed, Edit { scope, answering: @answering })
@@ -73,7 +67,7 @@ pub fn App.change<E>(edit self, scope: Scope = :other, apply: fn(edit Decision) 
 pub fn App.can_undo(self) -> Bool { @history.can_undo() }
 
 pub fn App.undo(edit self) {
-  @range_start = none
+  @typing = :nothing
   undone = @history.undo() else return
   match undone.scope {
     :own => @answer_as(undone.answering)
@@ -85,6 +79,8 @@ pub fn App.undo(edit self) {
     :other => if @answering >= @decision().answers.size { @answer_as(undone.answering) }
   }
 }
+
+pub fn App.roll_back(edit self, to: Checkpoint) { @history.roll_back(to) }
 
 fn App.answer_as(edit self, person: Size) {
   if person != @answering { @leave_review() }
@@ -100,7 +96,7 @@ fn App.leave_review(edit self) {
 pub fn App.open_people(edit self) {
   @is_listing_people = true
   @person = @answering
-  @range_start = none
+  @typing = :nothing
 }
 
 pub fn App.close_people(edit self) { @is_listing_people = false }
@@ -126,8 +122,7 @@ pub fn App.go_to(edit self, step: Step) {
   @step = step
   @close_people()
   @leave_review()
-  @range_start = none
-  @end_number()
+  @typing = :nothing
 }
 
 // Goes round from the last step to the first, and the other way.
@@ -182,7 +177,7 @@ pub fn App.move_cell(edit self, down: Int, right: Int) {
     criterion: (@cell.criterion + right).clamp(0, @decision().criteria.size - 1),
   }
 
-  if moved != @cell { @range_start = none }
+  if moved != @cell { @typing = :nothing }
   @cell = moved
 }
 
@@ -202,28 +197,4 @@ pub fn App.set_score(edit self, score: Score?) {
 
   (person, cell) = (@answering, @cell)
   @change(:own, (edit decision) => decision.set_score(person, cell, score))
-}
-
-pub fn App.is_number_refused(self) -> Bool { @typing is :refused }
-
-pub fn App.end_number(edit self) { @typing = :nothing }
-
-// Follows a character that's typed at a question, before it takes effect.
-pub fn App.type_char(edit self, char: Char) {
-  if char is not ('0'..='9' | '-' | '.' | ',' | '/') { return @end_number() }
-  number = match @typing {
-    :nothing => Number { before: @history.checkpoint() }
-    :number(so_far) => so_far
-    :refused => return
-  }
-
-  if number.ends_in_digit and char is '0' | '.' | ',' | '/' {
-    @history.roll_back(number.before)
-    @range_start = none
-    @typing = :refused
-  } else if char is '0'..='9' | '-' {
-    @typing = :number(Number { ..number, ends_in_digit: char != '-' })
-  } else {
-    @end_number()
-  }
 }

@@ -10,12 +10,6 @@ import ./scoring { MissingScore }
 import ./sensitivity { Upset }
 import ./weights { Disagreement }
 
-pub fn digit(number: Int) -> Char {
-  require 0 <= number <= 9
-
-  Char('0' + u8(number))
-}
-
 // Names the criterion that matters more first.
 pub fn judgment(decision: Decision, pair: Pair, ratio: MeanRatio) -> Text {
   (more, less) = decision.names_of(if ratio.log < 0.0 { pair.reversed() } else { pair })

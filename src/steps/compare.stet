@@ -5,8 +5,8 @@ import /src/app { App }
 import /src/decision { Pair }
 import /src/ratio { Ratio, times }
 import /src/styles
+import /src/typing
 import /src/wording
-import ./number
 
 pub fn show(edit app: App) {
   pairs = app.decision().pairs()
@@ -17,7 +17,7 @@ pub fn show(edit app: App) {
   // Removing a criterion can take the selected pair with it.
   if app.pair >= pairs.size { app.pair = 0 }
   pair = pairs[app.pair]
-  number.watch_keys(edit app)
+  typing.read_keys(edit app, :comparison(pair))
   question(app, pair)
   app.pair = ui.list("pairs", pairs.size, app.pair, row => pair_row(app, pairs[row]))
   answer_keys(edit app, pair)
@@ -57,8 +57,8 @@ fn question(app: App, pair: Pair) {
       ui.label("Slide with ← and →, or press 1 to 9.", style: styles.muted, align: :center)
     }
 
-    if app.is_number_refused() {
-      ui.text(number.refusal, style: styles.error, align: :center)
+    if app.typing is :refused {
+      ui.text(typing.refusal, style: styles.error, align: :center)
     } else {
       ui.text(objection(app, pair), style: styles.warning, align: :center)
     }
@@ -107,11 +107,6 @@ fn answer_keys(edit app: App, pair: Pair) {
   start = answer else times(1)
   if ui.is_pressed(:left) and start.raised() is some(ratio) { app.answer(pair, ratio) }
   if ui.is_pressed(:right) and start.lowered() is some(ratio) { app.answer(pair, ratio) }
-  for strength in 1..=9 {
-    if ui.is_pressed(:char(wording.digit(strength))) {
-      app.answer(pair, start.with_strength(strength))
-    }
-  }
 
   given = answer else return
   if ui.is_pressed(:char('r'), help: "reverse") { app.answer(pair, given.reciprocal()) }

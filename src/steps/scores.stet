@@ -5,8 +5,7 @@ import /src/decision { Cell }
 import /src/name_prompt
 import /src/score { best, between, worst }
 import /src/styles
-import /src/wording
-import ./number
+import /src/typing
 
 const max_name_width = 22
 const min_cell_width = 7
@@ -20,7 +19,7 @@ pub fn show(edit app: App) {
   }
 
   app.move_cell(0, 0)
-  number.watch_keys(edit app)
+  typing.read_keys(edit app, :selected_score)
   question(app)
   ui.with_size((columns, _) => grid(edit app, columns))
   score_keys(edit app)
@@ -37,9 +36,9 @@ fn question(app: App) {
   criterion = app.decision().criteria[app.cell.criterion]
   ui.column(() => {
     ui.text("How well does {design} do on {criterion}?", style: styles.strong)
-    if app.is_number_refused() {
-      ui.text(number.refusal, style: styles.error)
-    } else if app.range_start is some(start) {
+    if app.typing is :refused {
+      ui.text(typing.refusal, style: styles.error)
+    } else if app.typing.range_start() is some(start) {
       ui.text("From {start} to what? Type the other end of the range.", style: styles.accent)
     } else {
       ui.text(
@@ -90,15 +89,6 @@ fn score_keys(edit app: App) {
   if ui.is_pressed(:left) { app.move_cell(0, -1) }
   if ui.is_pressed(:right) { app.move_cell(0, 1) }
   if ui.is_pressed(:enter, help: "next") { app.next_cell() }
-  for points in worst..=best {
-    if ui.is_pressed(:char(wording.digit(points))) {
-      app.set_score(between(app.range_start else points, points))
-    }
-  }
-
   if ui.is_pressed(:char('?'), help: "no idea") { app.set_score(between(worst, best)) }
-  given = app.answers().score(app.cell) else return
-  if ui.is_pressed(:char('-')) { app.range_start = given.low }
-  if ui.is_pressed(:escape) { app.range_start = none }
   if ui.is_pressed(:backspace) { app.set_score(none) }
 }

@@ -1,8 +1,8 @@
-import /src/form {
+import ./form {
   Form, all_keys, back_tab, decision_after, down, escape, left, scores_after, screen_after,
   step_lines, three_criteria, to_compare, to_score, two_designs,
 }
-import /src/samples { ann_and_bo, from_the_guide, tabs_or_wizard }
+import ./samples { ann_and_bo, from_the_guide, tabs_or_wizard }
 
 const off_the_scale = "Not on the scale of 1 to 9. Press Enter to try again."
 
