@@ -16,12 +16,14 @@ pub type History { pub readonly current: Frozen<Findings>, past: List<Earlier> =
 
 pub fn History.new(take findings: Findings) -> History { History { current: Frozen.of(findings) } }
 
+pub fn History.decision(self) -> read Decision { @current.team.decision }
+
 // An edit that changes nothing isn't a step to undo.
 pub fn History.add(edit self, take changed: Decision, made: Edit) {
-  claim @current.team.decision == old changed
+  claim @decision() == old changed
 
-  if changed == @current.team.decision { return }
-  @past.push(Earlier { decision: Frozen.of(@current.team.decision), next_edit: made })
+  if changed == @decision() { return }
+  @past.push(Earlier { decision: Frozen.of(@decision()), next_edit: made })
   @current = Frozen.of(Findings.of(changed))
 }
 

@@ -72,17 +72,17 @@ fn apply(edit app: App, naming: Naming, typed: Str) {
     :criterion(at) => app.change((edit decision) => decision.rename_criterion(at, name))
     :new_criterion => {
       app.change((edit decision) => decision.add_criterion(name))
-      app.criterion = app.decision().criteria.size - 1
+      app.selection.criterion = app.decision().criteria.size - 1
     }
     :design(at) => app.change((edit decision) => decision.rename_design(at, name))
     :new_design => {
       app.change((edit decision) => decision.add_design(name))
-      app.cell = app.answers().first_unscored() else panic("a new design has no scores")
+      app.selection.cell = app.answers().first_unscored() else panic("a new design has no scores")
     }
     :person(at) => app.change((edit decision) => decision.rename_person(at, name))
     :new_person => {
       app.change((edit decision) => decision.add_person(name))
-      app.person = app.decision().people.size - 1
+      app.selection.person = app.decision().people.size - 1
     }
   }
 }

@@ -11,7 +11,7 @@ import ./score { Points, between }
 
 pub const refusal = "Not on the scale of 1 to 9. Press Enter to try again."
 
-// This goes back to nothing at any other edit, an undo or a move.
+// `App` ends this at any other edit or an undo, and `view.show` does when the selection moves.
 pub type Typing = nothing | number(Number) | refused
 
 // A run of digits and dashes.
@@ -101,6 +101,6 @@ fn answer(edit app: App, question: Question, range_start: Points?, digit: Points
 fn low_end(app: App, question: Question) -> Points? {
   match question {
     :comparison(_) => none
-    :selected_score => app.answers().score(app.cell)?.low
+    :selected_score => app.answers().score(app.selection.cell)?.low
   }
 }

@@ -60,7 +60,7 @@ test "each step shows the ends of the names that it asks or reports about" (
   var form = Form.new(decision)
   for ends in ["C0 C1", "C0 C1 C2", "D0 C0", "D0 D1 D2 C0 C1 C2", "C0 C1 C2"] {
     var screen = form.press("\t")
-    if form.app.step is :result { screen.add(form.press(down.repeat(12))) }
+    if form.app.selection.step is :result { screen.add(form.press(down.repeat(12))) }
     for end in ends.words() { expect screen.contains(end) }
   }
 }

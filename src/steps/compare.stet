@@ -15,15 +15,15 @@ pub fn show(edit app: App) {
   }
 
   // Removing a criterion can take the selected pair with it.
-  if app.pair >= pairs.size { app.pair = 0 }
-  pair = pairs[app.pair]
+  if app.selection.pair >= pairs.size { app.selection.pair = 0 }
+  pair = pairs[app.selection.pair]
   typing.read_keys(edit app, :comparison(pair))
   question(app, pair)
-  app.pair = ui.list("pairs", pairs.size, app.pair, row => pair_row(app, pairs[row]))
+  app.selection.pair =
+    ui.list("pairs", pairs.size, app.selection.pair, row => pair_row(app, pairs[row]))
   answer_keys(edit app, pair)
-  if ui.is_pressed(:enter, help: if app.is_revisiting { "back to review" } else { "next" }) {
-    app.next_pair()
-  }
+  help = if app.selection.is_revisiting { "back to review" } else { "next" }
+  if ui.is_pressed(:enter, help: help) { app.selection.next_pair(app.history.decision()) }
 
   progress(edit app, pairs)
 }
@@ -35,7 +35,9 @@ fn progress(edit app: App, pairs: [Pair]) {
     else return ui.text("{count} Every criterion is connected.", style: styles.good)
 
   ui.text("{count} {wording.missing_link(app.decision(), gap)}", style: styles.warning)
-  if ui.is_pressed(:char('g'), help: "go to the gap") { app.open_pair(gap) }
+  if ui.is_pressed(:char('g'), help: "go to the gap") {
+    app.selection.open_pair(app.history.decision(), gap)
+  }
 }
 
 fn question(app: App, pair: Pair) {
@@ -69,7 +71,7 @@ fn question(app: App, pair: Pair) {
 fn objection(app: App, pair: Pair) -> Text {
   :weighed(fit) = app.own_analysis().weighing else return ""
   found = fit.disagreements.first_where(item => item.pair == pair) else return ""
-  if app.is_revisiting { "but {wording.implication(app.decision(), found)}" } else { "" }
+  if app.selection.is_revisiting { "but {wording.implication(app.decision(), found)}" } else { "" }
 }
 
 // The mark leans toward the criterion that matters more.

@@ -12,9 +12,9 @@ pub fn show(edit app: App) {
     return ui.text("Press a to list your criteria, such as clarity, effort and consistency.")
   }
 
-  at = ui.list("criteria", names.size, app.criterion, row => ui.label(" {names[row]}"))
-  app.criterion = at
-  if ui.is_pressed(:enter, help: "next") { app.go_to(:compare) }
+  at = ui.list("criteria", names.size, app.selection.criterion, row => ui.label(" {names[row]}"))
+  app.selection.criterion = at
+  if ui.is_pressed(:enter, help: "next") { app.selection.go_to(:compare) }
   if ui.is_pressed(:char('e'), help: "rename") { name_prompt.ask(edit app, :criterion(at)) }
   if ui.is_pressed(:char('x'), help: "remove") {
     app.change((edit decision) => decision.remove_criterion(at))

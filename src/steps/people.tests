@@ -1,9 +1,9 @@
-import /src/app { Step }
 import /src/form {
   Form, as_person, back_tab, backspace, down, escape, home, large_screen, left, line_with,
   plain_lines, right, screen_after, up,
 }
 import /src/samples { Crowd, ann_and_bo, team }
+import /src/selection { Step }
 
 // These keys answer, move about and undo, but don't edit what's shared.
 const answering_keys: List<Text> = [
@@ -132,8 +132,8 @@ test "Compare, Review and Score look as they would with only that person's answe
     expect anonymous(together.press(keys)) == anonymous(apart.press(keys))
   }
 
-  together.app.go_to(:scores)
-  apart.app.go_to(:scores)
+  together.app.selection.go_to(:scores)
+  apart.app.selection.go_to(:scores)
   expect anonymous(together.press("")) == anonymous(apart.press(""))
 }
 

@@ -11,7 +11,7 @@ import /src/wording
 
 pub fn show(edit app: App) {
   if app.analysis().outcome is :waiting(obstacle) and ui.is_pressed(:enter, help: "go there") {
-    app.go_to_obstacle(obstacle)
+    app.selection.go_to_obstacle(app.history.decision(), obstacle)
   }
 
   ui.scroll("result", () => ui.column(gap: 1, () => report(app.findings())))

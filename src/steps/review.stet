@@ -38,7 +38,7 @@ fn sections(edit app: App, columns: Size, max_weight_rows: Size) {
     }
   }
 
-  if ui.is_pressed(:enter, help: "next") { app.go_to(:scores) }
+  if ui.is_pressed(:enter, help: "next") { app.selection.go_to(:scores) }
 }
 
 fn circle_warnings(analysis: Analysis) {
@@ -76,15 +76,19 @@ fn weight_bars(decision: Decision, weights: [Weight], columns: Size, max_weight_
 }
 
 fn disagreement_list(edit app: App, found: [Disagreement]) {
+  decision = app.history.decision()
+  edit selection = app.selection
   ui.column(() => {
     ui.label("Answers that disagree most", style: styles.strong)
-    app.disagreement = ui.list("disagreements", found.size, app.disagreement, row => {
+    selection.disagreement = ui.list("disagreements", found.size, selection.disagreement, row => {
       ui.row(gap: 1, () => {
         ui.label("{wording.factor(found[row].factor)} off", align: :right, width: :fixed(10))
-        ui.text(wording.disagreement(app.decision(), found[row]), width: :fill)
+        ui.text(wording.disagreement(decision, found[row]), width: :fill)
       })
     })
   })
 
-  if ui.is_pressed(:enter, help: "revisit") { app.revisit(found[app.disagreement].pair) }
+  if ui.is_pressed(:enter, help: "revisit") {
+    selection.revisit(decision, found[selection.disagreement].pair)
+  }
 }

@@ -18,13 +18,13 @@ pub fn show(edit app: App) {
     return ui.text("Press a to list the designs that you're choosing among.")
   }
 
-  app.move_cell(0, 0)
+  app.selection.move_cell(app.history.decision(), 0, 0)
   typing.read_keys(edit app, :selected_score)
   question(app)
   ui.with_size((columns, _) => grid(edit app, columns))
   score_keys(edit app)
 
-  at = app.cell.design
+  at = app.selection.cell.design
   if ui.is_pressed(:char('e'), help: "rename") { name_prompt.ask(edit app, :design(at)) }
   if ui.is_pressed(:char('x'), help: "remove") {
     app.change((edit decision) => decision.remove_design(at))
@@ -32,8 +32,8 @@ pub fn show(edit app: App) {
 }
 
 fn question(app: App) {
-  design = app.decision().designs[app.cell.design]
-  criterion = app.decision().criteria[app.cell.criterion]
+  design = app.decision().designs[app.selection.cell.design]
+  criterion = app.decision().criteria[app.selection.cell.criterion]
   ui.column(() => {
     ui.text("How well does {design} do on {criterion}?", style: styles.strong)
     if app.typing is :refused {
@@ -53,7 +53,7 @@ fn question(app: App) {
 // names.
 fn grid(edit app: App, width: Size) {
   decision = app.decision()
-  cell = app.cell
+  cell = app.selection.cell
   name_width = min(styles.widest(decision.designs) + 1, max_name_width)
   cell_width = styles.widest(decision.criteria).clamp(min_cell_width, max_cell_width)
   per_page = max((width - name_width - 2) / (cell_width + 2), 1)
@@ -82,13 +82,13 @@ fn grid(edit app: App, width: Size) {
     ui.label("Criteria {first + 1} to {end} of {decision.criteria.size}", style: styles.muted)
   }
 
-  app.move_cell(selected - cell.design, 0)
+  app.selection.move_cell(app.history.decision(), selected - cell.design, 0)
 }
 
 fn score_keys(edit app: App) {
-  if ui.is_pressed(:left) { app.move_cell(0, -1) }
-  if ui.is_pressed(:right) { app.move_cell(0, 1) }
-  if ui.is_pressed(:enter, help: "next") { app.next_cell() }
+  if ui.is_pressed(:left) { app.selection.move_cell(app.history.decision(), 0, -1) }
+  if ui.is_pressed(:right) { app.selection.move_cell(app.history.decision(), 0, 1) }
+  if ui.is_pressed(:enter, help: "next") { app.selection.next_cell(app.history.decision()) }
   if ui.is_pressed(:char('?'), help: "no idea") { app.set_score(between(worst, best)) }
   if ui.is_pressed(:backspace) { app.set_score(none) }
 }
