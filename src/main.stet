@@ -39,8 +39,8 @@ fn run_on_screen(edit state: State, path: Path) -> ui.Ending {
       view.show(
         edit draft.app,
         path.display(),
-        draft.storage.problem,
-        draft.storage.has_stale_report,
+        draft.storage.problem(),
+        draft.storage.has_stale_report(),
       )
       if draft.is_unsaved() and ui.every("save", save_interval) { draft.save(path) }
     })
@@ -72,7 +72,7 @@ fn main() -> u8 {
 
   // The work is saved however the form ended, and whatever has happened to the file.
   if state.is_unsaved() or state.storage.has_lost_work(path) { state.save(path) }
-  problem = state.storage.problem else return exit_code
+  problem = state.storage.problem() else return exit_code
   Console.print(record.render(state.app.findings(), notes: ""))
   io.report(
     1,

@@ -19,10 +19,10 @@ fn saved_version() -> Size { reopened().1.criteria.size }
 test "after any failed saves, the next one isn't mistaken for a conflict" {
   var storage = open("decision.md").0
   simulate(() => for number in 1..=3 { storage.save("decision.md", version(number)) })
-  expect storage.problem is not none or saved_version() == 3
+  expect storage.problem() is not none or saved_version() == 3
 
   storage.save("decision.md", version(4))
-  expect storage.problem is none and saved_version() == 4
+  expect storage.problem() is none and saved_version() == 4
 }
 
 test "a crash or a power cut while saving leaves the old record or the new one" {
@@ -41,7 +41,7 @@ test "a file that has been replaced by something else isn't overwritten" {
   var storage = open("decision.md").0
   io.save("decision.md", "# Shopping list\n")
   storage.save("decision.md", version(1))
-  expect storage.problem == "it isn't a decision record"
+  expect storage.problem() == "it isn't a decision record"
   expect io.read_text("decision.md") == "# Shopping list\n"
 }
 
@@ -75,7 +75,7 @@ test "any one change has to be saved, and isn't overwritten by another copy" {
 
   theirs.save("decision.md", Findings.of(changed))
   ours.save("decision.md", version(3))
-  expect ours.problem is not none and reopened().1 == changed
+  expect ours.problem() is not none and reopened().1 == changed
 }
 
 test "a decision that another copy has cleared isn't overwritten" {
@@ -84,7 +84,7 @@ test "a decision that another copy has cleared isn't overwritten" {
   var theirs = open("decision.md").0
   theirs.save("decision.md", version(0))
   ours.save("decision.md", version(2))
-  expect ours.problem is not none and saved_version() == 0
+  expect ours.problem() is not none and saved_version() == 0
 }
 
 test "two copies that answer as different people don't overwrite each other" {
@@ -95,7 +95,7 @@ test "two copies that answer as different people don't overwrite each other" {
   as_bo.compare(1, 0, 1, times(5))
   theirs.save("decision.md", Findings.of(as_bo))
   ours.save("decision.md", Findings.of(as_ann))
-  expect ours.problem is not none and reopened().1 == as_bo
+  expect ours.problem() is not none and reopened().1 == as_bo
 }
 
 type Action = change(Edit, Bool) | clear | reopen | add_note
@@ -191,7 +191,7 @@ test "whatever has failed before, a copy replaces only what it last read or save
 
         is_saved = not is_refused and (has_room or held == :decision(shown))
         if is_saved { (held, known) = (:decision(shown), shown) }
-        expect (storage.problem is none) == is_saved
+        expect (storage.problem() is none) == is_saved
         expect Fs.files.get("decision.md") == text_of(held).map(text => text.into_bytes())
       }
     }
@@ -203,7 +203,7 @@ test "a record that has been removed or emptied is written again" {
   storage.save("decision.md", version(1))
   if each(true, false) { io.remove("decision.md") } else { io.save("decision.md", "") }
   storage.save("decision.md", version(2))
-  expect storage.problem is none and saved_version() == 2
+  expect storage.problem() is none and saved_version() == 2
 }
 
 test "a refusal ends when the file is ours again, even if that save finds the disk full" {
@@ -228,7 +228,7 @@ test "notes that aren't UTF-8 stop a save, and are left as they are" {
   contents = io.read("decision.md") + [0xe9]
   io.save("decision.md", contents)
   storage.save("decision.md", version(2))
-  expect storage.problem is not none and io.read("decision.md") == contents
+  expect storage.problem() is not none and io.read("decision.md") == contents
 }
 
 // What somebody might put above a record's comment, or above its data if it has no comment.
@@ -282,7 +282,7 @@ test "a file is changed only if it has at most a title above its record" (
     expect io.read_text("decision.md") == record.render(version(1), notes: whole)
   } else {
     storage.save("decision.md", version(1))
-    expect io.read_text("decision.md") == text and storage.problem == "it isn't a decision record"
+    expect io.read_text("decision.md") == text and storage.problem() == "it isn't a decision record"
     expect open("decision.md") fails record.Unreadable.not_a_record
   }
 }
