@@ -4,14 +4,11 @@ import system { FakeDisk, FakeEnv, FakeStdin, FakeStdout }
 import unix { FakeTerminal }
 import extra/tui
 import server/scenarios { HostProcess, becomes_true, read_file, start_command, write_file }
-import ./findings { Findings }
 import ./form { down, plain_lines, to_score }
-import ./samples { guide_keys }
+import ./samples { guide_keys, record_of }
 
 // The file that README.md's first example leaves.
-fn guide_record() -> Text {
-  record.render(Findings.of(samples.from_the_guide()), notes: "")
-}
+fn guide_record() -> Text { record_of(samples.from_the_guide()) }
 
 fn screen(program: HostProcess) -> Text {
   var pane = tui.Pane.new(80, 24, 0)
@@ -533,7 +530,7 @@ test "a record is warned of exactly when its report was changed" (
   pick: u16,
   has_mark: Bool,
 ) with scenarios {
-  written = record.render(Findings.of(crowd.decision()), notes: "Agreed.\n")
+  written = record_of(crowd.decision(), notes: "Agreed.\n")
   var lines = written.lines().map(line => "{line}")
   at = 3 + pick % ((lines.find("## Data") else panic("it has data")) - 3)
   match tampering {

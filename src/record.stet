@@ -2,13 +2,13 @@
 // the form reopens, and then any notes that the team adds. Each save writes the report anew from
 // the data.
 import json
-import extra/tui
 import ./analysis { Analysis, Ranked }
 import ./decision { Cell, Decision }
 import ./findings { Findings }
 import ./score
 import ./scoring
 import ./wording
+import ./markdown
 
 const data_heading = "## Data"
 const data_start = "```scorecard"
@@ -81,15 +81,15 @@ pub fn render(findings: Findings, notes: Str) -> Text {
 
 fn render_report(findings: Findings) -> Text {
   decision = findings.team.decision
-  var blocks: List<Text> = ["# {escaped(decision.title)}", preface]
+  var blocks: List<Text> = ["# {markdown.escaped(decision.title)}", preface]
   match findings.team.outcome {
-    :waiting(obstacle) => blocks.push(escaped(wording.no_ranking(decision, obstacle)))
+    :waiting(obstacle) => blocks.push(markdown.escaped(wording.no_ranking(decision, obstacle)))
     :ranked(ranked) => blocks += results(findings.team, ranked)
   }
 
-  blocks += section("## Circular judgments", wording.all_circles(findings))
+  blocks += markdown.section("## Circular judgments", wording.all_circles(findings))
   for dissent in wording.dissent(findings) {
-    blocks += section("## {dissent.heading}", dissent.lines)
+    blocks += markdown.section("## {dissent.heading}", dissent.lines)
   }
 
   blocks += if decision.people.is_empty() {
@@ -103,10 +103,10 @@ fn render_report(findings: Findings) -> Text {
 
 fn everyones_answers(findings: Findings) -> List<Text> {
   decision = findings.team.decision
-  var blocks = section("## The team's comparisons", judgments(findings.team))
+  var blocks = markdown.section("## The team's comparisons", judgments(findings.team))
   blocks += scores("## The team's scores", decision)
   for person, name in decision.people {
-    blocks.push("## Answers from {escaped(name)}")
+    blocks.push("## Answers from {markdown.escaped(name)}")
     blocks += own_answers(findings, person, "###")
   }
 
@@ -121,24 +121,26 @@ fn own_answers(findings: Findings, person: Size, level: Str) -> List<Text> {
     blocks.push(wording.consistent_enough)
   } else if own.weighing is :weighed(fit) {
     lines = fit.disagreements.map(found => wording.disagreement(own.decision, found))
-    blocks += section("{level} Answers that disagree, the worst first", lines)
+    blocks += markdown.section("{level} Answers that disagree, the worst first", lines)
   }
 
-  blocks + section("{level} Comparisons", judgments(own)) + scores("{level} Scores", own.decision)
+  blocks
+    + markdown.section("{level} Comparisons", judgments(own))
+    + scores("{level} Scores", own.decision)
 }
 
 fn results(analysis: Analysis, ranked: Ranked) -> List<Text> {
   decision = analysis.decision
   rows = wording.ranking_rows(decision, ranked)
   var blocks: List<Text> = [
-    "**{escaped(wording.verdict(decision, ranked))}**",
-    escaped(wording.smallest_change(decision, ranked)),
+    "**{markdown.escaped(wording.verdict(decision, ranked))}**",
+    markdown.escaped(wording.smallest_change(decision, ranked)),
   ]
 
-  blocks += wording.cautions(analysis, ranked).map(caution => escaped(caution))
+  blocks += wording.cautions(analysis, ranked).map(caution => markdown.escaped(caution))
   blocks + [
     "## Ranking",
-    markdown_table(["Place", "Design", "Total", "Range"], rows.map(row => [
+    markdown.aligned_table(["Place", "Design", "Total", "Range"], rows.map(row => [
       row.place,
       row.name,
       row.total,
@@ -146,7 +148,7 @@ fn results(analysis: Analysis, ranked: Ranked) -> List<Text> {
     ])),
     "## Weights",
     "Each row moves one weight, while the others keep their proportions.",
-    markdown_table(wording.weight_headings, wording.weight_rows(decision, ranked)),
+    markdown.aligned_table(wording.weight_headings, wording.weight_rows(decision, ranked)),
   ]
 }
 
@@ -173,56 +175,6 @@ fn scores(heading: Str, decision: Decision) -> List<Text> {
   [
     heading,
     "{score.worst} is worst and {score.best} is best. A range counts as its middle.",
-    markdown_table(headings, rows),
+    markdown.aligned_table(headings, rows),
   ]
-}
-
-// A section with no items is left out.
-fn section(heading: Str, items: [Text]) -> List<Text> {
-  if items.is_empty() { return [] }
-  [heading, items.map(item => list_item(item)).join("\n")]
-}
-
-const digits = ascii_set("0123456789")
-
-// At the start of an item, a name such as ">99%" or "1. Cost" would begin a quotation or a list.
-fn list_item(text: Str) -> Text {
-  var safe = escaped(text)
-  at = safe.skip(0, digits)
-  if safe.get(at) is some('>' | '-' | '+' | '.' | ')') { safe.insert(at, `\`) }
-  "- {safe}"
-}
-
-// The columns are lined up, for someone who reads the file as it is.
-fn markdown_table(headings: [Text], rows: [List<Text>]) -> Text {
-  var lines: List<List<Text>> = [headings.map(heading => escaped(heading))]
-  lines += rows.map(row => row.map(cell => escaped(cell)))
-  widths = List.filled_by(headings.size, column => {
-    lines.map(line => tui.display_width(line[column])).max()
-      else panic("there's a line of headings")
-  })
-
-  lines.insert(1, widths.map(width => "-".repeat(width)))
-  var written = List<Text>()
-  for line in lines {
-    var text = "|"
-    for column, cell in line {
-      text.add(" {cell}{" ".repeat(widths[column] - tui.display_width(cell))} |")
-    }
-
-    written.push(text)
-  }
-
-  written.join("\n")
-}
-
-// Keeps a name from being read as formatting, a link, HTML or the end of a cell.
-fn escaped(text: Str) -> Text {
-  var safe = ""
-  for char in text.chars {
-    if char is '\\' | '`' | '*' | '_' | '[' | ']' | '<' | '|' | '#' | '&' | '~' { safe.push('\\') }
-    safe.push_char(char)
-  }
-
-  safe
 }

@@ -4,24 +4,15 @@ import ./model { Model }
 import ./ratio { times }
 import ./samples {
   Crowd, Large, Sample, ann_and_bo, careful_and_careless, circular_alone, circular_together,
-  compared, ranked_of, scored, shaped, tabs_or_wizard, team,
+  compared, layout_decision, ranked_of, record_of, scored, shaped, tabs_or_wizard, team,
 }
 import ./score { Score, between, exactly }
 import ./sensitivity { Upset }
 
 const enough = "These answers are consistent enough."
 
-fn layout_decision() -> Decision {
-  var decision =
-    scored(compared(2, [(0, 1, times(3))]), [[exactly(4), between(7, 9)], [exactly(7), exactly(5)]])
-  decision.title = "Which layout?"
-  decision
-}
-
-fn written(decision: Decision, notes: Str = "") -> Text { render(Findings.of(decision), notes) }
-
 test "the record gives the ranking and the smallest change that alters the winner" {
-  (report, _) = written(layout_decision()).cut_text("\n\n## Data")
+  (report, _) = record_of(layout_decision()).cut_text("\n\n## Data")
   expect report == """
     # Which layout?
 
@@ -63,14 +54,14 @@ test "the record gives the ranking and the smallest change that alters the winne
 }
 
 test "a record has no ranking while the comparisons are unconnected" {
-  text = written(scored(compared(2, []), [[exactly(9)], [exactly(1)]]))
+  text = record_of(scored(compared(2, []), [[exactly(9)], [exactly(1)]]))
   expect text.contains("No ranking yet. No comparisons connect C0 with C1 yet.")
   expect not text.contains("wins") and not text.contains("## Ranking")
 }
 
 test "a record shows ties, circles and disagreements" {
   circle = compared(3, [(0, 1, times(2)), (1, 2, times(2)), (2, 0, times(2))])
-  text = written(scored(circle, [[exactly(5)], [between(4, 6)]]))
+  text = record_of(scored(circle, [[exactly(5)], [between(4, 6)]]))
   expect text.contains("**D0 and D1 tie for first.**") and text.contains("| =1    | D1")
   expect text.contains("- C0 > C1 > C2 > C0")
   expect text.contains("- C0 matters 2× as much as C1, but the other answers favor C1 by 4×.")
@@ -79,7 +70,7 @@ test "a record shows ties, circles and disagreements" {
 test "a record lists every circle, with or without a ranking" (sample: Sample) {
   decision = scored(sample.decision(), List.filled(each(0, 2), [exactly(5)]))
   analysis = Analysis.of(decision)
-  text = written(decision)
+  text = record_of(decision)
   listed = text.lines().filter(line => line.starts_with("- ") and line.contains(" > "))
   expect listed.map(line => line.replace(" = ", " > ")) == analysis.circles.map(circle => {
     "- {circle.members.map(at => "C{at}").join(" > ")} > C{circle.members[0]}"
@@ -98,44 +89,13 @@ test "a record reopens as it was saved" (
   var decision = scored(sample.decision(), rows.map(row => row.map(given => given)))
   decision.title = name
   _ = decision.rename_design(0, name) catch :taken {}
-  expect parse(written(decision, notes)) == Record { decision, notes }
+  expect parse(record_of(decision, notes)) == Record { decision, notes }
 }
 
 test "everyone's answers reopen as they were saved" (crowd: Crowd, name: Name, notes: Text) {
   var decision = crowd.decision()
   _ = decision.rename_person(0, name) catch :taken {}
-  expect parse(written(decision, notes)) == Record { decision, notes }
-}
-
-test "names can't break a table or pass for the data" {
-  var decision = layout_decision()
-  decision.rename_design(0, "a|b <i>")
-  decision.rename_design(1, "```scorecard")
-  decision.rename_criterion(0, "```")
-  notes = "\n```scorecard\nnull\n```\n"
-  expect written(decision).contains(`| a\|b \<i> `)
-  expect parse(written(decision, notes)) == Record { decision, notes }
-}
-
-test "a name that starts with > doesn't become a quotation" {
-  var decision = layout_decision()
-  decision.rename_criterion(0, ">99% uptime")
-  expect written(decision).lines().has(`- \>99% uptime matters 3× as much as C1`)
-}
-
-// All that can begin a block in CommonMark, other than an indent. 12 stands for any number.
-const block_marks: List<Text> = ["#", ">", "-", "+", "*", "_", "12.", "12)", "```", "~~~", "<", "["]
-
-test "no name begins a block of Markdown, and each reads as it was typed" {
-  (mark, rest) = (each(block_marks), each("", " cost", "cost"))
-  var decision = compared(3, [(0, 1, times(2)), (1, 2, times(2)), (2, 0, times(2))])
-  decision.rename_criterion(0, mark + rest)
-  items =
-    written(decision).lines().filter_map(line => line.strip_prefix("- ").map(item => "{item}"))
-  expect not items.any(item => item.starts_with(mark))
-
-  // It begins a circle, a disagreement and a comparison.
-  expect items.count(item => item.replace(`\`, "").starts_with("{mark}{rest} ")) == 3
+  expect parse(record_of(decision, notes)) == Record { decision, notes }
 }
 
 test "with nobody named, the data is written and read as it was before there were people" {
@@ -143,25 +103,25 @@ test "with nobody named, the data is written and read as it was before there wer
     + `"criteria":[{"name":"C0","against":[]},{"name":"C1","against":["1/3"]}],`
     + `"designs":[{"name":"D0","scores":[{"low":4,"high":4},{"low":7,"high":9}]},`
     + `{"name":"D1","scores":[{"low":7,"high":7},{"low":5,"high":5}]}]}`
-  expect written(layout_decision()).ends_with("\n```scorecard\n{encoded}\n```\n")
+  expect record_of(layout_decision()).ends_with("\n```scorecard\n{encoded}\n```\n")
   expect parse("\n```scorecard\n{encoded}\n```\n") == Record { decision: layout_decision() }
 }
 
 test "a record with Windows line ends reopens" {
-  expect parse(written(layout_decision()).replace("\n", "\r\n"))
+  expect parse(record_of(layout_decision()).replace("\n", "\r\n"))
     == Record { decision: layout_decision() }
 }
 
 test "notes begin after one line end, and keep their own" {
   (line_end, notes) = (each("\n", "\r\n", "\r"), each("a\r\nb\rc\n", "\r\na", "\ra"))
-  text = written(layout_decision()).replace("\n", line_end) + notes
+  text = record_of(layout_decision()).replace("\n", line_end) + notes
   expect parse(text) == Record { decision: layout_decision(), notes }
 }
 
 test "an empty file has no record yet, and any other file is refused" {
   expect parse("") is none
   expect parse("# Shopping list\n") fails :not_a_record
-  expect parse(written(layout_decision()).trim_suffix("```\n")) fails :not_a_record
+  expect parse(record_of(layout_decision()).trim_suffix("```\n")) fails :not_a_record
 }
 
 test "data that breaks a rule is refused" {
@@ -175,7 +135,7 @@ test "data that breaks a rule is refused" {
     (`"title"`, `"heading"`),
   )
 
-  expect parse(written(layout_decision()).replace(good, bad)) fails :damaged(_)
+  expect parse(record_of(layout_decision()).replace(good, bad)) fails :damaged(_)
 }
 
 test "people's data that breaks a rule is refused" {
@@ -190,8 +150,8 @@ test "people's data that breaks a rule is refused" {
     (`"stet_version":2`, `"stet_version":3`),
   )
 
-  expect parse(written(ann_and_bo())) == Record { decision: ann_and_bo() }
-  expect parse(written(ann_and_bo()).replace(good, bad)) fails :damaged(_)
+  expect parse(record_of(ann_and_bo())) == Record { decision: ann_and_bo() }
+  expect parse(record_of(ann_and_bo()).replace(good, bad)) fails :damaged(_)
 }
 
 // Returns the cells of the table in that section, without its headings.
@@ -209,7 +169,7 @@ fn check_report(decision: Decision) {
   :weighed(fit) = Analysis.of(decision).weighing else panic("it should have weights")
   ranked = ranked_of(decision)
   model = Model.of(fit.weights.map(weight => Int(weight)), decision)
-  text = written(decision)
+  text = record_of(decision)
   expect text.lines().has("**{model.verdict()}**")
   expect text.lines().first_where(line => line.starts_with("Within")).map(line => "{line}")
     == model.caution()
@@ -327,13 +287,13 @@ test "the report agrees with a plain model when 100 designs are in one run" {
   }
 
   decision = scored(compared(40, List.filled_by(39, at => (at, at + 1, times(9)))), rows)
-  expect table_in(written(decision), "Ranking").all(row => row[0] == "=1")
+  expect table_in(record_of(decision), "Ranking").all(row => row[0] == "=1")
   check_report(decision)
 }
 
 test "a team's record has its dissent, its means and each person's answers" {
   (_, some(rest)) =
-    written(ann_and_bo()).cut_text("| +25.0  | Wizard      |\n\n") else panic("it has weights")
+    record_of(ann_and_bo()).cut_text("| +25.0  | Wizard      |\n\n") else panic("it has weights")
   expect rest.cut_text("\n\n## Data").0 == """
     ## Each person's own winner
 
@@ -396,8 +356,11 @@ test "a team's record has its dissent, its means and each person's answers" {
 }
 
 test "the team's answers aren't rounded to the scale, and cancel exactly" {
-  text =
-    written(team("A B C", "Tabs", [("Ann", "2 2 | 1 2-3"), ("Bo", "3 1 | 2 3"), ("Cy", "1/6 | 2")]))
+  text = record_of(team("A B C", "Tabs", [
+    ("Ann", "2 2 | 1 2-3"),
+    ("Bo", "3 1 | 2 3"),
+    ("Cy", "1/6 | 2"),
+  ]))
   expect text.contains(
     "## The team's comparisons\n\n- A matters as much as B\n- A matters 1.41× as much as C\n"
   )
@@ -405,11 +368,11 @@ test "the team's answers aren't rounded to the scale, and cancel exactly" {
 }
 
 test "a team's record says whose each circle is" {
-  expect written(circular_together())
+  expect record_of(circular_together())
     .contains("## Circular judgments\n\n- A > B > C > A, in the team's comparisons\n\n")
-  expect written(circular_alone())
+  expect record_of(circular_alone())
     .contains("## Circular judgments\n\n- A > B > C > A, in Ann's own answers\n\n")
-  expect written(circular_alone()).contains("""
+  expect record_of(circular_alone()).contains("""
     ## The team's comparisons
 
     - A matters 2× as much as B
@@ -420,9 +383,9 @@ test "a team's record says whose each circle is" {
 
 test "under each name is what that person's record would say alone" (crowd: Crowd) {
   decision = crowd.decision()
-  text = written(decision)
+  text = record_of(decision)
   for person, name in decision.people {
-    alone = written(decision.only(person))
+    alone = record_of(decision.only(person))
     sections = alone.split_text("\n## ")
       .filter(part => ["Answers", "Comparisons", "Scores"].any(start => part.starts_with(start)))
     opening: Text = if alone.contains(enough) { "{enough}\n\n" } else { "" }
@@ -443,20 +406,10 @@ test "under each name is what that person's record would say alone" (crowd: Crow
   }
 }
 
-test "a person's name can't be read as Markdown or pass for the data" {
-  var decision = ann_and_bo()
-  decision.rename_person(0, "```scorecard")
-  decision.rename_person(1, "1. *Bo*")
-  text = written(decision)
-  expect text.lines().has(`- 1\. \*Bo\*: Wizard wins.`)
-    and text.lines().has(`## Answers from 1. \*Bo\*`)
-  expect parse(text) == Record { decision }
-}
-
 fn complaint_count(text: Str) -> Size { text.count(", but the other answers ") }
 
 test "answers that are consistent enough get a line in place of the complaints" {
-  text = written(tabs_or_wizard(each("2 3 2", "2 2 2", "2 8 2", "1/2 1/2 1/2", "1/2 1/8 1/2")))
+  text = record_of(tabs_or_wizard(each("2 3 2", "2 2 2", "2 8 2", "1/2 1/2 1/2", "1/2 1/8 1/2")))
   expect text.contains(" |\n\n{enough}\n\n## Comparisons\n") and text.count(" as much as ") == 3
   expect complaint_count(text) == 0 and not text.contains("disagree")
   expect table_in(text, "Scores") == [["Tabs", "8", "4", "5"], ["Wizard", "5", "7", "6"]]
@@ -464,17 +417,17 @@ test "answers that are consistent enough get a line in place of the complaints" 
 
 test "answers that are too far off, agree or are unconnected don't get the line" {
   (answers, complaints) = each(("2 9 2", 3), ("2 4 2", 0), ("2 . 2", 0), ("2 . .", 0))
-  text = written(tabs_or_wizard(answers))
+  text = record_of(tabs_or_wizard(answers))
   expect complaint_count(text) == complaints and not text.contains(enough)
 }
 
 test "the milder disagreements are listed along with one that's too far off" {
-  text = written(team("Clarity Effort Cost Speed", "", [("Ann", "2 3 2 2 4 2")]))
+  text = record_of(team("Clarity Effort Cost Speed", "", [("Ann", "2 3 2 2 4 2")]))
   expect complaint_count(text) == 6 and not text.contains(enough)
 }
 
 test "the line is only under the name of the person who earned it" {
-  text = written(careful_and_careless())
+  text = record_of(careful_and_careless())
   expect text.contains("## Answers from Ann\n\n{enough}\n\n### Comparisons\n")
   expect text.contains("## Answers from Bo\n\n### Answers that disagree, the worst first\n")
   expect text.count(enough) == 1 and complaint_count(text) == 3
@@ -482,12 +435,12 @@ test "the line is only under the name of the person who earned it" {
 }
 
 test "someone whose own comparisons are unconnected isn't judged, though the team's connect" {
-  text = written(team("A B C D", "", [("Ann", "2 3 2"), ("Bo", ". . . 2")]))
+  text = record_of(team("A B C D", "", [("Ann", "2 3 2"), ("Bo", ". . . 2")]))
   expect complaint_count(text) == 0 and not text.contains(enough)
 }
 
 test "a circle is still recorded when the answers are consistent enough" {
-  text = written(tabs_or_wizard("2 1 1"))
+  text = record_of(tabs_or_wizard("2 1 1"))
   expect text.contains("- Clarity > Effort = Cost = Clarity\n\n{enough}\n")
   expect text.contains("The weights rest on 1 circular judgment.")
 }

@@ -3,10 +3,12 @@ import random
 import ./analysis { Analysis, Ranked }
 import ./comparisons { Comparisons }
 import ./decision { Cell, Decision }
+import ./findings { Findings }
 import ./links
 import ./mean_score { MeanScore }
 import ./ratio { Ratio, times }
-import ./score { Score, between }
+import ./record
+import ./score { Score, between, exactly }
 
 // The criteria are named C0, C1 and so on.
 pub fn compared(count: Size, answers: [(Int, Int, Ratio)]) -> Decision {
@@ -34,6 +36,10 @@ pub fn scored(take decision: Decision, rows: [List<Score>]) -> Decision {
 pub fn ranked_of(decision: Decision) -> Ranked {
   :ranked(ranked) = Analysis.of(decision).outcome else panic("it should have a ranking")
   ranked
+}
+
+pub fn record_of(decision: Decision, notes: Str = "") -> Text {
+  record.render(Findings.of(decision), notes)
 }
 
 // The mean of one person's score.
@@ -183,6 +189,13 @@ pub const guide_keys = "aClarity\rEffort\r\r\r3\r\raTabs\rWizard\r\r8\r4\r5\r6-8
 pub fn from_the_guide() -> Decision {
   var decision = team("Clarity Effort", "Tabs Wizard", [])
   answer_as(edit decision, 0, "3 | 8 4 | 5 6-8")
+  decision
+}
+
+pub fn layout_decision() -> Decision {
+  var decision =
+    scored(compared(2, [(0, 1, times(3))]), [[exactly(4), between(7, 9)], [exactly(7), exactly(5)]])
+  decision.title = "Which layout?"
   decision
 }
 

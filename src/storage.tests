@@ -2,7 +2,7 @@ import sim
 import system { FakeDisk }
 import ./decision { Cell }
 import ./ratio { times }
-import ./samples { ann_and_bo, compared, scored }
+import ./samples { ann_and_bo, compared, record_of, scored }
 import ./score { between, exactly }
 
 with Fs, Disk, FileInfo, FileControl = FakeDisk.new()
@@ -104,7 +104,7 @@ test "a copy saves only over a decision that it knows, and keeps every note" (
   actions: List<(Bool, Action)>,
 ) {
   var on_disk = record.Record { decision: original() }
-  io.save("decision.md", record.render(Findings.of(original()), notes: ""))
+  io.save("decision.md", record_of(original()))
   var copies = List.filled(2, reopened())
 
   // What each copy last read or saved.
@@ -263,7 +263,7 @@ test "a file is changed only if it has at most a title above its record" (
   has_mark: Bool,
 ) {
   (lines, start) = (above.first_items(each(1, 2, 6)), each(Start.all).written)
-  whole = record.render(Findings.of(original()), notes: "")
+  whole = record_of(original())
   rest = whole.cut_text(start).1 else panic("a record has each of those")
 
   // A comment in the notes isn't the record's own.
