@@ -10,6 +10,7 @@ const data_start = "```scorecard"
 const data_end = "```"
 
 const byte_order_mark = "\u{feff}"
+const line_end_bytes = ascii_set("\r\n")
 
 pub data Record { decision: Decision, notes: Text = "" }
 
@@ -24,38 +25,64 @@ pub Unreadable is Shown {
   }
 }
 
-// An empty file has no record yet. The report is left out, since it follows from the data.
+// An empty file has no record yet. The decision comes from the data, whatever the report says.
 pub fn parse(contents: [u8]) -> Record? {
-  (_, rest) = try cut_report(contents)
-  (encoded, notes) = cut_at_fence(rest, data_end) else fail Unreadable.not_a_record
-  decision = json.decode_saved<Decision>(encoded) catch e { fail Unreadable.damaged(e) }
-  Record { decision, notes: notes.trim_prefix("\r").trim_prefix("\n") }
+  parts = try cut_up(contents)
+  decision = json.decode_saved<Decision>(parts.encoded) catch e { fail Unreadable.damaged(e) }
+  Record { decision, notes: parts.notes }
 }
 
-// Returns true if the file's report isn't the one that would be written for these findings.
+// Returns true if the file's report isn't the one that would be written for these findings, as when
+// it or the data has been edited by hand.
 pub fn has_stale_report(contents: [u8], findings: Findings) -> Bool {
-  (written, _) = cut_report(contents) else return false
-  written != report.render(findings)
+  parts = cut_up(contents) else return false
+  parts.report != report.render(findings)
 }
 
-// Returns the text above the data block, with LF line ends and no byte-order mark, and then all
-// that follows the block's opening fence. Returns none if the file is empty.
-fn cut_report(contents: [u8]) -> (Text, Str)? {
+// The report has LF line ends and no byte-order mark. The other two are as they are in the file.
+data Parts { report: Text, encoded: Str, notes: Str }
+
+// Returns none if the file is empty.
+fn cut_up(contents: [u8]) -> Parts? {
   text = contents.utf8() else fail Unreadable.not_a_record
   if text.is_blank() { return none }
 
-  (above, rest) =
-    cut_at_fence(text.trim_prefix(byte_order_mark), data_start) else fail Unreadable.not_a_record
-  written = above.replace("\r\n", "\n").replace("\r", "\n")
-  if not begins_as_a_record(written) { fail Unreadable.not_a_record }
-  (written, rest)
+  (above, rest) = cut_at_fence(text.trim_prefix(byte_order_mark), data_start)
+  (encoded, below) = cut_at_fence(rest, data_end)
+
+  // The end of the closing fence's line isn't part of the notes.
+  notes = if cut_line(below) is some(("", next_lines)) { next_lines } else { below }
+  parts = Parts { report: with_lf_ends(above), encoded, notes }
+  if not begins_as_a_record(parts.report) { fail Unreadable.not_a_record }
+  parts
+}
+
+// Returns the text on each side of the first line end, which may be LF, CRLF or CR.
+fn cut_line(text: Str) -> (Str, Str)? {
+  at = try text.bytes.find_in(line_end_bytes)
+  (text[..at], text[at..].trim_prefix("\r").trim_prefix("\n"))
 }
 
 // Returns the text on each side of the first fence that begins a line. A name is one line and its
 // backticks are escaped, so it can't pass for one.
-fn cut_at_fence(text: Str, fence: Str) -> (Str, Str)? {
-  at = try "\n{text.replace("\r", "\n")}".find_bytes("\n{fence}")
-  (text[..at], text[at + fence.size..])
+fn cut_at_fence(text: Str, fence: Str) -> (Str, Str) {
+  var rest = text
+  while not rest.starts_with(fence) {
+    (_, next_lines) = cut_line(rest) else fail Unreadable.not_a_record
+    rest = next_lines
+  }
+
+  (text[..text.size - rest.size], rest[fence.size..])
+}
+
+fn with_lf_ends(text: Str) -> Text {
+  var converted = "", rest = text
+  while cut_line(rest) is some((line, next_lines)) {
+    converted.add("{line}\n")
+    rest = next_lines
+  }
+
+  converted + rest
 }
 
 // Only the comment warns that text will be rewritten. So a file with more than a title above that,
