@@ -2,7 +2,7 @@
 import ./analysis { Analysis }
 import ./answers { Answers }
 import ./decision { Decision, Pair, leaves_others_alone }
-import ./findings { Findings }
+import ./findings { Findings, OwnFindings }
 import ./history { Checkpoint, Edit, History, Scope }
 import ./name_prompt { Prompt }
 import ./ratio { Ratio }
@@ -26,13 +26,9 @@ pub fn App.new(take findings: Findings) -> App {
 // Of the steps, only the result may show these, so that nobody is steered by the others.
 pub fn App.findings(self) -> read Findings { @history.current.value }
 
-pub fn App.analysis(self) -> read Analysis { @history.current.team }
+pub fn App.analysis(self) -> read Analysis { @history.current.team.value }
 
-pub fn App.own_analysis(self) -> read Analysis { @history.current.own(@selection.answering) }
-
-pub fn App.is_consistent_enough(self) -> Bool {
-  @history.current.is_consistent_enough[@selection.answering]
-}
+pub fn App.own(self) -> read OwnFindings { @history.current.own[@selection.answering] }
 
 pub fn App.decision(self) -> read Decision { @history.decision() }
 

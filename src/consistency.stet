@@ -3,6 +3,24 @@
 import ./analysis { Analysis }
 import ./decision { Pair }
 import ./twice_off
+import ./weights { Disagreement }
+
+// What Review and the record say about a person's comparisons.
+pub type Consistency =
+  | no_weights  // They don't connect the criteria, or there are no criteria.
+  | all_agree
+  | enough
+  | to_revisit(List<Disagreement>)  // This has all that disagree, the milder ones too.
+
+pub fn judge(own: Analysis) -> Consistency {
+  require own.decision.answers.size == 1
+
+  claim (result is :enough) == is_enough(own)
+
+  :weighed(fit) = own.weighing else return :no_weights
+  if fit.disagreements.is_empty() { return :all_agree }
+  if is_enough(own) { :enough } else { :to_revisit(fit.disagreements) }
+}
 
 pub fn is_enough(own: Analysis) -> Bool {
   require own.decision.answers.size == 1

@@ -1,47 +1,53 @@
 // What follows from the team's answers, and from each person's alone.
 import ./analysis { Analysis }
-import ./consistency
+import ./consistency { Consistency }
 import ./decision { Decision }
 import ./differences { Differences }
 
-pub type Findings {
-  pub readonly team: Analysis,
-  // One for each person, if there are two or more. One person's is the team's.
-  pub readonly separate: List<Analysis>,
-  pub readonly differences: Differences,
-  // One for each person, or just one if nobody is named.
-  pub readonly is_consistent_enough: List<Bool>,
+pub type OwnFindings {
+  pub readonly analysis: Frozen<Analysis>,
+  pub readonly consistency: Consistency,
 }
-  claim @separate.size
-    == if @team.decision.answers.size > 1 { @team.decision.answers.size } else { 0 }
-  claim every person, own in @separate { own.decision.answers == [@team.decision.answers[person]] }
-
   // Each person is judged on their own answers, as they are now.
-  claim @is_consistent_enough.size == @team.decision.answers.size
-  claim every person, is_enough in @is_consistent_enough {
-    is_enough == consistency.is_enough(if @separate.is_empty() { @team } else { @separate[person] })
+  claim (@consistency is :enough) == consistency.is_enough(@analysis.value)
+
+fn OwnFindings.of(take own: Frozen<Analysis>) -> OwnFindings {
+  claim identical(result.analysis, old own)
+
+  OwnFindings { consistency: consistency.judge(own.value), analysis: own }
+}
+
+pub type Findings {
+  pub readonly team: Frozen<Analysis>,
+  // One for each person, or just one if nobody is named.
+  pub readonly own: List<OwnFindings>,
+  pub readonly differences: Differences,
+}
+  claim @own.size == @team.decision.answers.size
+
+  // Nobody else's answers have gone into a person's own.
+  claim every person, own in @own {
+    own.analysis.decision.answers == [@team.decision.answers[person]]
   }
+
+  // Someone who's alone has the team's.
+  claim if @own.size == 1 { identical(@own[0].analysis, @team) }
 
 pub fn Findings.of(take decision: Decision) -> Findings {
   claim identical(result.team.decision, old decision)
 
-  count = if decision.has_several_people() { decision.people.size } else { 0 }
-  separate = List.filled_by(count, person => Analysis.of(decision.only(person)))
-  team = Analysis.of(decision)
-  is_consistent_enough: List<Bool> = if count == 0 {
-    [consistency.is_enough(team)]
-  } else {
-    separate.map(own => consistency.is_enough(own))
-  }
-
-  Findings { separate, differences: differences.find(team.decision), is_consistent_enough, team }
+  team = Frozen.of(Analysis.of(decision))
+  own = List.filled_by(team.decision.answers.size, person => OwnFindings.of(alone(team, person)))
+  Findings { own, differences: differences.find(team.decision), team }
 }
 
-pub fn Findings.own(self, person: Size) -> read Analysis {
-  require person < @team.decision.answers.size
+// With one person, the team's analysis is shared so that it isn't worked out twice.
+fn alone(team: Frozen<Analysis>, person: Size) -> Frozen<Analysis> {
+  require person < team.decision.answers.size
 
-  // Nobody else's answers have gone into it.
-  claim result.decision.answers == [@team.decision.answers[person]]
+  claim result.decision.answers == [team.decision.answers[person]]
+  claim if team.decision.answers.size == 1 { identical(result, team) }
 
-  if @separate.is_empty() { @team } else { @separate[person] }
+  if not team.decision.has_several_people() { return team }
+  Frozen.of(Analysis.of(team.decision.only(person)))
 }

@@ -1,7 +1,7 @@
 // The part of the record that people read, from its title down to the heading of its data.
 import ./analysis { Analysis, Ranked }
 import ./decision { Cell, Decision }
-import ./findings { Findings }
+import ./findings { Findings, OwnFindings }
 import ./markdown { aligned_table, escaped, section }
 import ./score
 import ./scoring
@@ -25,7 +25,7 @@ pub fn render(findings: Findings) -> Text {
   }
 
   blocks += if decision.people.is_empty() {
-    own_answers(findings, 0, "##")
+    own_answers(findings.own[0], "##")
   } else {
     everyones_answers(findings)
   }
@@ -39,24 +39,26 @@ fn everyones_answers(findings: Findings) -> List<Text> {
   blocks += scores("## The team's scores", decision)
   for person, name in decision.people {
     blocks.push("## Answers from {escaped(name)}")
-    blocks += own_answers(findings, person, "###")
+    blocks += own_answers(findings.own[person], "###")
   }
 
   blocks
 }
 
 // `level` is the mark that begins each heading.
-fn own_answers(findings: Findings, person: Size, level: Str) -> List<Text> {
-  own = findings.own(person)
-  var blocks = List<Text>()
-  if findings.is_consistent_enough[person] {
-    blocks.push(wording.consistent_enough)
-  } else if own.weighing is :weighed(fit) {
-    lines = fit.disagreements.map(found => wording.disagreement(own.decision, found))
-    blocks += section("{level} Answers that disagree, the worst first", lines)
+fn own_answers(own: OwnFindings, level: Str) -> List<Text> {
+  decision = own.analysis.decision
+  var blocks: List<Text> = match own.consistency {
+    :no_weights | :all_agree => []
+    :enough => [wording.consistent_enough]
+    :to_revisit(disagreements) => {
+      lines = disagreements.map(found => wording.disagreement(decision, found))
+      section("{level} Answers that disagree, the worst first", lines)
+    }
   }
 
-  blocks + section("{level} Comparisons", judgments(own)) + scores("{level} Scores", own.decision)
+  blocks += section("{level} Comparisons", judgments(own.analysis))
+  blocks + scores("{level} Scores", decision)
 }
 
 fn results(analysis: Analysis, ranked: Ranked) -> List<Text> {

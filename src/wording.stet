@@ -72,10 +72,13 @@ pub fn circle(analysis: Analysis, found: Circle) -> Text {
 // With two or more people, each circle says whose it is.
 pub fn all_circles(findings: Findings) -> List<Text> {
   team = findings.team
-  whose = if team.decision.has_several_people() { ", in the team's comparisons" } else { "" }
-  var lines = team.circles.map(found => "{circle(team, found)}{whose}")
-  for person, own in findings.separate {
-    name = team.decision.people[person]
+  if not team.decision.has_several_people() {
+    return team.circles.map(found => circle(team, found))
+  }
+
+  var lines = team.circles.map(found => "{circle(team, found)}, in the team's comparisons")
+  for person, name in team.decision.people {
+    own = findings.own[person].analysis
     lines += own.circles.map(found => "{circle(own, found)}, in {name}'s own answers")
   }
 
@@ -249,14 +252,16 @@ pub fn coarse(total: Int) -> Int { total / (mean_score.unit / 2) }
 
 pub data Section { heading: Text, lines: List<Text> }
 
-// Says where people differ. A section with nothing to say is left out, as all are for one person.
+// Says where two or more people differ. A section with nothing to say is left out.
 pub fn dissent(findings: Findings) -> List<Section> {
   decision = findings.team.decision
+  if not decision.has_several_people() { return [] }
+
   sections = [
     Section {
       heading: "Each person's own winner",
-      lines: List.filled_by(findings.separate.size, person => {
-        "{decision.people[person]}: {own_verdict(findings.separate[person])}"
+      lines: List.filled_by(decision.people.size, person => {
+        "{decision.people[person]}: {own_verdict(findings.own[person].analysis)}"
       }),
     },
     Section {

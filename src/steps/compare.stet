@@ -31,7 +31,7 @@ pub fn show(edit app: App) {
 fn progress(edit app: App, pairs: [Pair]) {
   answered = pairs.count(pair => app.answers().comparison(pair.first, pair.second) is not none)
   count = "{answered} of {pairs.size} answered."
-  :unconnected(gap) = app.own_analysis().weighing
+  :unconnected(gap) = app.own().analysis.weighing
     else return ui.text("{count} Every criterion is connected.", style: styles.good)
 
   ui.text("{count} {wording.missing_link(app.decision(), gap)}", style: styles.warning)
@@ -53,7 +53,7 @@ fn question(app: App, pair: Pair) {
       ui.text(second, style: styles.accent, width: :fill)
     })
 
-    if app.own_analysis().comparisons.get(pair.first, pair.second) is some(ratio) {
+    if app.own().analysis.comparisons.get(pair.first, pair.second) is some(ratio) {
       ui.text(wording.judgment(decision, pair, ratio), align: :center)
     } else {
       ui.label("Slide with ← and →, or press 1 to 9.", style: styles.muted, align: :center)
@@ -69,7 +69,7 @@ fn question(app: App, pair: Pair) {
 
 // This is held back until a revisit, so that it doesn't steer the team's first answers.
 fn objection(app: App, pair: Pair) -> Text {
-  :weighed(fit) = app.own_analysis().weighing else return ""
+  :weighed(fit) = app.own().analysis.weighing else return ""
   found = fit.disagreements.first_where(item => item.pair == pair) else return ""
   if app.selection.is_revisiting { "but {wording.implication(app.decision(), found)}" } else { "" }
 }

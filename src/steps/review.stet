@@ -20,22 +20,20 @@ pub fn show(edit app: App) {
 }
 
 fn sections(edit app: App, columns: Size, max_weight_rows: Size) {
-  circle_warnings(app.own_analysis())
-  match app.own_analysis().weighing {
+  circle_warnings(app.own().analysis.value)
+  match app.own().analysis.weighing {
     :no_criteria => ui.text("List your criteria first.")
     :unconnected(gap) => {
       ui.text("No weights yet. {wording.missing_link(app.decision(), gap)}", style: styles.warning)
     }
-    :weighed(fit) => {
-      weight_bars(app.decision(), fit.weights, columns, max_weight_rows)
-      if fit.disagreements.is_empty() {
-        ui.text("No answer disagrees with the others.", style: styles.good)
-      } else if app.is_consistent_enough() {
-        ui.text(wording.consistent_enough, style: styles.good)
-      } else {
-        return disagreement_list(edit app, fit.disagreements)
-      }
-    }
+    :weighed(fit) => weight_bars(app.decision(), fit.weights, columns, max_weight_rows)
+  }
+
+  match app.own().consistency {
+    :no_weights => {}
+    :all_agree => ui.text("No answer disagrees with the others.", style: styles.good)
+    :enough => ui.text(wording.consistent_enough, style: styles.good)
+    :to_revisit(found) => return disagreement_list(edit app, found)
   }
 
   if ui.is_pressed(:enter, help: "next") { app.selection.go_to(:scores) }
