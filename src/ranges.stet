@@ -31,7 +31,7 @@ spec fn is_choice(picked: [MeanScore], ranges: [MeanScore]) -> Bool {
 }
 
 // To win, a design has to overtake one that's now in first place, but may tie with any other.
-spec fn is_enough(own: Int, theirs: Int, their_place: Int, margin: Int) -> Bool {
+spec fn wins_against(own: Int, theirs: Int, their_place: Int, margin: Int) -> Bool {
   theirs <= own + margin and (their_place != 1 or own > theirs + margin)
 }
 
@@ -47,7 +47,7 @@ spec fn wins_with(
     and every other in 0..designs.size {
       (own, theirs) = (exact_total(shares, picked[design]), exact_total(shares, picked[other]))
       is_choice(picked[other], designs[other])
-        and (other == design or is_enough(own, theirs, places[other], allowed_gap(shares.size)))
+        and (other == design or wins_against(own, theirs, places[other], allowed_gap(shares.size)))
     }
 }
 
@@ -136,7 +136,7 @@ spec fn wins_at_best(
   0 <= design < designs.size == places.size and every other in 0..designs.size {
     own = exact_total(shares, at_top(designs[design]))
     theirs = exact_total(shares, at_bottom(designs[other]))
-    other == design or is_enough(own, theirs, places[other], allowed_gap(shares.size))
+    other == design or wins_against(own, theirs, places[other], allowed_gap(shares.size))
   }
 }
 
