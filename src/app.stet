@@ -58,14 +58,22 @@ pub fn App.remove_person(edit self, at: Size) {
 }
 
 pub fn App.answer(edit self, pair: Pair, answer: Ratio?) {
-  claim leaves_others_alone(old @history.decision(), @history.decision(), @selection.answering)
+  claim leaves_others_alone(
+    old @history.current.team.decision,
+    @history.current.team.decision,
+    @selection.answering,
+  )
 
   person = @selection.answering
   @change(:own, (edit decision) => decision.compare(person, pair.first, pair.second, answer))
 }
 
 pub fn App.set_score(edit self, score: Score?) {
-  claim leaves_others_alone(old @history.decision(), @history.decision(), @selection.answering)
+  claim leaves_others_alone(
+    old @history.current.team.decision,
+    @history.current.team.decision,
+    @selection.answering,
+  )
 
   (person, cell) = (@selection.answering, @selection.cell)
   @change(:own, (edit decision) => decision.set_score(person, cell, score))

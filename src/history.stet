@@ -20,7 +20,7 @@ pub fn History.decision(self) -> read Decision { @current.team.decision }
 
 // An edit that changes nothing isn't a step to undo.
 pub fn History.add(edit self, take changed: Decision, made: Edit) {
-  claim @decision() == old changed
+  claim @current.team.decision == old changed
 
   if changed == @decision() { return }
   @past.push(Earlier { decision: Frozen.of(@decision()), next_edit: made })
