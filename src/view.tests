@@ -1,4 +1,4 @@
-// These tests type into the form, with no terminal.
+// These tests are of the frame, and of what holds across the steps. Each step has its own too.
 import ./decision { Decision }
 import ./form {
   Form, all_keys, back_tab, down, escape, right, screen_after, three_criteria, two_designs,
